@@ -1,0 +1,18 @@
+# Notes
+
+## Open questions
+SPEC.md is silent on these, so each has a working answer for the owner to confirm.
+- **What if the jobs' largest shares add up to more than the machine?** One job may have most of the processors and another most of the memory. For now the shares are scaled down in proportion, so the machine is never sold twice.
+- **Who pays for fractions of a credit?** For now a job's total is rounded down, once, and the fraction counts as idle time. So a machine that's always full can show a little idle cost.
+- **Is an outage the end of the jobs on that machine?** For now they stay, uncharged, until they're stopped, and they're charged again once it's up.
+- **Can a machine's size or rate change, or a machine be retired?** For now, no. Register it again under a new name. The old one goes on collecting idle cost, which no group pays.
+- **Can an accepted event be corrected?** For now, no.
+
+## Rules that always hold
+1. A machine's job charges, idle time and outage time add up to exactly its full cost, in whole credits, and none of the three is negative.
+2. No job is charged for time when its machine was down.
+3. Adding period markers never changes a job's total charge.
+4. A job pays for its largest share of processors, memory or accelerators, and never for more.
+5. Nobody is charged twice: a job's interim and final charges add up to its total, and sending an event again adds nothing.
+6. An event that got `OK` is never lost, and one that was refused changes nothing.
+7. Only the administrator can send events or read charges.
