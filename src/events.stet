@@ -1,0 +1,7 @@
+// What the administrator reports.
+import ./resources { Capacity }
+import ./units { Name, Rate, Time }
+
+pub data Event { time: Time, action: Action }
+
+pub type Action = add_machine(machine: Name, capacity: Capacity, rate: Rate)

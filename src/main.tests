@@ -1,0 +1,55 @@
+// These tests run the real main on a simulated network, disk and clock.
+import tasks
+import server/scenarios { checkpoint, power_loss, send_sigterm, start, write_bytes }
+
+with scenarios
+
+fn with_server(scenario: fn()) {
+  scenarios.run(main, settings: ["--listen", "127.0.0.1:8090"], scenario)
+}
+
+// Sends lines on the named connection, which stays open, and returns what comes back.
+fn send(connection: Str, lines: Str) -> Text {
+  write_bytes(connection, "{lines}\n", 10s).bytes().utf8_lossy().trim_end()
+}
+
+test "a machine is registered once, and survives a power failure" {
+  with_server(() => {
+    expect send("admin", "MACHINE 100 m 8 64 0 10") == "OK 0"
+    expect send("admin", "MACHINE 99 n 8 64 0 10") == "ERR out_of_order"
+
+    power_loss()
+    start([])
+    expect send("again", "MACHINE 200 m 8 64 0 10") == "ERR machine_exists"
+    expect send("again", "STATUS") == "OK 1\nSTATUS time=100 events=1"
+  })
+}
+
+test "when clients register the same machine at once, only one succeeds" {
+  with_server(() => {
+    replies =
+      simulate(only: [], () => tasks.map(["a", "b"], name => send(name, "MACHINE 0 m 1 1 0 1")))
+    expect replies.sorted() == ["ERR machine_exists", "OK 0"]
+  })
+}
+
+test "a line that isn't a command closes the connection, and the lines after it aren't run" {
+  with_server(() => {
+    reply = write_bytes("stranger", "HELLO\nMACHINE 0 m 1 1 0 1\n", 1s)
+    expect reply.bytes() == "ERR unknown_command\n"
+    expect reply.is_closed()
+    expect send("long", "x".repeat(2_000)) == "ERR line_too_long"
+    expect send("admin", "STATUS") == "OK 1\nSTATUS time=0 events=0"
+  })
+}
+
+test "a shutdown doesn't wait for an idle client" {
+  with_server(() => {
+    expect send("admin", "MACHINE 0 m 1 1 0 1") == "OK 0"
+    since = checkpoint()
+    send_sigterm()
+    expect since.exit_codes() == [0]
+    elapsed_ms = checkpoint().at - since.at
+    expect elapsed_ms < 1000
+  })
+}

@@ -1,0 +1,44 @@
+// Parses a line into a request. README.md lists the commands.
+import ./events { Action, Event }
+import ./rejection { Rejection }
+import ./resources { Accelerators, Capacity, Memory, Processors, Resources }
+import ./units { Name, Rate, Time }
+
+pub type Request = event(Event) | query(Query)
+
+pub type Query = status
+
+pub fn parse(line: [u8]) -> Request {
+  text = line.utf8() else fail Rejection.unknown_command
+  match text.words().list()[..] {
+    ["MACHINE", time, machine, processors, memory, accelerators, rate] => {
+      size = parse_resources(processors, memory, accelerators)
+      capacity = Capacity.of(size) else fail Rejection.bad_number
+      event_at(time, :add_machine(parse_name(machine), capacity, parse_rate(rate)))
+    }
+    ["STATUS"] => :query(:status)
+    [word, ..] if is_command(word) => fail Rejection.wrong_arguments
+    else => fail Rejection.unknown_command
+  }
+}
+
+fn is_command(word: Str) -> Bool { word is "MACHINE" | "STATUS" }
+
+fn event_at(word: Str, take action: Action) -> Request {
+  time = Time.of(parse_number(word)) else fail Rejection.bad_number
+  :event(Event { time, action })
+}
+
+fn parse_resources(processors: Str, memory: Str, accelerators: Str) -> Resources {
+  Resources {
+    processors: Processors.of(parse_number(processors)) else fail Rejection.bad_number,
+    memory: Memory.of(parse_number(memory)) else fail Rejection.bad_number,
+    accelerators: Accelerators.of(parse_number(accelerators)) else fail Rejection.bad_number,
+  }
+}
+
+fn parse_rate(word: Str) -> Rate { Rate.of(parse_number(word)) else fail Rejection.bad_number }
+
+fn parse_number(word: Str) -> Int { word.parse_digits(10) else fail Rejection.bad_number }
+
+fn parse_name(word: Str) -> Name { Name.of(word) else fail Rejection.bad_name }

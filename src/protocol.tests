@@ -1,0 +1,31 @@
+fn rejection(line: [u8]) -> Rejection? {
+  _ = parse(line) catch reason { return reason }
+  none
+}
+
+test "a line that's malformed or out of range is told why" {
+  expect rejection("") == :unknown_command
+  expect rejection("status") == :unknown_command
+  expect rejection([0xff]) == :unknown_command
+  expect rejection("STATUS now") == :wrong_arguments
+  expect rejection("MACHINE 0 m 1 1 0") == :wrong_arguments
+  expect rejection("MACHINE 0 a=b 1 1 0 1") == :bad_name
+  expect rejection("MACHINE 0 {"m".repeat(65)} 1 1 0 1") == :bad_name
+  for arguments in [
+    "-1 m 1 1 0 1",
+    "10000000001 m 1 1 0 1",
+    "0 m 0 1 0 1",
+    "0 m 1 0 0 1",
+    "0 m 100001 1 0 1",
+    "0 m 1 1000000001 0 1",
+    "0 m 1 1 10001 1",
+    "0 m 1 1 0 100000001",
+    "0 m 1 1 0 1.5",
+    "0 m 1 1 0 99999999999999999999",
+  ] {
+    expect rejection("MACHINE {arguments}") == :bad_number
+  }
+}
+
+expect rejection("MACHINE 10000000000 {"m".repeat(64)} 100000 1000000000 10000 100000000") is none
+expect rejection("  MACHINE\t0  Gpu-1.a_b:c@d+e 1 1 0 0 ") is none

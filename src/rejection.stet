@@ -1,0 +1,9 @@
+// Why a request was refused. The client gets "ERR" and the case's name.
+pub type Rejection =
+  | unknown_command
+  | wrong_arguments  // There are too many or too few.
+  | bad_name
+  | bad_number    // It's malformed or out of range.
+  | out_of_order  // The event is earlier than one that was already accepted.
+  | machine_exists
+  | too_many_machines
