@@ -1,12 +1,20 @@
 // These tests run the real main on a simulated network, disk and clock.
 import tasks
-import server/scenarios { checkpoint, power_loss, send_sigterm, start, write_bytes }
+import server/scenarios { checkpoint, power_loss, send_sigterm, start, wait, write_bytes }
 
 with scenarios
 
+const token = "0123456789abcdef0123456789abcdef"
+
+// Starts the server, signs in on the connection "admin", and runs `scenario`.
 fn with_server(scenario: fn()) {
-  scenarios.run(main, settings: ["--listen", "127.0.0.1:8090"], scenario)
+  scenarios.run(main, settings: ["--listen", "127.0.0.1:8090", "ADMIN_TOKENS=ann:{token}"], () => {
+    sign_in("admin")
+    scenario()
+  })
 }
+
+fn sign_in(connection: Str) { expect send(connection, "AUTH {token}") == "OK 0" }
 
 // Sends lines on the named connection, which stays open, and returns what comes back.
 fn send(connection: Str, lines: Str) -> Text {
@@ -20,6 +28,7 @@ test "a machine is registered once, and survives a power failure" {
 
     power_loss()
     start([])
+    sign_in("again")
     expect send("again", "MACHINE 200 m 8 64 0 10") == "ERR machine_exists"
     expect send("again", "STATUS") == "OK 1\nSTATUS time=100 events=1"
   })
@@ -27,6 +36,7 @@ test "a machine is registered once, and survives a power failure" {
 
 test "when clients register the same machine at once, only one succeeds" {
   with_server(() => {
+    for name in ["a", "b"] { sign_in(name) }
     replies =
       simulate(only: [], () => tasks.map(["a", "b"], name => send(name, "MACHINE 0 m 1 1 0 1")))
     expect replies.sorted() == ["ERR machine_exists", "OK 0"]
@@ -35,6 +45,7 @@ test "when clients register the same machine at once, only one succeeds" {
 
 test "a line that isn't a command closes the connection, and the lines after it aren't run" {
   with_server(() => {
+    for name in ["stranger", "long"] { sign_in(name) }
     reply = write_bytes("stranger", "HELLO\nMACHINE 0 m 1 1 0 1\n", 1s)
     expect reply.bytes() == "ERR unknown_command\n"
     expect reply.is_closed()
@@ -51,5 +62,22 @@ test "a shutdown doesn't wait for an idle client" {
     expect since.exit_codes() == [0]
     elapsed_ms = checkpoint().at - since.at
     expect elapsed_ms < 1000
+  })
+}
+
+test "a client without the token can't send or read anything" {
+  with_server(() => {
+    first_line = each("AUTH wrong", "AUTH", "AUTH {token} x", "AUTH ann:{token}", "STATUS", "")
+    reply = write_bytes("stranger", "{first_line}\nMACHINE 0 m 1 1 0 1\nSTATUS\n", 1s)
+    expect reply.bytes() == "ERR unauthorized\n"
+    expect reply.is_closed()
+    expect send("admin", "STATUS") == "OK 1\nSTATUS time=0 events=0"
+  })
+}
+
+test "the administrator may stay quiet for a long time" {
+  with_server(() => {
+    wait(72h, jumps: 10)
+    expect send("admin", "MACHINE 0 m 1 1 0 1") == "OK 0"
   })
 }

@@ -2,6 +2,8 @@
 // only what's on disk.
 import error
 import net
+import server/auth_throttle
+import server/config
 import server/listener
 import server/rules
 import ./protocol
@@ -10,9 +12,28 @@ import ./state { database }
 
 const max_line_size = 1_024
 
-pub const options: listener.Options = listener.Options { shutdown_timeout: 4s }
+pub const options: listener.Options = listener.Options {
+  request_read_timeout: 30s,
+  shutdown_timeout: 4s,
+}
 
-pub fn handle_connection(edit connection: listener.Connection) {
+pub fn handle_connection(edit connection: listener.Connection, tokens: config.Tokens) {
+  // Nothing is read from the store or written to it for a client without a valid token.
+  claim before serve_administrator(_) { auth_throttle.verify_token_text returned :valid(_) }
+
+  connection.mark_idle()
+  line = connection.read_line(max_line_size).utf8_lossy()
+  ["AUTH", token] = line.words().list()[..] else return connection.send("ERR unauthorized\n")
+  match auth_throttle.verify_token_text(connection.socket, token, tokens) {
+    :valid(_) => serve_administrator(edit connection)
+    :invalid => connection.send("ERR unauthorized\n")
+    :try_later => connection.send("ERR unavailable\n")
+  }
+}
+
+fn serve_administrator(edit connection: listener.Connection) {
+  connection.send("OK 0\n")
+  connection.idle_timeout = forever  // A stream may be quiet for days.
   loop {
     connection.mark_idle()  // A shutdown doesn't wait for a connection that is between requests.
     line = connection.read_line(max_line_size)
