@@ -1,17 +1,183 @@
 // One machine, and how its cost is divided. Other modules can't write its fields.
+//
+// Only `advance` charges anything. The other methods act at the time that it last reached.
 import bytes { Bytes }
 import json { Json }
-import ./resources { Capacity }
-import ./units { Rate, Time }
+import ./meters { Meter, charge, is_charged, load, parts_per_credit }
+import ./rejection { Rejection }
+import ./resources { Capacity, Resources, Weight, full_weight, largest_share }
+import ./units { Credits, Name, Rate, Seconds, Time }
+
+pub const max_jobs = 1_000  // On one machine, at one time.
 
 pub type Machine {
   pub readonly capacity: Capacity,
   pub readonly rate: Rate,
   pub readonly since: Time,
+  pub readonly now: Time,
+  pub readonly is_down: Bool = false,
+  down_seconds: Seconds = 0,
+  // When it was up, and its jobs' shares came to more than all of it.
+  crowded_seconds: Seconds = 0,
+  pub readonly settled: Credits = 0,  // The total charges of the jobs that have ended.
+  meters: List<Meter> = [],
 }
+  claim @meters.size <= max_jobs
+  claim @down_seconds + @crowded_seconds <= @now - @since
+
+  // Jobs never owe more than the time that the machine was up, apart from the rounding of prices.
+  claim @settled * parts_per_credit + @meters.sum(meter => meter.parts)
+    <= (@rate * parts_per_credit + max_jobs) * (@now - @since - @down_seconds)
 
 pub Machine is Json, Bytes
 
 pub fn Machine.new(capacity: Capacity, rate: Rate, since: Time) -> Machine {
-  Machine { capacity, rate, since }
+  Machine { capacity, rate, since, now: since }
+}
+
+// ## Time
+
+// Charges each job for the interval up to `time`, in which nothing on the machine changed.
+pub fn Machine.advance(edit self, time: Time) {
+  claim succeeds == (time >= old @now)
+  claim if succeeds {
+    @now == time and @is_down == old @is_down and @settled == old @settled
+  }
+
+  // **Outages.** While the machine is down, no job's charge moves, and it's all outage time.
+  claim if succeeds and @is_down {
+    @meters == old @meters and @down_seconds == old @down_seconds + time - old @now
+  }
+
+  // **Shares.** While it's up, each job pays its price for each second.
+  claim if succeeds and not @is_down {
+    @down_seconds == old @down_seconds
+      and is_charged(old @meters, @meters, @rate, full_weight(@capacity), time - old @now)
+  }
+
+  // However crowded it is, a job never pays for more than its own share.
+  claim every i, meter in @meters {
+    (meter.parts - old @meters[i].parts) * full_weight(@capacity)
+      <= (@rate * parts_per_credit * meter.weight + full_weight(@capacity)) * (@now - old @now)
+  }
+
+  if time < @now { fail Rejection.out_of_order }
+
+  seconds = time - @now
+  if @is_down {
+    @down_seconds += seconds
+  } else {
+    whole = full_weight(@capacity)
+    if load(@meters) > whole { @crowded_seconds += seconds }
+    charge(edit @meters, @rate, whole, seconds)
+  }
+
+  @now = time
+}
+
+pub fn Machine.go_down(edit self) {
+  claim succeeds == not old @is_down
+  claim identical(self, Machine { ..old self, is_down: true })
+
+  if @is_down { fail Rejection.already_down }
+  @is_down = true
+}
+
+pub fn Machine.come_up(edit self) {
+  claim succeeds == old @is_down
+  claim identical(self, Machine { ..old self, is_down: false })
+
+  if not @is_down { fail Rejection.already_up }
+  @is_down = false
+}
+
+// ## Jobs
+
+fn Machine.weigh(self, size: Resources) -> Weight {
+  if not size.fits(@capacity) { fail Rejection.job_too_large }
+  largest_share(size, @capacity).weight
+}
+
+fn Machine.position_of(self, job: Name) -> Size {
+  @meters.find_where(meter => meter.job == job) else panic("the job runs on this machine")
+}
+
+pub fn Machine.start(edit self, job: Name, size: Resources) {
+  claim identical(self, Machine { ..old self, meters: @meters })
+  claim succeeds == (size.fits(@capacity) and old @meters.size < max_jobs)
+  claim if succeeds {
+    @meters
+      == old @meters + [Meter { job, weight: largest_share(size, @capacity).weight, parts: 0 }]
+  }
+
+  weight = @weigh(size)
+  if @meters.size >= max_jobs { fail Rejection.too_many_jobs }
+  @meters.push(Meter { job, weight })
+}
+
+pub fn Machine.resize(edit self, job: Name, size: Resources) {
+  // Only this job's weight changes, and nobody's charge.
+  claim identical(self, Machine { ..old self, meters: @meters })
+  claim succeeds == size.fits(@capacity)
+  spec own = (old self).position_of(job)
+  claim @meters.size == old @meters.size
+  claim every i in 0..@meters.size {
+    @meters[i]
+      == if succeeds and i == own {
+        Meter { ..old @meters[i], weight: largest_share(size, @capacity).weight }
+      } else {
+        old @meters[i]
+      }
+  }
+
+  weight = @weigh(size)
+  at = @position_of(job)
+  @meters[at].weight = weight
+}
+
+// Settles the job's charge as it stands. Its fraction of a credit is left to idle time.
+pub fn Machine.stop(edit self, job: Name) {
+  claim identical(self, Machine { ..old self, meters: @meters, settled: @settled })
+  claim @settled == old @settled + (old self).reading(job).credits
+  claim @meters == (old @meters).without((old self).position_of(job))
+
+  at = @position_of(job)
+  @settled += @meters[at].credits()
+  _ = @meters.remove(at)
+}
+
+// ## Readings
+
+// A job's charge so far. The seconds are the machine's running counts, so it's the difference
+// between two readings that applies to the job.
+pub data Reading { time: Time, credits: Credits, down_seconds: Seconds, crowded_seconds: Seconds }
+
+pub fn Machine.reading(self, job: Name) -> Reading {
+  Reading {
+    time: @now,
+    credits: @meters[@position_of(job)].credits(),
+    down_seconds: @down_seconds,
+    crowded_seconds: @crowded_seconds,
+  }
+}
+
+// How the machine's cost divides, from when it was registered.
+pub data Totals { cost: Credits, jobs: Credits, idle: Credits, outage: Credits }
+
+pub fn Machine.totals(self) -> Totals {
+  // **Full cost.** The three always add up to it, and by their type none is negative.
+  claim never panics
+  claim result.jobs + result.idle + result.outage == result.cost
+  claim result.cost == @rate * (@now - @since)
+  claim result.outage == @rate * @down_seconds
+  claim result.jobs == @settled + @meters.sum(meter => meter.credits())
+
+  proof sum_le(@meters, meter => meter.credits() * parts_per_credit, meter => meter.parts)
+  prove @meters.sum(meter => meter.credits()) * parts_per_credit
+    <= @meters.sum(meter => meter.parts)
+  prove @settled + @meters.sum(meter => meter.credits()) <= @rate * (@now - @since - @down_seconds)
+  cost = @rate * (@now - @since)
+  outage = @rate * @down_seconds
+  jobs = @settled + @meters.sum(meter => meter.credits())
+  Totals { cost, jobs, idle: cost - outage - jobs, outage }
 }

@@ -7,3 +7,7 @@ pub type Rejection =
   | out_of_order  // The event is earlier than one that was already accepted.
   | machine_exists
   | too_many_machines
+  | too_many_jobs
+  | job_too_large  // It asks for more of something than its machine has.
+  | already_down
+  | already_up

@@ -6,6 +6,8 @@ pub const max_time = 10_000_000_000
 pub const max_rate = 100_000_000
 
 pub type Time = Int where 0 <= it <= max_time  // In seconds since 1970.
+pub type Seconds = Int where 0 <= it <= max_time
+pub type Credits = Int where 0 <= it <= max_rate * max_time  // Any part of one machine's cost.
 pub type Rate = Int where 0 <= it <= max_rate  // In credits a second, for a whole machine.
 
 pub type Name = Text where is_name(it)
