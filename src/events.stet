@@ -1,7 +1,10 @@
 // What the administrator reports.
-import ./resources { Capacity }
+import ./resources { Capacity, Resources }
 import ./units { Name, Rate, Time }
 
 pub data Event { time: Time, action: Action }
 
-pub type Action = add_machine(machine: Name, capacity: Capacity, rate: Rate)
+pub type Action =
+  | add_machine(machine: Name, capacity: Capacity, rate: Rate)
+  | start(job: Name, group: Name, machine: Name, size: Resources)
+  | stop(job: Name)

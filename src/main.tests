@@ -81,3 +81,31 @@ test "the administrator may stay quiet for a long time" {
     expect send("admin", "MACHINE 0 m 1 1 0 1") == "OK 0"
   })
 }
+
+test "when clients stop the same job at once, it's billed once" {
+  with_server(() => {
+    expect send("admin", "MACHINE 0 m 2 1 0 10\nSTART 0 j g m 1 0 0") == "OK 0\nOK 0"
+    for name in ["a", "b"] { sign_in(name) }
+    replies = simulate(only: [], () => tasks.map(["a", "b"], name => send(name, "STOP 10 j")))
+    expect replies.sorted() == ["ERR job_ended", send("admin", "BILL j")]
+  })
+}
+
+// This runs many times, with a crash, a power loss or a bad disk at each write and sync in turn.
+test "whatever fails, a job is stopped wholly or not at all, and a bill that was sent is kept" {
+  with_server(() => {
+    expect send("admin", "MACHINE 0 m 2 1 0 10\nSTART 0 j g m 1 0 0") == "OK 0\nOK 0"
+    reply = simulate(() => send("admin", "STOP 10 j"))
+
+    sign_in("again")
+    bill = """
+      OK 2
+      JOB j group=g machine=m rate=10 from=0 to=10 total=50
+      ITEM from=0 to=10 processors=1/2 down=0 crowded=0 credits=50
+      """
+    if send("again", "BILL j") != bill {
+      expect reply != bill
+      expect send("again", "STOP 10 j") == bill
+    }
+  })
+}

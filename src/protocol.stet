@@ -6,7 +6,12 @@ import ./units { Name, Rate, Time }
 
 pub type Request = event(Event) | query(Query)
 
-pub type Query = status
+pub type Query = status | bill(job: Name)
+
+// The query whose answer is the reply to this event, if it has more to say than OK.
+pub fn query_after(event: Event) -> Query? {
+  if event.action is :stop(job) { :bill(job) } else { none }
+}
 
 pub fn parse(line: [u8]) -> Request {
   text = line.utf8() else fail Rejection.unknown_command
@@ -16,13 +21,19 @@ pub fn parse(line: [u8]) -> Request {
       capacity = Capacity.of(size) else fail Rejection.bad_number
       event_at(time, :add_machine(parse_name(machine), capacity, parse_rate(rate)))
     }
+    ["START", time, job, group, machine, processors, memory, accelerators] => {
+      size = parse_resources(processors, memory, accelerators)
+      event_at(time, :start(parse_name(job), parse_name(group), parse_name(machine), size))
+    }
+    ["STOP", time, job] => event_at(time, :stop(parse_name(job)))
+    ["BILL", job] => :query(:bill(parse_name(job)))
     ["STATUS"] => :query(:status)
     [word, ..] if is_command(word) => fail Rejection.wrong_arguments
     else => fail Rejection.unknown_command
   }
 }
 
-fn is_command(word: Str) -> Bool { word is "MACHINE" | "STATUS" }
+fn is_command(word: Str) -> Bool { word is "MACHINE" | "START" | "STOP" | "BILL" | "STATUS" }
 
 fn event_at(word: Str, take action: Action) -> Request {
   time = Time.of(parse_number(word)) else fail Rejection.bad_number

@@ -11,3 +11,7 @@ pub type Rejection =
   | job_too_large  // It asks for more of something than its machine has.
   | already_down
   | already_up
+  | no_such_machine
+  | no_such_job
+  | job_running
+  | job_ended  // A job's name is never used again, so a repeated event can't charge it twice.

@@ -23,6 +23,14 @@ pub fn full_weight(capacity: Capacity) -> Weight {
   capacity.processors * capacity.memory * max(capacity.accelerators, 1)
 }
 
+pub fn Resources.amount(self, resource: Resource) -> Int {
+  match resource {
+    :processors => @processors
+    :memory => @memory
+    :accelerators => @accelerators
+  }
+}
+
 pub fn Resources.fits(self, capacity: Capacity) -> Bool {
   @processors <= capacity.processors
     and @memory <= capacity.memory

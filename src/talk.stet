@@ -6,7 +6,9 @@ import server/auth_throttle
 import server/config
 import server/listener
 import server/rules
+import server/store
 import ./protocol
+import ./queries
 import ./rejection { Rejection }
 import ./state { database }
 
@@ -54,16 +56,15 @@ fn serve_administrator(edit connection: listener.Connection) {
 }
 
 fn respond(line: [u8]) -> Text {
-  match protocol.parse(line) {
+  query = match protocol.parse(line) {
+    :query(query) => query
     :event(event) => {
       database.change(rules.no_caller(), (state, _) => state.apply(event))
-      "OK 0\n"
-    }
-    :query(:status) => {
-      state = database.state()
-      "OK 1\nSTATUS time={state.now} events={state.event_count}\n"
+      protocol.query_after(event) else return "OK 0\n"
     }
   }
+
+  store.read_state(database.state(), state => queries.answer(state, query))
 }
 
 pub fn send_goodbye(socket: net.Conn, reason: listener.EndReason) {

@@ -1,0 +1,77 @@
+// These tests send requests as talk.stet does, but with no network and no disk.
+
+fn send(edit state: State, line: Str) -> Text {
+  reply = respond(edit state, line) catch reason { return "ERR {reason.name}" }
+  reply.trim_end()
+}
+
+fn respond(edit state: State, line: Str) -> Text {
+  match protocol.parse(line) {
+    :query(query) => answer(state, query)
+    :event(event) => {
+      state.apply(event)
+      answer(state, protocol.query_after(event) else return "OK 0")
+    }
+  }
+}
+
+fn state_after(lines: [Str]) -> State {
+  var state = State.new()
+  for line in lines { expect send(edit state, line).starts_with("OK") }
+  state
+}
+
+test "a job gets its bill when it stops, and the bill can be read again" {
+  var state = state_after(["MACHINE 0 m 8 100 4 20", "START 10 a physics m 2 10 3"])
+  expect send(edit state, "BILL a") == "ERR job_running"
+
+  bill = """
+    OK 2
+    JOB a group=physics machine=m rate=20 from=10 to=110 total=1500
+    ITEM from=10 to=110 accelerators=3/4 down=0 crowded=0 credits=1500
+    """
+  expect send(edit state, "STOP 110 a") == bill
+  expect send(edit state, "BILL a") == bill
+}
+
+test "a bill says how long the job's share was scaled down" {
+  var state = state_after([
+    "MACHINE 0 m 8 100 0 20",
+    "START 0 a physics m 6 10 0",
+    "START 10 b biology m 1 75 0",
+    "STOP 30 b",
+  ])
+  expect send(edit state, "STOP 40 a").ends_with("processors=6/8 down=0 crowded=20 credits=500")
+}
+
+test "a job that took no time has no items" {
+  var state = state_after(["MACHINE 0 m 8 100 0 20", "START 5 a g m 8 1 0"])
+  expect send(edit state, "STOP 5 a") == "OK 1\nJOB a group=g machine=m rate=20 from=5 to=5 total=0"
+}
+
+test "a refused request is told why, and changes nothing" {
+  var state = state_after([
+    "MACHINE 0 m 8 100 0 20",
+    "START 0 running g m 1 1 0",
+    "START 0 ended g m 1 1 0",
+    "STOP 10 ended",
+  ])
+  before = copy state
+  for (line, reason) in [
+    ("STOP 9 running", "out_of_order"),
+    ("MACHINE 20 m 1 1 0 1", "machine_exists"),
+    ("START 20 running g m 1 1 0", "job_running"),
+    ("START 20 ended g m 1 1 0", "job_ended"),
+    ("START 20 new g nowhere 1 1 0", "no_such_machine"),
+    ("START 20 new g m 9 1 0", "job_too_large"),
+    ("START 20 new g m 1 1 1", "job_too_large"),
+    ("STOP 20 ended", "job_ended"),
+    ("STOP 20 new", "no_such_job"),
+    ("BILL new", "no_such_job"),
+  ] {
+    expect send(edit state, line) == "ERR {reason}"
+    expect state.now == 10 and state.event_count == before.event_count
+    expect state.machines.all().to_list() == before.machines.all().to_list()
+    expect state.running.all().to_list() == before.running.all().to_list()
+  }
+}
