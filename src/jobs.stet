@@ -2,8 +2,11 @@
 import bytes { Bytes }
 import json { Json }
 import ./machines { Machine, Reading }
+import ./rejection { Rejection }
 import ./resources { Capacity, Resources }
 import ./units { Credits, Name, Rate, Seconds, Time }
+
+const max_resizes = 10_000  // This bounds the size of a bill.
 
 // One line of a bill, for a stretch in which the job kept one size.
 pub data Item {
@@ -32,6 +35,7 @@ pub type RunningJob {
   started: Time,
   size: Resources,
   item_start: Reading,
+  resizes: Size = 0,
 }
 
 pub RunningJob is Json, Bytes
@@ -54,6 +58,15 @@ pub fn RunningJob.end_item(edit self, reading: Reading) -> Item? {
     crowded_seconds: reading.crowded_seconds - start.crowded_seconds,
     credits: reading.credits - start.credits,
   }
+}
+
+// Returns the item for the old size.
+pub fn RunningJob.resize(edit self, size: Resources, reading: Reading) -> Item? {
+  if @resizes >= max_resizes { fail Rejection.too_many_resizes }
+  item = @end_item(reading)
+  @size = size
+  @resizes += 1
+  item
 }
 
 pub fn RunningJob.final_bill(self, machine: Machine, reading: Reading) -> Bill {

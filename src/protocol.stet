@@ -25,6 +25,8 @@ pub fn parse(line: [u8]) -> Request {
       size = parse_resources(processors, memory, accelerators)
       event_at(time, :start(parse_name(job), parse_name(group), parse_name(machine), size))
     }
+    ["RESIZE", time, job, processors, memory, accelerators] =>
+      event_at(time, :resize(parse_name(job), parse_resources(processors, memory, accelerators)))
     ["STOP", time, job] => event_at(time, :stop(parse_name(job)))
     ["BILL", job] => :query(:bill(parse_name(job)))
     ["STATUS"] => :query(:status)
@@ -33,7 +35,9 @@ pub fn parse(line: [u8]) -> Request {
   }
 }
 
-fn is_command(word: Str) -> Bool { word is "MACHINE" | "START" | "STOP" | "BILL" | "STATUS" }
+fn is_command(word: Str) -> Bool {
+  word is "MACHINE" | "START" | "RESIZE" | "STOP" | "BILL" | "STATUS"
+}
 
 fn event_at(word: Str, take action: Action) -> Request {
   time = Time.of(parse_number(word)) else fail Rejection.bad_number

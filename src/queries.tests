@@ -49,6 +49,31 @@ test "a job that took no time has no items" {
   expect send(edit state, "STOP 5 a") == "OK 1\nJOB a group=g machine=m rate=20 from=5 to=5 total=0"
 }
 
+test "each size that a job kept is an item, and the items add up to the total" {
+  var state = state_after([
+    "MACHINE 0 m 3 100 0 1",
+    "START 0 a g m 1 1 0",
+    "START 0 ab g m 0 1 0",
+    "RESIZE 5 a 3 1 0",
+    "RESIZE 5 a 1 50 0",
+    "RESIZE 5 ab 0 2 0",
+  ])
+  expect send(edit state, "STOP 10 a") == """
+    OK 3
+    JOB a group=g machine=m rate=1 from=0 to=10 total=4
+    ITEM from=0 to=5 processors=1/3 down=0 crowded=0 credits=1
+    ITEM from=5 to=10 memory=50/100 down=0 crowded=0 credits=3
+    """
+}
+
+test "a job that has used up its resizes can still be stopped" {
+  var state = state_after(["MACHINE 0 m 2 1 0 2", "START 0 a g m 1 0 0"])
+  for time in 1..=10_000 { expect send(edit state, "RESIZE {time} a 1 0 0") == "OK 0" }
+  expect send(edit state, "RESIZE 10001 a 2 0 0") == "ERR too_many_resizes"
+  expect send(edit state, "STOP 10002 a").lines().first_items(2)
+    == ["OK 10002", "JOB a group=g machine=m rate=2 from=0 to=10002 total=10002"]
+}
+
 test "a refused request is told why, and changes nothing" {
   var state = state_after([
     "MACHINE 0 m 8 100 0 20",
@@ -65,6 +90,9 @@ test "a refused request is told why, and changes nothing" {
     ("START 20 new g nowhere 1 1 0", "no_such_machine"),
     ("START 20 new g m 9 1 0", "job_too_large"),
     ("START 20 new g m 1 1 1", "job_too_large"),
+    ("RESIZE 20 running 1 101 0", "job_too_large"),
+    ("RESIZE 20 ended 1 1 0", "job_ended"),
+    ("RESIZE 20 new 1 1 0", "no_such_job"),
     ("STOP 20 ended", "job_ended"),
     ("STOP 20 new", "no_such_job"),
     ("BILL new", "no_such_job"),

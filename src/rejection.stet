@@ -8,6 +8,7 @@ pub type Rejection =
   | machine_exists
   | too_many_machines
   | too_many_jobs
+  | too_many_resizes
   | job_too_large  // It asks for more of something than its machine has.
   | already_down
   | already_up

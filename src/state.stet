@@ -46,6 +46,7 @@ pub fn State.apply(edit self, event: Event) {
   match action {
     :add_machine(name, capacity, rate) => @add_machine(name, Machine(capacity, rate, time))
     :start(job, group, machine, size) => @start(time, job, group, machine, size)
+    :resize(job, size) => @resize(time, job, size)
     :stop(job) => @stop(time, job)
   }
 
@@ -92,6 +93,17 @@ fn State.start(
 
   @running.insert(name, RunningJob(group, machine_name, size, machine.reading(name)))
   @machines.put(machine_name, machine)
+}
+
+fn State.resize(edit self, time: Time, name: Name, size: Resources) {
+  var job = @running_job(name)
+  var machine = @machine_at(job.machine, time)
+  machine.resize(name, size)
+  ended_item = job.resize(size, machine.reading(name))
+
+  if ended_item is some(item) { @items.insert((name, item.from), item) }
+  @machines.put(job.machine, machine)
+  @running.put(name, job)
 }
 
 fn State.stop(edit self, time: Time, name: Name) {
