@@ -9,3 +9,5 @@ pub type Action =
   | start(job: Name, group: Name, machine: Name, size: Resources)
   | resize(job: Name, size: Resources)
   | stop(job: Name)
+  | down(machine: Name)
+  | up(machine: Name)

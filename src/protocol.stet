@@ -28,6 +28,8 @@ pub fn parse(line: [u8]) -> Request {
     ["RESIZE", time, job, processors, memory, accelerators] =>
       event_at(time, :resize(parse_name(job), parse_resources(processors, memory, accelerators)))
     ["STOP", time, job] => event_at(time, :stop(parse_name(job)))
+    ["DOWN", time, machine] => event_at(time, :down(parse_name(machine)))
+    ["UP", time, machine] => event_at(time, :up(parse_name(machine)))
     ["BILL", job] => :query(:bill(parse_name(job)))
     ["STATUS"] => :query(:status)
     [word, ..] if is_command(word) => fail Rejection.wrong_arguments
@@ -36,7 +38,7 @@ pub fn parse(line: [u8]) -> Request {
 }
 
 fn is_command(word: Str) -> Bool {
-  word is "MACHINE" | "START" | "RESIZE" | "STOP" | "BILL" | "STATUS"
+  word is "MACHINE" | "START" | "RESIZE" | "STOP" | "DOWN" | "UP" | "BILL" | "STATUS"
 }
 
 fn event_at(word: Str, take action: Action) -> Request {

@@ -74,9 +74,32 @@ test "a job that has used up its resizes can still be stopped" {
     == ["OK 10002", "JOB a group=g machine=m rate=2 from=0 to=10002 total=10002"]
 }
 
+test "a job isn't charged while its machine is down, whenever it starts, resizes or stops" {
+  var state = state_after([
+    "MACHINE 0 m 4 100 0 8",
+    "MACHINE 0 other 4 100 0 8",
+    "START 0 through g m 1 1 0",
+    "START 0 elsewhere g other 1 1 0",
+    "DOWN 10 m",
+    "START 15 during g m 4 1 0",
+    "RESIZE 20 through 2 1 0",
+  ])
+  expect send(edit state, "STOP 25 during").ends_with("down=10 crowded=0 credits=0")
+  expect send(edit state, "UP 40 m") == "OK 0"
+  expect send(edit state, "STOP 50 through") == """
+    OK 3
+    JOB through group=g machine=m rate=8 from=0 to=50 total=60
+    ITEM from=0 to=20 processors=1/4 down=10 crowded=0 credits=20
+    ITEM from=20 to=50 processors=2/4 down=20 crowded=0 credits=40
+    """
+  expect send(edit state, "STOP 50 elsewhere").ends_with("down=0 crowded=0 credits=100")
+}
+
 test "a refused request is told why, and changes nothing" {
   var state = state_after([
     "MACHINE 0 m 8 100 0 20",
+    "MACHINE 0 broken 1 1 0 1",
+    "DOWN 0 broken",
     "START 0 running g m 1 1 0",
     "START 0 ended g m 1 1 0",
     "STOP 10 ended",
@@ -95,6 +118,9 @@ test "a refused request is told why, and changes nothing" {
     ("RESIZE 20 new 1 1 0", "no_such_job"),
     ("STOP 20 ended", "job_ended"),
     ("STOP 20 new", "no_such_job"),
+    ("DOWN 20 nowhere", "no_such_machine"),
+    ("DOWN 20 broken", "already_down"),
+    ("UP 20 m", "already_up"),
     ("BILL new", "no_such_job"),
   ] {
     expect send(edit state, line) == "ERR {reason}"

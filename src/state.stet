@@ -48,6 +48,8 @@ pub fn State.apply(edit self, event: Event) {
     :start(job, group, machine, size) => @start(time, job, group, machine, size)
     :resize(job, size) => @resize(time, job, size)
     :stop(job) => @stop(time, job)
+    :down(name) => @change_machine(name, time, machine => machine.go_down())
+    :up(name) => @change_machine(name, time, machine => machine.come_up())
   }
 
   @now = time
@@ -67,6 +69,17 @@ fn State.machine_at(self, name: Name, time: Time) -> Machine {
   var machine = @machines.get(name) else fail Rejection.no_such_machine
   machine.advance(time)
   machine
+}
+
+fn State.change_machine(
+  edit self,
+  name: Name,
+  time: Time,
+  change: fn(edit Machine) fails Rejection,
+) {
+  var machine = @machine_at(name, time)
+  change(edit machine)
+  @machines.put(name, machine)
 }
 
 // ## Jobs
