@@ -11,3 +11,4 @@ pub type Action =
   | stop(job: Name)
   | down(machine: Name)
   | up(machine: Name)
+  | period

@@ -4,6 +4,7 @@ import json { Json }
 import ./machines { Machine, Reading }
 import ./rejection { Rejection }
 import ./resources { Capacity, Resources }
+import ./statements { Charge }
 import ./units { Credits, Name, Rate, Seconds, Time }
 
 const max_resizes = 10_000  // This bounds the size of a bill.
@@ -26,7 +27,7 @@ pub data Bill {
   rate: Rate,
   started: Time,
   stopped: Time,
-  total: Credits,
+  charge: Charge,
 }
 
 pub type RunningJob {
@@ -36,6 +37,7 @@ pub type RunningJob {
   size: Resources,
   item_start: Reading,
   resizes: Size = 0,
+  billed: Credits = 0,  // The sum of its interim charges.
 }
 
 pub RunningJob is Json, Bytes
@@ -69,7 +71,23 @@ pub fn RunningJob.resize(edit self, size: Resources, reading: Reading) -> Item? 
   item
 }
 
-pub fn RunningJob.final_bill(self, machine: Machine, reading: Reading) -> Bill {
+// Charges what the job has run up since it was last charged.
+pub fn RunningJob.charge(edit self, reading: Reading) -> Charge {
+  // **No double charges.** All that has been due so far adds up to the total.
+  claim result.total == reading.credits
+  claim @billed == old @billed + result.due and @billed == result.total
+  claim identical(self, RunningJob { ..old self, billed: @billed })
+
+  due = reading.credits - @billed
+  @billed = reading.credits
+  Charge { total: reading.credits, due }
+}
+
+pub fn RunningJob.final_bill(edit self, machine: Machine, reading: Reading) -> Bill {
+  claim result.charge.total == reading.credits
+  claim old @billed + result.charge.due == result.charge.total
+
+  charge = @charge(reading)
   Bill {
     group: @group,
     machine: @machine,
@@ -77,6 +95,6 @@ pub fn RunningJob.final_bill(self, machine: Machine, reading: Reading) -> Bill {
     rate: machine.rate,
     started: @started,
     stopped: reading.time,
-    total: reading.credits,
+    charge,
   }
 }

@@ -152,10 +152,17 @@ pub fn Machine.stop(edit self, job: Name) {
 // between two readings that applies to the job.
 pub data Reading { time: Time, credits: Credits, down_seconds: Seconds, crowded_seconds: Seconds }
 
-pub fn Machine.reading(self, job: Name) -> Reading {
+pub fn Machine.reading(self, job: Name) -> Reading { @read_meter(@meters[@position_of(job)]) }
+
+// Returns the running jobs in the order that they started.
+pub fn Machine.readings(self) -> List<(Name, Reading)> {
+  @meters.map(meter => (meter.job, @read_meter(meter)))
+}
+
+fn Machine.read_meter(self, meter: Meter) -> Reading {
   Reading {
     time: @now,
-    credits: @meters[@position_of(job)].credits(),
+    credits: meter.credits(),
     down_seconds: @down_seconds,
     crowded_seconds: @crowded_seconds,
   }

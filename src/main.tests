@@ -30,7 +30,7 @@ test "a machine is registered once, and survives a power failure" {
     start([])
     sign_in("again")
     expect send("again", "MACHINE 200 m 8 64 0 10") == "ERR machine_exists"
-    expect send("again", "STATUS") == "OK 1\nSTATUS time=100 events=1"
+    expect send("again", "STATUS") == "OK 1\nSTATUS time=100 events=1 marker=0"
   })
 }
 
@@ -50,7 +50,7 @@ test "a line that isn't a command closes the connection, and the lines after it 
     expect reply.bytes() == "ERR unknown_command\n"
     expect reply.is_closed()
     expect send("long", "x".repeat(2_000)) == "ERR line_too_long"
-    expect send("admin", "STATUS") == "OK 1\nSTATUS time=0 events=0"
+    expect send("admin", "STATUS") == "OK 1\nSTATUS time=0 events=0 marker=0"
   })
 }
 
@@ -71,7 +71,7 @@ test "a client without the token can't send or read anything" {
     reply = write_bytes("stranger", "{first_line}\nMACHINE 0 m 1 1 0 1\nSTATUS\n", 1s)
     expect reply.bytes() == "ERR unauthorized\n"
     expect reply.is_closed()
-    expect send("admin", "STATUS") == "OK 1\nSTATUS time=0 events=0"
+    expect send("admin", "STATUS") == "OK 1\nSTATUS time=0 events=0 marker=0"
   })
 }
 
@@ -100,12 +100,38 @@ test "whatever fails, a job is stopped wholly or not at all, and a bill that was
     sign_in("again")
     bill = """
       OK 2
-      JOB j group=g machine=m rate=10 from=0 to=10 total=50
+      JOB j group=g machine=m rate=10 from=0 to=10 total=50 due=50
       ITEM from=0 to=10 processors=1/2 down=0 crowded=0 credits=50
       """
     if send("again", "BILL j") != bill {
       expect reply != bill
       expect send("again", "STOP 10 j") == bill
     }
+  })
+}
+
+test "whatever fails, a marker charges every job or none, and a statement that was sent is kept" {
+  with_server(() => {
+    for line in ["MACHINE 0 m 2 1 0 10", "START 0 a g m 1 0 0", "START 0 b g m 1 0 0"] {
+      expect send("admin", line) == "OK 0"
+    }
+
+    reply = simulate(() => send("admin", "PERIOD 10"))
+
+    sign_in("again")
+    statement = """
+      OK 5
+      PERIOD from=0 to=10
+      MACHINE m cost=100 jobs=100 idle=0 outage=0
+      INTERIM a group=g machine=m total=50 due=50
+      INTERIM b group=g machine=m total=50 due=50
+      GROUP g total=100 due=100
+      """
+    if send("again", "STATEMENT 10") != statement {
+      expect reply != statement
+      expect send("again", "PERIOD 10") == statement
+    }
+
+    expect send("again", "STOP 12 b").contains("total=60 due=10\n")
   })
 }

@@ -6,11 +6,15 @@ import ./units { Name, Rate, Time }
 
 pub type Request = event(Event) | query(Query)
 
-pub type Query = status | bill(job: Name)
+pub type Query = status | bill(job: Name) | statement(time: Time)
 
 // The query whose answer is the reply to this event, if it has more to say than OK.
 pub fn query_after(event: Event) -> Query? {
-  if event.action is :stop(job) { :bill(job) } else { none }
+  match event.action {
+    :stop(job) => :bill(job)
+    :period => :statement(event.time)
+    :add_machine(_, _, _) | :start(_, _, _, _) | :resize(_, _) | :down(_) | :up(_) => none
+  }
 }
 
 pub fn parse(line: [u8]) -> Request {
@@ -30,6 +34,8 @@ pub fn parse(line: [u8]) -> Request {
     ["STOP", time, job] => event_at(time, :stop(parse_name(job)))
     ["DOWN", time, machine] => event_at(time, :down(parse_name(machine)))
     ["UP", time, machine] => event_at(time, :up(parse_name(machine)))
+    ["PERIOD", time] => event_at(time, :period)
+    ["STATEMENT", time] => :query(:statement(parse_time(time)))
     ["BILL", job] => :query(:bill(parse_name(job)))
     ["STATUS"] => :query(:status)
     [word, ..] if is_command(word) => fail Rejection.wrong_arguments
@@ -38,13 +44,15 @@ pub fn parse(line: [u8]) -> Request {
 }
 
 fn is_command(word: Str) -> Bool {
-  word is "MACHINE" | "START" | "RESIZE" | "STOP" | "DOWN" | "UP" | "BILL" | "STATUS"
+  word is "MACHINE" | "START" | "RESIZE" | "STOP" | "DOWN" | "UP" | "PERIOD" | "STATEMENT" | "BILL"
+    | "STATUS"
 }
 
-fn event_at(word: Str, take action: Action) -> Request {
-  time = Time.of(parse_number(word)) else fail Rejection.bad_number
-  :event(Event { time, action })
+fn event_at(time: Str, take action: Action) -> Request {
+  :event(Event { time: parse_time(time), action })
 }
+
+fn parse_time(word: Str) -> Time { Time.of(parse_number(word)) else fail Rejection.bad_number }
 
 fn parse_resources(processors: Str, memory: Str, accelerators: Str) -> Resources {
   Resources {

@@ -4,13 +4,15 @@ import ./protocol { Query }
 import ./rejection { Rejection }
 import ./resources { largest_share }
 import ./state { State }
-import ./units { Name }
+import ./statements { Line }
+import ./units { Name, Time }
 
 // Returns the reply, which is "OK n" and then n lines.
 pub fn answer(state: State, query: Query) -> Text {
   lines: List<Text> = match query {
-    :status => ["STATUS time={state.now} events={state.event_count}"]
+    :status => ["STATUS time={state.now} events={state.event_count} marker={state.last_marker}"]
     :bill(job) => bill_lines(state, job)
+    :statement(time) => statement_lines(state, time)
   }
 
   var reply = "OK {lines.size}\n"
@@ -24,7 +26,7 @@ fn bill_lines(state: State, job: Name) -> List<Text> {
 
   var lines: List<Text> = [
     "JOB {job} group={bill.group} machine={bill.machine} rate={bill.rate}"
-      + " from={bill.started} to={bill.stopped} total={bill.total}",
+      + " from={bill.started} to={bill.stopped} total={bill.charge.total} due={bill.charge.due}",
   ]
   for item in state.items.all().under(job).values() { lines.push(item_line(bill, item)) }
   lines
@@ -36,4 +38,20 @@ fn item_line(bill: Bill, item: Item) -> Text {
   "ITEM from={item.from} to={item.to}"
     + " {largest.name}={item.size.amount(largest)}/{bill.capacity.amount(largest)}"
     + " down={item.down_seconds} crowded={item.crowded_seconds} credits={item.credits}"
+}
+
+fn statement_lines(state: State, time: Time) -> List<Text> {
+  lines = state.statements.all().under(time).map(row => statement_line(row.value()))
+  if lines.is_empty() { fail Rejection.no_such_period }
+  lines
+}
+
+fn statement_line(line: Line) -> Text {
+  match line {
+    :period(from, to) => "PERIOD from={from} to={to}"
+    :machine(name, totals) => "MACHINE {name} cost={totals.cost} jobs={totals.jobs} idle={totals.idle} outage={totals.outage}"
+    :interim(job, group, machine, charge) =>
+      "INTERIM {job} group={group} machine={machine} total={charge.total} due={charge.due}"
+    :group(name, account) => "GROUP {name} total={account.total} due={account.due}"
+  }
 }

@@ -27,7 +27,7 @@ test "a job gets its bill when it stops, and the bill can be read again" {
 
   bill = """
     OK 2
-    JOB a group=physics machine=m rate=20 from=10 to=110 total=1500
+    JOB a group=physics machine=m rate=20 from=10 to=110 total=1500 due=1500
     ITEM from=10 to=110 accelerators=3/4 down=0 crowded=0 credits=1500
     """
   expect send(edit state, "STOP 110 a") == bill
@@ -46,7 +46,8 @@ test "a bill says how long the job's share was scaled down" {
 
 test "a job that took no time has no items" {
   var state = state_after(["MACHINE 0 m 8 100 0 20", "START 5 a g m 8 1 0"])
-  expect send(edit state, "STOP 5 a") == "OK 1\nJOB a group=g machine=m rate=20 from=5 to=5 total=0"
+  expect send(edit state, "STOP 5 a")
+    == "OK 1\nJOB a group=g machine=m rate=20 from=5 to=5 total=0 due=0"
 }
 
 test "each size that a job kept is an item, and the items add up to the total" {
@@ -60,7 +61,7 @@ test "each size that a job kept is an item, and the items add up to the total" {
   ])
   expect send(edit state, "STOP 10 a") == """
     OK 3
-    JOB a group=g machine=m rate=1 from=0 to=10 total=4
+    JOB a group=g machine=m rate=1 from=0 to=10 total=4 due=4
     ITEM from=0 to=5 processors=1/3 down=0 crowded=0 credits=1
     ITEM from=5 to=10 memory=50/100 down=0 crowded=0 credits=3
     """
@@ -71,7 +72,7 @@ test "a job that has used up its resizes can still be stopped" {
   for time in 1..=10_000 { expect send(edit state, "RESIZE {time} a 1 0 0") == "OK 0" }
   expect send(edit state, "RESIZE 10001 a 2 0 0") == "ERR too_many_resizes"
   expect send(edit state, "STOP 10002 a").lines().first_items(2)
-    == ["OK 10002", "JOB a group=g machine=m rate=2 from=0 to=10002 total=10002"]
+    == ["OK 10002", "JOB a group=g machine=m rate=2 from=0 to=10002 total=10002 due=10002"]
 }
 
 test "a job isn't charged while its machine is down, whenever it starts, resizes or stops" {
@@ -88,11 +89,55 @@ test "a job isn't charged while its machine is down, whenever it starts, resizes
   expect send(edit state, "UP 40 m") == "OK 0"
   expect send(edit state, "STOP 50 through") == """
     OK 3
-    JOB through group=g machine=m rate=8 from=0 to=50 total=60
+    JOB through group=g machine=m rate=8 from=0 to=50 total=60 due=60
     ITEM from=0 to=20 processors=1/4 down=10 crowded=0 credits=20
     ITEM from=20 to=50 processors=2/4 down=20 crowded=0 credits=40
     """
   expect send(edit state, "STOP 50 elsewhere").ends_with("down=0 crowded=0 credits=100")
+}
+
+test "a marker charges running jobs so far, and their final bills charge only the rest" {
+  var state = state_after([
+    "MACHINE 0 m 3 100 0 1",
+    "MACHINE 4 spare 1 1 0 7",
+    "START 4 short biology m 3 1 0",
+    "STOP 6 short",
+    "START 6 long physics m 1 1 0",
+    "DOWN 9 spare",
+  ])
+  first = """
+    OK 6
+    PERIOD from=0 to=10
+    MACHINE m cost=10 jobs=3 idle=7 outage=0
+    INTERIM long group=physics machine=m total=1 due=1
+    MACHINE spare cost=42 jobs=0 idle=35 outage=7
+    GROUP biology total=2 due=2
+    GROUP physics total=1 due=1
+    """
+  expect send(edit state, "PERIOD 10") == first
+  expect send(edit state, "PERIOD 15") == """
+    OK 5
+    PERIOD from=10 to=15
+    MACHINE m cost=15 jobs=5 idle=10 outage=0
+    INTERIM long group=physics machine=m total=3 due=2
+    MACHINE spare cost=77 jobs=0 idle=35 outage=42
+    GROUP physics total=3 due=2
+    """
+  expect send(edit state, "STOP 18 long").contains(" from=6 to=18 total=4 due=1\n")
+  expect send(edit state, "PERIOD 20").ends_with("\nGROUP physics total=4 due=1")
+  expect send(edit state, "STATEMENT 10") == first
+  expect send(edit state, "STATUS") == "OK 1\nSTATUS time=20 events=10 marker=20"
+}
+
+test "a group's total may be more than one machine could ever cost" {
+  var state = State.new()
+  for i in 0..10 {
+    expect send(edit state, "MACHINE 0 m{i} 1 1 0 100000000") == "OK 0"
+    expect send(edit state, "START 0 j{i} g m{i} 1 1 0") == "OK 0"
+  }
+
+  expect send(edit state, "PERIOD 10000000000")
+    .ends_with("GROUP g total=10000000000000000000 due=10000000000000000000")
 }
 
 test "a refused request is told why, and changes nothing" {
@@ -103,6 +148,7 @@ test "a refused request is told why, and changes nothing" {
     "START 0 running g m 1 1 0",
     "START 0 ended g m 1 1 0",
     "STOP 10 ended",
+    "PERIOD 10",
   ])
   before = copy state
   for (line, reason) in [
@@ -121,6 +167,9 @@ test "a refused request is told why, and changes nothing" {
     ("DOWN 20 nowhere", "no_such_machine"),
     ("DOWN 20 broken", "already_down"),
     ("UP 20 m", "already_up"),
+    ("PERIOD 9", "out_of_order"),
+    ("PERIOD 10", "empty_period"),
+    ("STATEMENT 5", "no_such_period"),
     ("BILL new", "no_such_job"),
   ] {
     expect send(edit state, line) == "ERR {reason}"

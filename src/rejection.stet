@@ -7,6 +7,7 @@ pub type Rejection =
   | out_of_order  // The event is earlier than one that was already accepted.
   | machine_exists
   | too_many_machines
+  | too_many_groups
   | too_many_jobs
   | too_many_resizes
   | job_too_large  // It asks for more of something than its machine has.
@@ -15,4 +16,6 @@ pub type Rejection =
   | no_such_machine
   | no_such_job
   | job_running
-  | job_ended  // A job's name is never used again, so a repeated event can't charge it twice.
+  | job_ended     // A job's name is never used again, so a repeated event can't charge it twice.
+  | empty_period  // No time has passed since the last marker.
+  | no_such_period

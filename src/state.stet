@@ -6,20 +6,26 @@ import ./jobs { Bill, Item, RunningJob }
 import ./machines { Machine }
 import ./rejection { Rejection }
 import ./resources { Resources }
+import ./statements { Account, Charge, Line }
 import ./units { Name, Time }
 
 const max_machines = 10_000
+const max_groups = 100_000
 const max_running_jobs = 100_000
 
 pub type State {
   pub readonly now: Time = 0,  // The time of the latest event.
+  pub readonly last_marker: Time = 0,
   pub readonly event_count: Size = 0,
   pub readonly machines: store.Table<Name, Machine> = store.Table(),
   pub readonly running: store.Table<Name, RunningJob> = store.Table(),
+  groups: store.Table<Name, Account> = store.Table(),
 
-  // These keep growing, so they're on disk. An item's key is its job and the time that it began.
+  // These keep growing, so they're on disk. An item's key is its job and the time that it began,
+  // and a statement line's is its marker's time and its position.
   pub readonly bills: store.Table<Name, Bill, store.OnDisk> = store.Table(),
   pub readonly items: store.Table<(Name, Int), Item, store.OnDisk> = store.Table(),
+  pub readonly statements: store.Table<(Int, Int), Line, store.OnDisk> = store.Table(),
 }
 
 pub State is store.Tables
@@ -35,11 +41,25 @@ pub State is saved_state.Stored {
 
     history_is_fixed = after.bills.all_old_rows(before.bills, _ => false)
       and after.items.all_old_rows(before.items, _ => false)
-    tx.guard_rule("a bill is never changed or removed", history_is_fixed)
+      and after.statements.all_old_rows(before.statements, _ => false)
+    tx.guard_rule("a bill or a statement is never changed or removed", history_is_fixed)
+
+    bills_add_up = after.bills.totals_match(
+      before.bills,
+      key: bill => bill.machine,
+      amount: bill => bill.charge.total,
+      totals: after.machines,
+      totals_before: before.machines,
+      total: machine => machine.settled,
+    )
+    tx.guard_rule("a machine counts just what its ended jobs were billed", bills_add_up)
   }
 }
 
 pub fn State.apply(edit self, event: Event) {
+  // **Markers.** A job's total comes from its machine alone, which a marker only reads.
+  claim if event.action is :period { identical(@machines, old @machines) }
+
   Event { time, action } = event
   if time < @now { fail Rejection.out_of_order }
 
@@ -50,6 +70,7 @@ pub fn State.apply(edit self, event: Event) {
     :stop(job) => @stop(time, job)
     :down(name) => @change_machine(name, time, machine => machine.go_down())
     :up(name) => @change_machine(name, time, machine => machine.come_up())
+    :period => @end_period(time)
   }
 
   @now = time
@@ -101,9 +122,12 @@ fn State.start(
   if @running.has(name) { fail Rejection.job_running }
   if @bills.has(name) { fail Rejection.job_ended }
   if @running.size() >= max_running_jobs { fail Rejection.too_many_jobs }
+  is_new_group = not @groups.has(group)
+  if is_new_group and @groups.size() >= max_groups { fail Rejection.too_many_groups }
   var machine = @machine_at(machine_name, time)
   machine.start(name, size)
 
+  if is_new_group { @groups.insert(group, Account {}) }
   @running.insert(name, RunningJob(group, machine_name, size, machine.reading(name)))
   @machines.put(machine_name, machine)
 }
@@ -126,7 +150,43 @@ fn State.stop(edit self, time: Time, name: Name) {
   machine.stop(name)
 
   if job.end_item(reading) is some(item) { @items.insert((name, item.from), item) }
-  @bills.insert(name, job.final_bill(machine, reading))
+  bill = job.final_bill(machine, reading)
+  @charge_group(job.group, bill.charge)
+  @bills.insert(name, bill)
   @running.remove(name)
   @machines.put(job.machine, machine)
+}
+
+fn State.charge_group(edit self, group: Name, charge: Charge) {
+  account = @groups.get(group) else panic("a group is added when its first job starts")
+  @groups.put(group, account.plus(charge))
+}
+
+// ## Periods
+
+// Charges each running job up to `time`, and saves the period's statement.
+fn State.end_period(edit self, time: Time) {
+  if time == @last_marker { fail Rejection.empty_period }
+
+  var lines: List<Line> = [:period(@last_marker, time)]
+  for machine_name in @machines.all().keys() {
+    machine = @machine_at(machine_name, time) catch _ { panic("no machine is ahead of the stream") }
+    lines.push(:machine(machine_name, machine.totals()))
+    for (name, reading) in machine.readings() {
+      var job = @running.get(name) else panic("each job on a machine is running")
+      charge = job.charge(reading)
+      lines.push(:interim(name, job.group, machine_name, charge))
+      @charge_group(job.group, charge)
+      @running.put(name, job)
+    }
+  }
+
+  for (group, account) in @groups.all().to_list() {
+    if account.due == 0 { continue }
+    lines.push(:group(group, account))
+    @groups.put(group, Account { total: account.total, due: 0 })
+  }
+
+  for position, line in take lines { @statements.insert((time, position), line) }
+  @last_marker = time
 }
