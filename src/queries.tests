@@ -1,25 +1,4 @@
-// These tests send requests as talk.stet does, but with no network and no disk.
-
-fn send(edit state: State, line: Str) -> Text {
-  reply = respond(edit state, line) catch reason { return "ERR {reason.name}" }
-  reply.trim_end()
-}
-
-fn respond(edit state: State, line: Str) -> Text {
-  match protocol.parse(line) {
-    :query(query) => answer(state, query)
-    :event(event) => {
-      state.apply(event)
-      answer(state, protocol.query_after(event) else return "OK 0")
-    }
-  }
-}
-
-fn state_after(lines: [Str]) -> State {
-  var state = State.new()
-  for line in lines { expect send(edit state, line).starts_with("OK") }
-  state
-}
+import ./helpers { send, state_after }
 
 test "a job gets its bill when it stops, and the bill can be read again" {
   var state = state_after(["MACHINE 0 m 8 100 4 20", "START 10 a physics m 2 10 3"])
