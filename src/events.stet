@@ -1,6 +1,9 @@
 // What the administrator reports.
+import ./rejection { Rejection }
 import ./resources { Capacity, Resources }
 import ./units { Name, Rate, Time }
+
+const max_clock_difference = 24h
 
 pub data Event { time: Time, action: Action }
 
@@ -12,3 +15,9 @@ pub type Action =
   | down(machine: Name)
   | up(machine: Name)
   | period
+
+// Time never goes back, so one mistyped time would charge the running jobs for years, and shut out
+// every later event.
+pub fn Event.check_has_happened(self, now: Moment) {
+  if Moment.from_seconds(@time) > now + max_clock_difference { fail Rejection.in_the_future }
+}

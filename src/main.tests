@@ -135,3 +135,12 @@ test "whatever fails, a marker charges every job or none, and a statement that w
     expect send("again", "STOP 12 b").contains("total=60 due=10\n")
   })
 }
+
+test "an event from more than a day ahead is refused, and doesn't move the time" {
+  with_server(() => {
+    tomorrow = (Clock.now() + 24h).seconds()
+    expect send("admin", "PERIOD {tomorrow + 60}") == "ERR in_the_future"
+    sign_in("again")
+    expect send("again", "PERIOD {tomorrow}") == "OK 1\nPERIOD from=0 to={tomorrow}"
+  })
+}

@@ -5,6 +5,7 @@ pub type Rejection =
   | bad_name
   | bad_number    // It's malformed or out of range.
   | out_of_order  // The event is earlier than one that was already accepted.
+  | in_the_future
   | machine_exists
   | too_many_machines
   | too_many_groups

@@ -59,7 +59,11 @@ fn respond(line: [u8]) -> Text {
   query = match protocol.parse(line) {
     :query(query) => query
     :event(event) => {
-      database.change(rules.no_caller(), (state, _) => state.apply(event))
+      database.change(rules.no_caller(), (state, tx) => {
+        event.check_has_happened(tx.now)
+        state.apply(event)
+      })
+
       protocol.query_after(event) else return "OK 0\n"
     }
   }
