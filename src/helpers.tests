@@ -11,6 +11,7 @@ pub fn send(edit state: State, line: Str) -> Text {
 fn respond(edit state: State, line: Str) -> Text {
   match protocol.parse(line) {
     :query(query) => answer(state, query)
+    :resume => "OK 0"
     :event(event) => {
       state.apply(event)
       answer(state, protocol.query_after(event) else return "OK 0")

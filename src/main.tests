@@ -144,3 +144,19 @@ test "an event from more than a day ahead is refused, and doesn't move the time"
     expect send("again", "PERIOD {tomorrow}") == "OK 1\nPERIOD from=0 to={tomorrow}"
   })
 }
+
+test "after a refused event, the events behind it wait for RESUME" {
+  with_server(() => {
+    expect send("admin", "MACHINE 0 m 1 1 0 1\nSTART 0 j g m 1 1 0") == "OK 0\nOK 0"
+    (mistake, reason) = each(("STOP 10 jj", "no_such_job"), ("STOP 1O j", "bad_number"))
+    expect send("admin", "{mistake}\nPERIOD 500\nSTATUS\nDOWN 600 m").lines()
+      == ["ERR {reason}", "ERR halted", "OK 1", "STATUS time=0 events=2 marker=0", "ERR halted"]
+    expect send("admin", "RESUME\nSTOP 10 j").contains(" total=10 ")
+  })
+}
+
+test "a query that finds nothing doesn't halt the stream" {
+  with_server(() => {
+    expect send("admin", "BILL j\nMACHINE 0 m 1 1 0 1") == "ERR no_such_job\nOK 0"
+  })
+}

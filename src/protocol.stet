@@ -4,7 +4,7 @@ import ./rejection { Rejection }
 import ./resources { Accelerators, Capacity, Memory, Processors, Resources }
 import ./units { Name, Rate, Time }
 
-pub type Request = event(Event) | query(Query)
+pub type Request = event(Event) | query(Query) | resume
 
 pub type Query = status | bill(job: Name) | statement(time: Time)
 
@@ -37,6 +37,7 @@ pub fn parse(line: [u8]) -> Request {
     ["PERIOD", time] => event_at(time, :period)
     ["STATEMENT", time] => :query(:statement(parse_time(time)))
     ["BILL", job] => :query(:bill(parse_name(job)))
+    ["RESUME"] => :resume
     ["STATUS"] => :query(:status)
     [word, ..] if is_command(word) => fail Rejection.wrong_arguments
     else => fail Rejection.unknown_command
@@ -45,7 +46,7 @@ pub fn parse(line: [u8]) -> Request {
 
 fn is_command(word: Str) -> Bool {
   word is "MACHINE" | "START" | "RESIZE" | "STOP" | "DOWN" | "UP" | "PERIOD" | "STATEMENT" | "BILL"
-    | "STATUS"
+    | "STATUS" | "RESUME"
 }
 
 fn event_at(time: Str, take action: Action) -> Request {

@@ -3,7 +3,8 @@ pub type Rejection =
   | unknown_command
   | wrong_arguments  // There are too many or too few.
   | bad_name
-  | bad_number    // It's malformed or out of range.
+  | bad_number  // It's malformed or out of range.
+  | halted  // An earlier event on this connection was refused, and RESUME hasn't been sent since.
   | out_of_order  // The event is earlier than one that was already accepted.
   | in_the_future
   | machine_exists

@@ -7,12 +7,14 @@ import server/config
 import server/listener
 import server/rules
 import server/store
-import ./protocol
+import ./events { Event }
+import ./protocol { Query }
 import ./queries
 import ./rejection { Rejection }
 import ./state { database }
 
 const max_line_size = 1_024
+const ok = "OK 0\n"
 
 pub const options: listener.Options = listener.Options {
   request_read_timeout: 30s,
@@ -34,42 +36,66 @@ pub fn handle_connection(edit connection: listener.Connection, tokens: config.To
 }
 
 fn serve_administrator(edit connection: listener.Connection) {
-  connection.send("OK 0\n")
+  connection.send(ok)
   connection.idle_timeout = forever  // A stream may be quiet for days.
+  serve_requests(edit connection) catch error.Error(failure) {
+    Log.line("the store failed: {failure}")
+    connection.send("ERR unavailable\n")
+  }
+}
+
+fn serve_requests(edit connection: listener.Connection) {
+  // A refused event halts the stream. If the events behind it went ahead, it would be too late to
+  // send it again, and a job whose STOP was mistyped would go on being charged.
+  var is_halted = false
   loop {
     connection.mark_idle()  // A shutdown doesn't wait for a connection that is between requests.
     line = connection.read_line(max_line_size)
-    reply = respond(line) catch e {
-      match e {
-        // The client may be speaking another protocol, so its later lines mustn't run as commands.
-        Rejection(:unknown_command) => return connection.send("ERR unknown_command\n")
-        Rejection(reason) => "ERR {reason.name}\n"
-        error.Error(failure) => {
-          Log.line("the store failed: {failure}")
-          return connection.send("ERR unavailable\n")
-        }
+    request = protocol.parse(line) catch reason {
+      connection.send(refusal(reason))
+
+      // The client may be speaking another protocol, so its later lines mustn't run as commands.
+      if reason is :unknown_command { return }
+      is_halted = true
+      continue
+    }
+
+    match request {
+      :query(query) => connection.send(answer(query))
+      :event(_) if is_halted => connection.send(refusal(:halted))
+      :event(event) => is_halted = not record(edit connection, event)
+      :resume => {
+        is_halted = false
+        connection.send(ok)
       }
     }
-
-    connection.send(reply)
   }
 }
 
-fn respond(line: [u8]) -> Text {
-  query = match protocol.parse(line) {
-    :query(query) => query
-    :event(event) => {
-      database.change(rules.no_caller(), (state, tx) => {
-        event.check_has_happened(tx.now)
-        state.apply(event)
-      })
-
-      protocol.query_after(event) else return "OK 0\n"
-    }
+// Saves an event and replies to it. Returns false if it was refused.
+fn record(edit connection: listener.Connection, event: Event) -> Bool {
+  database.change(rules.no_caller(), (state, tx) => {
+    event.check_has_happened(tx.now)
+    state.apply(event)
+  }) catch Rejection(reason) {
+    connection.send(refusal(reason))
+    return false
   }
 
-  store.read_state(database.state(), state => queries.answer(state, query))
+  connection.send(if protocol.query_after(event) is some(query) { answer(query) } else { ok })
+  true
 }
+
+fn answer(query: Query) -> Text {
+  store.read_state(
+    database.state(),
+    state => queries.answer(state, query),
+  ) catch Rejection(reason) {
+    refusal(reason)
+  }
+}
+
+fn refusal(reason: Rejection) -> Text { "ERR {reason.name}\n" }
 
 pub fn send_goodbye(socket: net.Conn, reason: listener.EndReason) {
   match reason {
