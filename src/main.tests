@@ -160,3 +160,64 @@ test "a query that finds nothing doesn't halt the stream" {
     expect send("admin", "BILL j\nMACHINE 0 m 1 1 0 1") == "ERR no_such_job\nOK 0"
   })
 }
+
+const stream = [
+  "MACHINE 0 m 4 4 0 10",
+  "START 1 a g m 3 1 0",
+  "START 2 b h m 1 3 0",
+  "PERIOD 5",
+  "DOWN 6 m",
+  "RESIZE 7 a 1 1 0",
+  "UP 8 m",
+  "STOP 9 b",
+]
+
+const final_statement = """
+  OK 5
+  PERIOD from=5 to=10
+  MACHINE m cost=100 jobs=59 idle=21 outage=20
+  INTERIM a group=g machine=m total=32 due=10
+  GROUP g total=32 due=10
+  GROUP h total=27 due=12
+  """
+
+test "a stream gives the same charges however it's split into packets" {
+  with_server(() => {
+    text = stream.join(each("\n", "\r\n")) + "\n"
+    for packet in text.bytes.chunks(each(7, 50, 1_000)) { _ = write_bytes("admin", packet, 1s) }
+    expect send("admin", "PERIOD 10") == final_statement
+  })
+}
+
+test "events before a refused one are kept, and those behind it aren't" {
+  with_server(() => {
+    expect send("admin", "{stream[0]}\n{stream[1]}\nSTART 2 b h m 5 1 0\n{stream[4]}\n{stream[5]}")
+        .lines()
+      == ["OK 0", "OK 0", "ERR job_too_large", "ERR halted", "ERR halted"]
+    power_loss()
+    start([])
+    sign_in("again")
+    _ = send("again", stream[2..].join("\n"))
+    expect send("again", "PERIOD 10") == final_statement
+  })
+}
+
+fn saved_event_count(connection: Str) -> Int {
+  count = send(connection, "STATUS").words().filter_map(word => word.strip_prefix("events="))
+  count[0].to_int() else panic("STATUS gives a number")
+}
+
+test "whatever fails, STATUS says where to carry on, and no confirmed event is lost" {
+  with_server(() => {
+    replies = simulate(() => send("admin", stream.join("\n")))
+
+    sign_in("again")
+    saved = saved_event_count("again")
+    expect saved >= replies.count("OK ")
+    if saved < stream.size {
+      expect not send("again", stream[saved..].join("\n")).contains("ERR")
+    }
+
+    expect send("again", "PERIOD 10") == final_statement
+  })
+}

@@ -56,7 +56,26 @@ pub State is saved_state.Stored {
   }
 }
 
+// How many events were accepted, and why the next one wasn't.
+pub data Progress { accepted: Size, refusal: Rejection? }
+
+pub fn State.apply_until_refused(edit self, events: [Event], clock: Moment) -> Progress {
+  for accepted, event in events {
+    {
+      event.check_has_happened(clock)
+      @apply(event)
+    } catch reason {
+      return Progress { accepted, refusal: reason }
+    }
+  }
+
+  Progress { accepted: events.size, refusal: none }
+}
+
 pub fn State.apply(edit self, event: Event) {
+  // **Refusals.** The events before a refused one are saved, so it mustn't leave anything behind.
+  claim if fails { identical(self, old self) }
+
   // **Markers.** A job's total comes from its machine alone, which a marker only reads.
   claim if event.action is :period { identical(@machines, old @machines) }
 

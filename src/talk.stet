@@ -14,6 +14,7 @@ import ./rejection { Rejection }
 import ./state { database }
 
 const max_line_size = 1_024
+const max_batch_size = 1_000
 const ok = "OK 0\n"
 
 pub const options: listener.Options = listener.Options {
@@ -63,7 +64,10 @@ fn serve_requests(edit connection: listener.Connection) {
     match request {
       :query(query) => connection.send(answer(query))
       :event(_) if is_halted => connection.send(refusal(:halted))
-      :event(event) => is_halted = not record(edit connection, event)
+      :event(event) => {
+        batch = read_batch(edit connection, event)
+        is_halted = not record(edit connection, batch)
+      }
       :resume => {
         is_halted = false
         connection.send(ok)
@@ -72,18 +76,35 @@ fn serve_requests(edit connection: listener.Connection) {
   }
 }
 
-// Saves an event and replies to it. Returns false if it was refused.
-fn record(edit connection: listener.Connection, event: Event) -> Bool {
-  database.change(rules.no_caller(), (state, tx) => {
-    event.check_has_happened(tx.now)
-    state.apply(event)
-  }) catch Rejection(reason) {
-    connection.send(refusal(reason))
-    return false
+// Returns `first` and the events that have already arrived behind it, so that they can share one
+// write to the disk. A marker ends a batch, since its statement may be large.
+fn read_batch(edit connection: listener.Connection, first: Event) -> List<Event> {
+  var batch: List<Event> = [first]
+  while batch.size < max_batch_size and batch[batch.size - 1].action is not :period {
+    size = connection.buffered().first_items(max_line_size).find('\n') else break
+
+    // Any other line stays where it is, and is answered in its turn.
+    request = protocol.parse(connection.buffered()[..size]) catch _ { break }
+    :event(event) = request else break
+    batch.push(event)
+    connection.skip(size + 1)
   }
 
-  connection.send(if protocol.query_after(event) is some(query) { answer(query) } else { ok })
-  true
+  batch
+}
+
+// Saves the events and replies to each. Returns false if one was refused.
+fn record(edit connection: listener.Connection, batch: [Event]) -> Bool {
+  progress =
+    database.change(rules.no_caller(), (state, tx) => state.apply_until_refused(batch, tx.now))
+  for event in batch[..progress.accepted] {
+    connection.send(if protocol.query_after(event) is some(query) { answer(query) } else { ok })
+  }
+
+  reason = progress.refusal else return true
+  connection.send(refusal(reason))
+  for _ in progress.accepted + 1..batch.size { connection.send(refusal(:halted)) }
+  false
 }
 
 fn answer(query: Query) -> Text {
