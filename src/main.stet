@@ -17,6 +17,9 @@ data Options is cli.Cli {
   data: cli.File?,      // the folder that holds the charges (data by default)
 }
 
+// A marker is one change, so that it's saved whole. The largest that the quotas allow is over 64 MiB.
+const store_options: saved_state.Options = saved_state.Options { max_change_bytes: 256 << 20 }
+
 fn run_listener(address: net.Address, tokens: config.Tokens) {
   has_listened = listener.serve(
     address.host,
@@ -36,7 +39,7 @@ fn main() {
   options = cli.read<Options>("splitter")
   tokens = config.tokens_from_env("ADMIN_TOKENS")
   folder: Path = options.data?.path() else "data"
-  with saved_state.Store = saved_state_disk.open_in(database, folder) {
+  with saved_state.Store = saved_state_disk.open_in(database, folder, store_options) {
     database.upkeep().run(() => run_listener(options.listen, tokens))
   }
 }

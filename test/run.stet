@@ -1,0 +1,110 @@
+// Runs the built server at all of its limits at once: 10,000 machines, 100,000 running jobs in as
+// many groups, 1,000 jobs on a machine, a bill with 10,001 items, and the longest names.
+import exec
+import net
+import settings
+import server/listener
+
+const token: Literal = "0123456789abcdef0123456789abcdef"
+const machine_count = 10_000
+const job_count = 100_000
+const rate = 100_000_000
+const largest = "100000 1000000000 10000"
+
+fn name(kind: Str, number: Int) -> Text { "{kind}-{number}".pad_end(64, '_') }
+
+fn check(holds: Bool, what: Str) {
+  if not holds { panic("wrong: {what}") }
+}
+
+fn read_line(edit client: listener.Connection) -> Text { client.read_line(1_024).utf8_lossy() }
+
+// Returns the lines that follow "OK n".
+fn read_reply(edit client: listener.Connection) -> List<Text> {
+  status = read_line(edit client)
+  count = status.strip_prefix("OK ")?.to_int() else panic("refused: {status}")
+  var lines = List<Text>()
+  for _ in 0..count { lines.push(read_line(edit client)) }
+  lines
+}
+
+fn ask(edit client: listener.Connection, request: Str) -> List<Text> {
+  client.send("{request}\n")
+  read_reply(edit client)
+}
+
+// Sends the requests without waiting, and then returns all of their replies' lines.
+fn stream(edit client: listener.Connection, count: Size, request: fn(Int) -> Text) -> List<Text> {
+  started = Clock.monotonic()
+  client.send_while_reading(List.filled_by(count, i => request(i) + "\n").join(""), 1 << 30)
+  var lines = List<Text>()
+  for _ in 0..count { lines.append(read_reply(edit client)) }
+  Console.print("{count} x {request(0).cut(' ').0}: {Clock.monotonic() - started}")
+  lines
+}
+
+// Adds up a field over the lines of one kind.
+fn sum(lines: [Text], kind: Str, field: Str) -> Int {
+  lines.filter(line => line.starts_with(kind)).sum(line => {
+    values = line.words().filter_map(word => word.strip_prefix("{field}="))
+    values[0].to_int() else panic("{field} isn't a number")
+  })
+}
+
+fn fill(edit client: listener.Connection) {
+  _ = stream(edit client, machine_count, i => "MACHINE 0 {name("m", i)} {largest} {rate}")
+  _ = stream(
+    edit client,
+    job_count,
+    i => "START 0 {name("j", i)} {name("g", i)} {name("m", i / 1_000)} {largest}",
+  )
+  _ = stream(edit client, 10_000, i => "RESIZE {i + 1} {name("j", 0)} {largest}")
+}
+
+fn check_refusal(edit client: listener.Connection, request: Str, reason: Str) {
+  client.send("{request}\n")
+  check(read_line(edit client) == "ERR {reason}", reason)
+  _ = ask(edit client, "RESUME")
+}
+
+fn start_server(port: net.Port) -> exec.Child {
+  program = Env.get("PROGRAM") else panic("PROGRAM isn't set")
+  command = exec.any_program(program, ["--listen", "127.0.0.1:{port}"])
+  start = exec.Start {
+    output: :pipe,
+    error: :inherit,
+    settings: [exec.EnvVar { name: "ADMIN_TOKENS", value: "ann:{token}" }],
+  }
+
+  :started(server) = exec.start(command, start) else panic("the server didn't start")
+  if Exec.stream(server, :output)?.next() is none { panic("the server didn't start") }
+  server
+}
+
+fn main() {
+  port = settings.port("PORT") else panic("PORT isn't set")
+  server = start_server(port)
+  socket = net.connect("127.0.0.1", port)
+  var client = listener.wrap_outgoing(socket.id(), 2m)
+  _ = ask(edit client, "AUTH {token}")
+
+  fill(edit client)
+  check_refusal(edit client, "MACHINE 10000 another 1 1 0 1", "too_many_machines")
+  check_refusal(edit client, "START 10000 another g {name("m", 500)} 1 1 0", "too_many_jobs")
+
+  // A hundred machines are full, and the rest are idle.
+  statement = stream(edit client, 1, _ => "PERIOD 20000")
+  check(statement.size == 1 + machine_count + 2 * job_count, "the statement's size")
+  check(sum(statement, "MACHINE", "idle") == (machine_count - 100) * rate * 20_000, "idle time")
+  check(sum(statement, "INTERIM", "due") == 100 * rate * 20_000, "interim charges")
+  check(sum(statement, "GROUP", "due") == 100 * rate * 20_000, "the groups' charges")
+
+  bills = stream(edit client, job_count, i => "STOP 30000 {name("j", i)}")
+  check(bills.size == 2 * job_count + 10_000, "the bills' size")
+  check(sum(bills, "JOB", "due") == 100 * rate * 10_000, "final charges")
+  check(sum(bills, "ITEM", "credits") == 100 * rate * 30_000, "the items")
+  check_refusal(edit client, "START 30000 another g {name("m", 0)} 1 1 0", "too_many_groups")
+  check(stream(edit client, 1, _ => "STATEMENT 20000") == statement, "the saved statement")
+
+  check(exec.stop(server, :term, 30s) is :exited(0), "the server's exit")
+}
