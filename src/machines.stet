@@ -62,6 +62,7 @@ pub fn Machine.advance(edit self, time: Time) {
   }
 
   if time < @now { fail Rejection.out_of_order }
+  if time == @now { return }  // Jobs often start in bursts, and pricing them all again is slow.
 
   seconds = time - @now
   if @is_down {

@@ -17,7 +17,8 @@ data Options is cli.Cli {
   data: cli.File?,      // the folder that holds the charges (data by default)
 }
 
-// A marker is one change, so that it's saved whole. The largest that the quotas allow is over 64 MiB.
+// A marker is one change, so that it's saved whole. The largest that the quotas allow is over 64
+// MiB.
 const store_options: saved_state.Options = saved_state.Options { max_change_bytes: 256 << 20 }
 
 fn run_listener(address: net.Address, tokens: config.Tokens) {
