@@ -40,6 +40,7 @@ pub fn Machine.new(capacity: Capacity, rate: Rate, since: Time) -> Machine {
 // Charges each job for the interval up to `time`, in which nothing on the machine changed.
 pub fn Machine.advance(edit self, time: Time) {
   claim succeeds == (time >= old @now)
+  claim @capacity == old @capacity and @rate == old @rate and @since == old @since
   claim if succeeds {
     @now == time and @is_down == old @is_down and @settled == old @settled
   }
@@ -180,6 +181,12 @@ pub fn Machine.totals(self) -> Totals {
   claim result.outage == @rate * @down_seconds
   claim result.jobs == @settled + @meters.sum(meter => meter.credits())
 
+  proof sum_scaled(
+    @meters,
+    parts_per_credit,
+    meter => meter.credits(),
+    meter => meter.credits() * parts_per_credit,
+  )
   proof sum_le(@meters, meter => meter.credits() * parts_per_credit, meter => meter.parts)
   prove @meters.sum(meter => meter.credits()) * parts_per_credit
     <= @meters.sum(meter => meter.parts)

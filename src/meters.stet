@@ -10,7 +10,11 @@ pub type Parts = i128 where 0 <= it < (max_rate * max_time + 1) * parts_per_cred
 // What one running job has used so far.
 pub data Meter { job: Name, weight: Weight, parts: Parts = 0 }
 
-pub fn Meter.credits(self) -> Credits { Int(@parts / parts_per_credit) }
+pub fn Meter.credits(self) -> Credits {
+  claim result * parts_per_credit <= @parts < (result + 1) * parts_per_credit
+
+  Int(@parts / parts_per_credit)
+}
 
 // The rate times the job's share, in parts of a credit, rounded up.
 spec fn exact_price(rate: Int, weight: Int, divisor: Int) -> Int {

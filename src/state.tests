@@ -1,6 +1,7 @@
-// Whole streams, generated from the model's steps.
-import ./helpers { send }
+import ./helpers { send, state_after }
 import ./model { Step, exchanges }
+
+// ## Whole streams, generated from the model's steps
 
 test "every reply is what the model predicts" (steps: List<Step>) {
   var state = State.new()
@@ -40,4 +41,38 @@ test "sending events again adds nothing" (steps: List<Step>, break_at: u8, resen
   for exchange in stream[..end] { _ = send(edit state, exchange.request) }
   for exchange in stream[..end].last_items(resend) { _ = send(edit state, exchange.request) }
   for exchange in stream[end..] { expect send(edit state, exchange.request) == exchange.reply }
+}
+
+// ## The rules on every change, each broken on purpose
+
+fn is_allowed(make_edit: fn(edit State)) -> Bool {
+  before = state_after([
+    "MACHINE 0 m 1 1 0 1",
+    "START 0 ended g m 1 1 0",
+    "STOP 5 ended",
+    "START 5 running g m 1 1 0",
+    "PERIOD 10",
+  ])
+  var after = copy before, tx = saved_state.fake_tx("", Moment.epoch())
+  make_edit(edit after)
+  saved_state.run_rules(before, after, edit tx)
+  tx.broken_rule is none
+}
+
+test "time can't go back, and history can't be changed" {
+  expect not is_allowed(state => { state.now = 9 })
+  expect not is_allowed(state => {
+    _ = state.bills.update("ended", bill => { bill.group = "h" })
+  })
+
+  expect not is_allowed(state => state.items.remove(("ended", 0)))
+  expect not is_allowed(state => state.statements.remove((10, 0)))
+}
+
+test "a job can't leave its machine without a bill" {
+  expect is_allowed(state => { _ = send(edit state, "STOP 20 running") })
+  expect not is_allowed(state => {
+    _ = send(edit state, "STOP 20 running")
+    state.bills.remove("running")
+  })
 }

@@ -6,6 +6,7 @@ import server/auth_throttle
 import server/config
 import server/listener
 import server/rules
+import server/saved_state
 import server/store
 import ./events { Event }
 import ./protocol { Query }
@@ -25,6 +26,7 @@ pub const options: listener.Options = listener.Options {
 pub fn handle_connection(edit connection: listener.Connection, tokens: config.Tokens) {
   // Nothing is read from the store or written to it for a client without a valid token.
   claim before serve_administrator(_) { auth_throttle.verify_token_text returned :valid(_) }
+  claim never uses saved_state.Store except [serve_administrator]
 
   connection.mark_idle()
   line = connection.read_line(max_line_size).utf8_lossy()
