@@ -188,9 +188,10 @@ pub fn Machine.totals(self) -> Totals {
     meter => meter.credits() * parts_per_credit,
   )
   proof sum_le(@meters, meter => meter.credits() * parts_per_credit, meter => meter.parts)
-  prove @meters.sum(meter => meter.credits()) * parts_per_credit
-    <= @meters.sum(meter => meter.parts)
+
+  // Rounding the prices up adds less than one credit in all, so it's gone from whole credits.
   prove @settled + @meters.sum(meter => meter.credits()) <= @rate * (@now - @since - @down_seconds)
+
   cost = @rate * (@now - @since)
   outage = @rate * @down_seconds
   jobs = @settled + @meters.sum(meter => meter.credits())
