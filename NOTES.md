@@ -16,3 +16,14 @@ SPEC.md is silent on these, so each has a working answer for the owner to confir
 5. Nobody is charged twice: a job's interim and final charges add up to its total, and sending an event again adds nothing.
 6. An event that got `OK` is never lost, and one that was refused changes nothing.
 7. Only the administrator can send events or read charges.
+
+## Other rules
+- Events at the same time take effect in the order that they're sent. A marker has to be later than the last one, and the first period begins at time 0.
+- A job runs on one machine. It's refused if it alone is larger than the machine, but jobs may together ask for more than there is, which counts as crowding.
+- A job may start, resize or stop during an outage. A job of size zero is free.
+- A size that lasted no time gets no item. If two shares tie, the item names processors before memory, and memory before accelerators.
+- An item's credits are the difference between two rounded totals, so it may include a fraction carried from the item before.
+- A machine's idle total includes its running jobs' fractions of a credit, so it can fall by a few credits from one statement to the next.
+- A statement lists machines and groups by name, and each machine's jobs in the order that they started.
+- Bills and statements are kept for ever.
+- A client that has signed in may stay silent for any time, but has 30 seconds to finish a line.

@@ -1,0 +1,100 @@
+# Shared machine usage splitter
+A TCP server that turns a stream of job starts, resizes, stops and outages into charges, in whole credits. It sends an itemized bill when a job stops, and interim charges at each period marker. Everything is saved to disk before it's confirmed.
+
+## Running it
+    stet build
+    export TOKEN=$(od -An -N16 -tx1 /dev/urandom | tr -d ' \n')
+    ADMIN_TOKENS=ann:$TOKEN tmp/main --listen 127.0.0.1:7000 --data data &
+
+Once it says that it's listening, this Bash sends a short stream:
+
+    exec 3<>/dev/tcp/127.0.0.1/7000
+    cat >&3 <<END
+    AUTH $TOKEN
+    MACHINE 0 gpu1 32 256000 4 100
+    START 0 fold biology gpu1 8 16000 2
+    START 10 sim physics gpu1 4 64000 0
+    DOWN 40 gpu1
+    UP 50 gpu1
+    PERIOD 60
+    RESIZE 70 fold 8 16000 4
+    STOP 100 fold
+    END
+    timeout 1 cat <&3
+
+Most lines get `OK 0`. The marker and the stop get these:
+
+    OK 6
+    PERIOD from=0 to=60
+    MACHINE gpu1 cost=6000 jobs=3500 idle=1500 outage=1000
+    INTERIM fold group=biology machine=gpu1 total=2500 due=2500
+    INTERIM sim group=physics machine=gpu1 total=1000 due=1000
+    GROUP biology total=2500 due=2500
+    GROUP physics total=1000 due=1000
+
+    OK 3
+    JOB fold group=biology machine=gpu1 rate=100 from=0 to=100 total=5400 due=2900
+    ITEM from=0 to=70 accelerators=2/4 down=10 crowded=0 credits=3000
+    ITEM from=70 to=100 accelerators=4/4 down=0 crowded=30 credits=2400
+
+`ADMIN_TOKENS` may list several `name:token` pairs, with commas between. The connection isn't encrypted, so use a tunnel across a network that you don't trust.
+
+## How a machine's cost is divided
+- A machine costs its rate for every second since it was registered.
+- For each second that it's up, a job pays the rate times its largest share of processors, memory or accelerators. If those shares come to more than the whole machine, it's *crowded*, and they're scaled down in proportion.
+- Each second that it's down is outage time, which no job pays for.
+- A job's total is rounded down to whole credits, once. The rest of the cost is idle time.
+
+## The protocol
+A request is one line of words. The reply is `OK n` and then n lines, or `ERR reason` (src/rejection.stet lists the reasons). You needn't wait for one reply before you send the next request.
+
+| Request | What it does |
+|-|-|
+| `AUTH token` | Has to come first |
+| `MACHINE time machine processors memory accelerators rate` | Registers a machine |
+| `START time job group machine processors memory accelerators` | Starts a job, whose name has never been used |
+| `RESIZE time job processors memory accelerators` | Changes a job's size |
+| `STOP time job` | Ends a job, and returns its bill |
+| `DOWN time machine`, `UP time machine` | Begins or ends an outage |
+| `PERIOD time` | Ends a period, and returns its statement |
+| `BILL job`, `STATEMENT time` | Returns a bill or a statement again |
+| `STATUS` | Returns the latest event's time, the number of events accepted, and the latest marker's time |
+| `RESUME` | Lets events through again after a refusal |
+
+A time is in seconds since 1970, and can't be earlier than the last event's or over a day ahead of the server's clock. Memory is in MiB, and a rate is in credits a second for the whole machine. A name has 1 to 64 ASCII letters, digits or `-_.:@+`.
+
+**A bill** has an `ITEM` for each size that the job kept, with its largest share, and the seconds that its machine was down or crowded. `total` is the job's whole charge, and `due` is the part that no interim charge has covered.
+
+**A statement** has each machine's totals since it was registered, an `INTERIM` charge for each running job, and a line for each group that owes something new. A group's `due` is the sum of its jobs' interim and final dues since the last marker, so debit either the groups' dues or the jobs', and not both.
+
+**After a refused event** or a malformed line, that connection's later events get `ERR halted` until it sends `RESUME`. So you can mend the event and send it again before time moves past it. `ERR unauthorized`, `unknown_command`, `line_too_long` and `unavailable` close the connection.
+
+**If the connection breaks,** or you get `ERR unavailable`, the unanswered events may or may not have been saved. They're saved in order, so ask `STATUS` how many have been accepted, and carry on from there.
+
+| Limit | |
+|-|-|
+| One machine | 100,000 processors, 10⁹ MiB, 10,000 accelerators, 10⁸ credits a second, 1,000 jobs at once |
+| One job | 10,000 resizes |
+| The server | 10,000 machines, 100,000 groups, 100,000 running jobs, lines of 1,024 bytes |
+
+At all of those limits at once, it took about 450 MB of memory, and 2 seconds for a marker.
+
+## What's proved, and what's tested
+Proved, of one machine:
+- Job charges, idle time and outage time add up to exactly the rate times its age, and none is negative. Idle time is the remainder, so this says that jobs never owe more than the time that it was up.
+- While it's down, no job's charge moves, and all of that time is outage.
+- While it's up, each job pays for exactly its largest share, scaled down if it's crowded, and never for more. A second's price is rounded up to 10⁻¹⁸ of a credit.
+- Starting, resizing or stopping a job changes nobody's charge so far.
+
+Proved, of the rest:
+- A period marker leaves every machine, with its jobs' running charges, exactly as it was. That a bill's total is read from those alone is only tested.
+- Each interim or final charge is the job's total so far, less what it was already charged.
+- An event that's refused because of what came before it, such as a second STOP or an earlier time, changes nothing.
+- A connection doesn't reach the data until its token is accepted.
+
+Checked before every save: time never goes back, no bill or statement changes, and what a machine counts for its ended jobs is the sum of their bills.
+
+The rest is only tested. Generated streams are compared, reply for reply, with a slow model in exact fractions, and are run again with more markers, with none, and with repeated events. That covers bills' items, groups' totals, and that each event reaches the right machine at the right time. Other tests cover parsing, clients that race, crashes, power failures and bad disks, and test/run.stet runs the built server at its limits.
+
+## The code
+In src/, **resources** weighs a job, **meters** prices an interval, and **machines** divides one machine's cost. **jobs** and **statements** make bills and charges from that, and **state** applies each event to the stored tables. **protocol** parses requests, **queries** words the replies, and **talk** handles a connection.
