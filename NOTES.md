@@ -22,6 +22,7 @@ SPEC.md is silent on these, so each has a working answer for the owner to confir
 - A job runs on one machine. It's refused if it alone is larger than the machine, but jobs may together ask for more than there is, which counts as crowding.
 - A job may start, resize or stop during an outage. A job of size zero is free.
 - A size that lasted no time gets no item. If two shares tie, the item names processors before memory, and memory before accelerators.
+- A second's price is rounded up to 10⁻¹⁸ of a credit. So a total that's less than 10⁻⁸ short of a whole credit may be billed as that credit.
 - An item's credits are the difference between two rounded totals, so it may include a fraction carried from the item before.
 - A machine's idle total includes its running jobs' fractions of a credit, so it can fall by a few credits from one statement to the next.
 - A statement lists machines and groups by name, and each machine's jobs in the order that they started.

@@ -1,77 +1,116 @@
-// A slow model of the charges, which goes a second at a time in exact fractions. It shares no code
-// with the server, and predicts every reply word for word.
+// A slow model of the charges, in exact fractions. It shares no code with the server, and predicts
+// every reply word for word.
+import ./fractions { Fraction }
 
-// Each machine has 4 processors, 6 MiB and 2 accelerators, so any share is a number of twelfths.
-// Three jobs run at most, so shares are divided by 36 at most, and any such number divides `one`.
-const one = 144_403_552_893_600
-
-pub table Host | rate: Int {
-  fast         | 7
-  slow         | 1
-}
-
+pub type Host = fast | slow
 pub type Slot = a | b | c
 pub type Team = biology | physics
 
 pub data Shape { processors: Int, memory: Int, accelerators: Int }
-  where 0 <= processors <= 4 and 0 <= memory <= 6 and 0 <= accelerators <= 2
+  where 0 <= processors <= 100_000 and 0 <= memory <= 1_000_000_000 and 0 <= accelerators <= 10_000
+
+pub data Hardware { size: Shape, rate: Int }
+  where size.processors > 0 and size.memory > 0 and 0 <= rate <= 100_000_000
+
+pub type Fleet = [Hardware; 2]  // One for each Host.
+
+// On these, shares often tie, fill the machine exactly, or come to exactly a credit.
+const small_size = Shape { processors: 4, memory: 6, accelerators: 2 }
+
+pub const small_fleet: Fleet = [
+  Hardware { size: small_size, rate: 7 },
+  Hardware { size: small_size, rate: 1 },
+]
+
+// The latest time that a long wait reaches. It leaves room for the short ones that follow.
+const horizon = 9_999_000_000
 
 pub type Pause = Int where 1 <= it <= 9
+pub type LongPause = Int where 10 <= it <= horizon
+pub type Headcount = Int where 2 <= it <= 8
 
 pub type Step =
   | wait(Pause)
+  | wait_long(LongPause)
   | start_or_resize(Slot, Team, Host, Shape)
+  | start_many(Headcount, Team, Host, Shape)  // These have no slot, and run until the end.
   | stop(Slot)
   | switch_power(Host)
   | marker
 
 pub data Exchange { request: Text, reply: Text }
 
-fn Shape.twelfths(self) -> Int { max(@processors * 3, max(@memory * 2, @accelerators * 6)) }
-
 fn Shape.words(self) -> Text { "{@processors} {@memory} {@accelerators}" }
 
-fn Shape.largest(self) -> Text {
-  if @processors * 3 == @twelfths() { return "processors={@processors}/4" }
-  if @memory * 2 == @twelfths() { "memory={@memory}/6" } else { "accelerators={@accelerators}/2" }
+// Turns any shape into one that fits the machine.
+fn Shape.within(self, machine: Shape) -> Shape {
+  Shape {
+    processors: @processors % (machine.processors + 1),
+    memory: @memory % (machine.memory + 1),
+    accelerators: @accelerators % (machine.accelerators + 1),
+  }
 }
 
-data Stretch { from: Int, shape: Shape, down: Int = 0, crowded: Int = 0, credits_before: Int = 0 }
+data Share { words: Text, fraction: Fraction }
+
+fn Shape.largest_share(self, machine: Shape) -> Share {
+  var largest = Share { words: "processors=0/{machine.processors}", fraction: Fraction(0) }
+  for (name, used, owned) in [
+    ("processors", @processors, machine.processors),
+    ("memory", @memory, machine.memory),
+    ("accelerators", @accelerators, machine.accelerators),
+  ] {
+    if used > 0 and Fraction(used, owned).exceeds(largest.fraction) {
+      largest = Share { words: "{name}={used}/{owned}", fraction: Fraction(used, owned) }
+    }
+  }
+
+  largest
+}
+
+data Stretch { from: Int, share: Share, down: Int = 0, crowded: Int = 0, credits_before: Int = 0 }
 
 data Job {
   name: Text,
-  slot: Slot,
+  slot: Slot?,
   team: Team,
   host: Host,
   started: Int,
   stretch: Stretch,
   items: List<Text> = [],
-  exact: i128 = 0,
+  exact: Fraction = Fraction(0),
+  at_rounded_prices: Fraction = Fraction(0),
   billed: Int = 0,
 }
 
-fn Job.credits(self) -> Int { Int(@exact / one) }
+// The exact charge, rounded down. Only if that's a hair short of a whole credit can it matter that
+// each second's price is rounded up.
+fn Job.credits(self) -> Int {
+  is_borderline = @exact.plus(Fraction(1, 100_000_000)).floor() > @exact.floor()
+  if is_borderline { @at_rounded_prices.floor() } else { @exact.floor() }
+}
 
 fn Job.end_stretch(edit self, now: Int) {
-  Stretch { from, shape, down, crowded, credits_before } = @stretch
+  Stretch { from, share, down, crowded, credits_before } = @stretch
   credits = @credits() - credits_before
   if now > from {
     @items.push(
-      "ITEM from={from} to={now} {shape.largest()} down={down} crowded={crowded} credits={credits}"
+      "ITEM from={from} to={now} {share.words} down={down} crowded={crowded} credits={credits}"
     )
   }
 }
 
-data Usage { is_down: Bool = false, billed: Int = 0, outage: Int = 0 }
+data Usage { since: Int = 0, is_down: Bool = false, billed: Int = 0, outage: Int = 0 }
 
 type Model {
+  fleet: Fleet,
   now: Int = 0,
   last_marker: Int = 0,
   job_count: Int = 0,
   jobs: List<Job> = [],
   hosts: [Usage; 2] = [Usage {}, Usage {}],
-  team_totals: [Int; 2] = [0, 0],
-  team_dues: [Int; 2] = [0, 0],
+  team_totals: [i128; 2] = [0, 0],
+  team_dues: [i128; 2] = [0, 0],
   exchanges: List<Exchange> = [],
 }
 
@@ -79,21 +118,40 @@ fn Model.say(edit self, request: Str, lines: List<Text> = []) {
   @exchanges.push(Exchange { request, reply: (["OK {lines.size}"] + lines).join("\n") })
 }
 
-fn Model.pass_second(edit self) {
-  @now += 1
+fn Model.register(edit self, host: Host) {
+  Hardware { size, rate } = @fleet[Int(host)]
+  @hosts[Int(host)] = Usage { since: @now }
+  @say("MACHINE {@now} {host.name} {size.words()} {rate}")
+}
+
+fn Model.pass(edit self, seconds: Int) {
+  @now += seconds
   for host in Host.all {
+    rate = @fleet[Int(host)].rate
     is_down = @hosts[Int(host)].is_down
-    if is_down { @hosts[Int(host)].outage += host.rate }
-    asked = @jobs.filter(job => job.host == host).sum(job => job.stretch.shape.twelfths())
+    if is_down { @hosts[Int(host)].outage += rate * seconds }
+
+    var asked = Fraction(0)
+    for job in @jobs {
+      if job.host == host { asked = asked.plus(job.stretch.share.fraction) }
+    }
+
     for edit job in @jobs {
       if job.host != host { continue }
       if is_down {
-        job.stretch.down += 1
+        job.stretch.down += seconds
         continue
       }
 
-      if asked > 12 { job.stretch.crowded += 1 }
-      job.exact += host.rate * job.stretch.shape.twelfths() * (one / max(asked, 12))
+      var price = job.stretch.share.fraction.times(Fraction(rate))
+      if asked.exceeds(Fraction(1)) {
+        job.stretch.crowded += seconds
+        price = price.over(asked)
+      }
+
+      rounded_price = price.round_up(1_000_000_000_000_000_000)
+      job.exact = job.exact.plus(price.times(Fraction(seconds)))
+      job.at_rounded_prices = job.at_rounded_prices.plus(rounded_price.times(Fraction(seconds)))
     }
   }
 }
@@ -109,25 +167,42 @@ fn Model.bill(edit self, at: Int) -> Text {
   "total={job.billed} due={due}"
 }
 
-fn Model.start_or_resize(edit self, slot: Slot, team: Team, host: Host, shape: Shape) {
-  if @jobs.find_where(job => job.slot == slot) is some(at) {
-    @jobs[at].end_stretch(@now)
-    @jobs[at].stretch = Stretch { from: @now, shape, credits_before: @jobs[at].credits() }
-    return @say("RESIZE {@now} {@jobs[at].name} {shape.words()}")
-  }
-
+fn Model.start(edit self, slot: Slot?, team: Team, host: Host, shape: Shape) {
+  machine = @fleet[Int(host)].size
+  size = shape.within(machine)
   @job_count += 1
   name = "j{@job_count}"
-  @jobs.push(Job { name, slot, team, host, started: @now, stretch: Stretch { from: @now, shape } })
-  @say("START {@now} {name} {team.name} {host.name} {shape.words()}")
+  request = "START {@now} {name} {team.name} {host.name} {size.words()}"
+  if @jobs.count(job => job.host == host) == 1_000 {
+    return @exchanges.push(Exchange { request, reply: "ERR too_many_jobs" })
+  }
+
+  stretch = Stretch { from: @now, share: size.largest_share(machine) }
+  @jobs.push(Job { name, slot, team, host, started: @now, stretch })
+  @say(request)
 }
 
-fn Model.stop(edit self, slot: Slot) {
-  at = @jobs.find_where(job => job.slot == slot) else return
+fn Model.resize(edit self, at: Int, shape: Shape) {
+  machine = @fleet[Int(@jobs[at].host)].size
+  size = shape.within(machine)
+  @jobs[at].end_stretch(@now)
+  @jobs[at].stretch = Stretch {
+    from: @now,
+    share: size.largest_share(machine),
+    credits_before: @jobs[at].credits(),
+  }
+
+  @say("RESIZE {@now} {@jobs[at].name} {size.words()}")
+}
+
+fn Model.find(self, slot: Slot) -> Size? { @jobs.find_where(job => job.slot == slot) }
+
+fn Model.stop(edit self, at: Int) {
   @jobs[at].end_stretch(@now)
   charge = @bill(at)
   job = @jobs.remove(at)
-  heading = "JOB {job.name} group={job.team.name} machine={job.host.name} rate={job.host.rate}"
+  rate = @fleet[Int(job.host)].rate
+  heading = "JOB {job.name} group={job.team.name} machine={job.host.name} rate={rate}"
     + " from={job.started} to={@now} {charge}"
   @say("STOP {@now} {job.name}", [heading] + job.items)
 }
@@ -146,8 +221,8 @@ fn Model.mark(edit self) {
       )
     }
 
-    Usage { billed, outage, .. } = @hosts[Int(host)]
-    cost = host.rate * @now
+    Usage { since, billed, outage, .. } = @hosts[Int(host)]
+    cost = @fleet[Int(host)].rate * (@now - since)
     lines.push(
       "MACHINE {host.name} cost={cost} jobs={billed} idle={cost - billed - outage} outage={outage}"
     )
@@ -165,15 +240,24 @@ fn Model.mark(edit self) {
   @say("PERIOD {@now}", lines)
 }
 
-// Returns a valid stream that takes these steps and then stops every job, with the right replies.
-pub fn exchanges(steps: [Step]) -> List<Exchange> {
-  var model = Model {}
-  for host in Host.all { model.say("MACHINE 0 {host.name} 4 6 2 {host.rate}") }
+// Returns a stream that takes these steps and then stops every job, with the right replies.
+pub fn exchanges(fleet: Fleet, steps: [Step]) -> List<Exchange> {
+  var model = Model { fleet }
+  model.register(:slow)
+  model.pass(3)
+  model.register(:fast)
   for step in steps {
     match step {
-      :wait(seconds) => for _ in 0..seconds { model.pass_second() }
-      :start_or_resize(slot, team, host, shape) => model.start_or_resize(slot, team, host, shape)
-      :stop(slot) => model.stop(slot)
+      :wait(seconds) => model.pass(seconds)
+      :wait_long(seconds) => if model.now + seconds <= horizon { model.pass(seconds) }
+      :start_or_resize(slot, team, host, shape) => match model.find(slot) {
+        some(at) => model.resize(at, shape)
+        none => model.start(slot, team, host, shape)
+      }
+      :start_many(count, team, host, shape) => for _ in 0..count {
+        model.start(none, team, host, shape)
+      }
+      :stop(slot) => if model.find(slot) is some(at) { model.stop(at) }
       :switch_power(host) => {
         is_down = not model.hosts[Int(host)].is_down
         model.hosts[Int(host)].is_down = is_down
@@ -183,8 +267,8 @@ pub fn exchanges(steps: [Step]) -> List<Exchange> {
     }
   }
 
-  model.pass_second()
-  for slot in Slot.all { model.stop(slot) }
+  model.pass(1)
+  while not model.jobs.is_empty() { model.stop(model.jobs.size / 2) }
   model.mark()
   model.exchanges
 }

@@ -157,3 +157,9 @@ test "a refused request is told why, and changes nothing" {
     expect state.running.all().to_list() == before.running.all().to_list()
   }
 }
+
+test "a charge that's a hair short of a whole credit may reach it, as prices are rounded up" {
+  // The exact charge is 1,333,333,248 less 1/999,999,937.
+  var state = state_after(["MACHINE 0 m 1 999999937 0 1", "START 0 a g m 0 666666625 0"])
+  expect send(edit state, "STOP 1999999871 a").contains(" total=1333333248 ")
+}

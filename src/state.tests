@@ -1,17 +1,46 @@
 import ./helpers { send, state_after }
-import ./model { Step, exchanges }
+import ./model { Fleet, Hardware, Shape, Step, exchanges, small_fleet }
 
 // ## Whole streams, generated from the model's steps
 
-test "every reply is what the model predicts" (steps: List<Step>) {
+fn expect_predicted_replies(fleet: Fleet, steps: [Step]) {
   var state = State.new()
-  for exchange in exchanges(steps) { expect send(edit state, exchange.request) == exchange.reply }
+  for exchange in exchanges(fleet, steps) {
+    expect send(edit state, exchange.request) == exchange.reply
+  }
+}
+
+test "every reply is what the model predicts, on small machines" (steps: List<Step>) {
+  expect_predicted_replies(small_fleet, steps)
+}
+
+test "every reply is what the model predicts, on any machines" (fleet: Fleet, steps: List<Step>) {
+  expect_predicted_replies(fleet, steps)
+}
+
+// These sizes are primes near the limits, so hardly any price is exact. One has no accelerators.
+const awkward_fleet: Fleet = [
+  Hardware {
+    size: Shape { processors: 99_991, memory: 999_999_937, accelerators: 9_973 },
+    rate: 100_000_000,
+  },
+  Hardware { size: Shape { processors: 99_989, memory: 999_999_929, accelerators: 0 }, rate: 1 },
+]
+
+test "every reply is what the model predicts, where prices are rounded" (steps: List<Step>) {
+  expect_predicted_replies(awkward_fleet, steps)
+}
+
+test "every reply is what the model predicts, on a machine that can't take another job" {
+  shape = Shape { processors: 100, memory: 7, accelerators: 1 }
+  crowd = List.filled(126, Step.start_many(8, :physics, :fast, shape))
+  expect_predicted_replies(awkward_fleet, crowd + [:wait_long(1_000_000), :marker])
 }
 
 // Returns each job's bill without its `due`, which is all that markers may change.
-fn bills(steps: [Step]) -> List<Text> {
+fn bills(fleet: Fleet, steps: [Step]) -> List<Text> {
   var state = State.new(), found = List<Text>()
-  for exchange in exchanges(steps) {
+  for exchange in exchanges(fleet, steps) {
     reply = send(edit state, exchange.request)
     if exchange.request.starts_with("STOP") {
       found.push(reply.words().filter(word => not word.starts_with("due=")).join(" "))
@@ -22,24 +51,26 @@ fn bills(steps: [Step]) -> List<Text> {
 }
 
 test "bills are the same with no markers, and with one every second" (steps: List<Step>) {
+  fleet = each(small_fleet, awkward_fleet)
   var dense = List<Step>()
   for step in steps {
     if step is :wait(seconds) {
       for _ in 0..seconds { dense.extend([:wait(1), :marker]) }
     } else {
-      dense.push(step)
+      dense.extend([step, :marker])
     }
   }
 
-  expect bills(dense) == bills(steps.filter(step => step is not :marker))
+  expect bills(fleet, dense) == bills(fleet, steps.filter(step => step is not :marker))
 }
 
 test "sending events again adds nothing" (steps: List<Step>, break_at: u8, resend: u8) {
-  stream = exchanges(steps)
+  stream = exchanges(small_fleet, steps)
   end = break_at % stream.size
   var state = State.new()
   for exchange in stream[..end] { _ = send(edit state, exchange.request) }
-  for exchange in stream[..end].last_items(resend) { _ = send(edit state, exchange.request) }
+  accepted = stream[..end].filter(exchange => exchange.reply.starts_with("OK"))
+  for exchange in accepted.last_items(resend) { _ = send(edit state, exchange.request) }
   for exchange in stream[end..] { expect send(edit state, exchange.request) == exchange.reply }
 }
 
