@@ -16,11 +16,11 @@ pub type Machine {
   pub readonly since: Time,
   pub readonly now: Time,
   pub readonly is_down: Bool = false,
-  down_seconds: Seconds = 0,
+  pub readonly down_seconds: Seconds = 0,
   // When it was up, and its jobs' shares came to more than all of it.
-  crowded_seconds: Seconds = 0,
+  pub readonly crowded_seconds: Seconds = 0,
   pub readonly settled: Credits = 0,  // The total charges of the jobs that have ended.
-  meters: List<Meter> = [],
+  pub readonly meters: List<Meter> = [],
 }
   claim @meters.size <= max_jobs
   claim @down_seconds + @crowded_seconds <= @now - @since
@@ -39,6 +39,7 @@ pub fn Machine.new(capacity: Capacity, rate: Rate, since: Time) -> Machine {
 
 // Charges each job for the interval up to `time`, in which nothing on the machine changed.
 pub fn Machine.advance(edit self, time: Time) {
+  claim never panics
   claim succeeds == (time >= old @now)
   claim @capacity == old @capacity and @rate == old @rate and @since == old @since
   claim if succeeds {
@@ -55,6 +56,10 @@ pub fn Machine.advance(edit self, time: Time) {
     @down_seconds == old @down_seconds
       and is_charged(old @meters, @meters, @rate, full_weight(@capacity), time - old @now)
   }
+
+  spec is_crowded =
+    not old @is_down and (old @meters).sum(meter => meter.weight) > full_weight(old @capacity)
+  claim @crowded_seconds == old @crowded_seconds + if is_crowded { @now - old @now } else { 0 }
 
   // However crowded it is, a job never pays for more than its own share.
   claim every i, meter in @meters {
@@ -154,14 +159,24 @@ pub fn Machine.stop(edit self, job: Name) {
 // between two readings that applies to the job.
 pub data Reading { time: Time, credits: Credits, down_seconds: Seconds, crowded_seconds: Seconds }
 
-pub fn Machine.reading(self, job: Name) -> Reading { @read_meter(@meters[@position_of(job)]) }
+pub fn Machine.reading(self, job: Name) -> Reading {
+  claim any meter in @meters { meter.job == job and result == @read_meter(meter) }
+
+  @read_meter(@meters[@position_of(job)])
+}
 
 // Returns the running jobs in the order that they started.
 pub fn Machine.readings(self) -> List<(Name, Reading)> {
+  claim result.size == @meters.size
+  claim every i, meter in @meters { result[i] == (meter.job, @read_meter(meter)) }
+
   @meters.map(meter => (meter.job, @read_meter(meter)))
 }
 
 fn Machine.read_meter(self, meter: Meter) -> Reading {
+  claim result.time == @now and result.credits == meter.parts / parts_per_credit
+  claim result.down_seconds == @down_seconds and result.crowded_seconds == @crowded_seconds
+
   Reading {
     time: @now,
     credits: meter.credits(),

@@ -56,7 +56,10 @@ pub spec fn is_charged(
 // Charges the jobs on a machine whose full weight is `whole`, for an interval in which it was up.
 pub fn charge(edit meters: List<Meter>, rate: Rate, whole: Weight, seconds: Seconds) {
   proved require whole > 0
+  proved require meters.sum(meter => meter.parts) + rate * parts_per_credit * seconds
+    < (max_rate * max_time + 1) * parts_per_credit
 
+  claim never panics
   claim is_charged(old meters, meters, rate, whole, seconds)
   claim every i, meter in meters {
     (meter.parts - old meters[i].parts) * whole

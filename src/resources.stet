@@ -32,6 +32,8 @@ pub fn Resources.amount(self, resource: Resource) -> Int {
 }
 
 pub fn Resources.fits(self, capacity: Capacity) -> Bool {
+  claim result == every resource: Resource { @amount(resource) <= capacity.amount(resource) }
+
   @processors <= capacity.processors
     and @memory <= capacity.memory
     and @accelerators <= capacity.accelerators
