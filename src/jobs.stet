@@ -2,8 +2,9 @@
 import bytes { Bytes }
 import json { Json }
 import ./machines { Machine, Reading }
+import ./meters { Meter }
 import ./rejection { Rejection }
-import ./resources { Capacity, Resources }
+import ./resources { Capacity, Resources, largest_share }
 import ./statements { Charge }
 import ./units { Credits, Name, Rate, Seconds, Time }
 
@@ -34,10 +35,10 @@ pub type RunningJob {
   pub readonly group: Name,
   pub readonly machine: Name,
   started: Time,
-  size: Resources,
-  item_start: Reading,
-  resizes: Size = 0,
-  billed: Credits = 0,  // The sum of its interim charges.
+  pub readonly size: Resources,
+  pub readonly item_start: Reading,
+  pub readonly resizes: Size = 0,
+  pub readonly billed: Credits = 0,  // The sum of its interim charges.
 }
 
 pub RunningJob is Json, Bytes
@@ -45,6 +46,18 @@ pub RunningJob is Json, Bytes
 pub fn RunningJob.new(group: Name, machine: Name, size: Resources, reading: Reading) -> RunningJob {
   RunningJob { group, machine, started: reading.time, size, item_start: reading }
 }
+
+// Whether the meter weighs the job's present size, and isn't behind anything that was read from it.
+pub spec fn RunningJob.matches(self, machine: Machine, meter: Meter) -> Bool {
+  @size.fits(machine.capacity)
+    and meter.weight == largest_share(@size, machine.capacity).weight
+    and @item_start.credits <= meter.credits()
+    and @item_start.time <= machine.now
+    and @item_start.down_seconds <= machine.down_seconds
+    and @item_start.crowded_seconds <= machine.crowded_seconds
+}
+
+pub spec fn RunningJob.unbilled(self) -> RunningJob { RunningJob { ..self, billed: 0 } }
 
 // Ends the current item at this reading, and begins the next. An item that took no time is dropped.
 pub fn RunningJob.end_item(edit self, reading: Reading) -> Item? {

@@ -57,6 +57,15 @@ pub fn Machine.advance(edit self, time: Time) {
       and is_charged(old @meters, @meters, @rate, full_weight(@capacity), time - old @now)
   }
 
+  // The same jobs run, and no charge falls.
+  claim @has_distinct_jobs() == (old self).has_distinct_jobs()
+  claim every job: Name {
+    match ((old self).meter(job), @meter(job)) {
+      (some(was), some(meter)) => meter.weight == was.weight and meter.parts >= was.parts
+      (was, meter) => was is none and meter is none
+    }
+  }
+
   spec is_crowded =
     not old @is_down and (old @meters).sum(meter => meter.weight) > full_weight(old @capacity)
   claim @crowded_seconds == old @crowded_seconds + if is_crowded { @now - old @now } else { 0 }
@@ -100,6 +109,27 @@ pub fn Machine.come_up(edit self) {
 
 // ## Jobs
 
+pub spec fn Machine.meter(self, job: Name) -> Meter? {
+  opaque
+
+  claim if result is some(meter) { meter.job == job }
+
+  @meters.first_where(meter => meter.job == job)
+}
+
+pub spec fn Machine.has_distinct_jobs(self) -> Bool {
+  opaque
+  every i in 0..@meters.size {
+    every j in 0..i { @meters[i].job != @meters[j].job }
+  }
+}
+
+// Whether every other job's meter is as it was, and no job has gained a second one.
+pub spec fn Machine.differs_only_in(self, before: Machine, job: Name) -> Bool {
+  (@has_distinct_jobs() or not before.has_distinct_jobs())
+    and every other: Name { other == job or @meter(other) == before.meter(other) }
+}
+
 fn Machine.weigh(self, size: Resources) -> Weight {
   if not size.fits(@capacity) { fail Rejection.job_too_large }
   largest_share(size, @capacity).weight
@@ -115,6 +145,11 @@ pub fn Machine.start(edit self, job: Name, size: Resources) {
   claim if succeeds {
     @meters
       == old @meters + [Meter { job, weight: largest_share(size, @capacity).weight, parts: 0 }]
+  }
+
+  claim if succeeds and (old self).meter(job) is none {
+    @meter(job) == Meter { job, weight: largest_share(size, @capacity).weight }
+      and @differs_only_in(old self, job)
   }
 
   weight = @weigh(size)
@@ -137,6 +172,12 @@ pub fn Machine.resize(edit self, job: Name, size: Resources) {
       }
   }
 
+  claim if succeeds {
+    (old self).meter(job) is some(was)
+      and @meter(job) == Meter { ..was, weight: largest_share(size, @capacity).weight }
+      and @differs_only_in(old self, job)
+  }
+
   weight = @weigh(size)
   at = @position_of(job)
   @meters[at].weight = weight
@@ -147,6 +188,9 @@ pub fn Machine.stop(edit self, job: Name) {
   claim identical(self, Machine { ..old self, meters: @meters, settled: @settled })
   claim @settled == old @settled + (old self).reading(job).credits
   claim @meters == (old @meters).without((old self).position_of(job))
+  claim if (old self).has_distinct_jobs() {
+    @meter(job) is none and @differs_only_in(old self, job)
+  }
 
   at = @position_of(job)
   @settled += @meters[at].credits()
@@ -160,7 +204,7 @@ pub fn Machine.stop(edit self, job: Name) {
 pub data Reading { time: Time, credits: Credits, down_seconds: Seconds, crowded_seconds: Seconds }
 
 pub fn Machine.reading(self, job: Name) -> Reading {
-  claim any meter in @meters { meter.job == job and result == @read_meter(meter) }
+  claim @meter(job) is some(meter) and result == @read_meter(meter)
 
   @read_meter(@meters[@position_of(job)])
 }

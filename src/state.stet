@@ -1,4 +1,6 @@
 // The stored data, and what each event does to it.
+part consistency
+
 import server/saved_state
 import server/store
 import ./events { Event }
@@ -13,6 +15,8 @@ const max_machines = 10_000
 const max_groups = 100_000
 const max_running_jobs = 100_000
 
+pub type Statements = store.Table<(Int, Int), Line, store.OnDisk>
+
 pub type State {
   pub readonly now: Time = 0,  // The time of the latest event.
   pub readonly last_marker: Time = 0,
@@ -25,7 +29,7 @@ pub type State {
   // and a statement line's is its marker's time and its position.
   pub readonly bills: store.Table<Name, Bill, store.OnDisk> = store.Table(),
   pub readonly items: store.Table<(Name, Int), Item, store.OnDisk> = store.Table(),
-  pub readonly statements: store.Table<(Int, Int), Line, store.OnDisk> = store.Table(),
+  pub readonly statements: Statements = store.Table(),
 }
 
 pub State is store.Tables
@@ -53,6 +57,11 @@ pub State is saved_state.Stored {
       total: machine => machine.settled,
     )
     tx.guard_rule("a machine counts just what its ended jobs were billed", bills_add_up)
+
+    // This isn't checked as the server runs. It's proved of every change, even one added later.
+    if not tx.skips_proof {
+      proved require if before.is_consistent() { after.is_consistent() }
+    }
   }
 }
 
@@ -60,6 +69,8 @@ pub State is saved_state.Stored {
 pub data Progress { accepted: Size, refusal: Rejection? }
 
 pub fn State.apply_until_refused(edit self, events: [Event], clock: Moment) -> Progress {
+  claim if (old self).is_consistent() { @is_consistent() }
+
   for accepted, event in events {
     {
       event.check_has_happened(clock)
@@ -75,6 +86,9 @@ pub fn State.apply_until_refused(edit self, events: [Event], clock: Moment) -> P
 pub fn State.apply(edit self, event: Event) {
   // **Refusals.** The events before a refused one are saved, so it mustn't leave anything behind.
   claim if fails { identical(self, old self) }
+
+  claim if (old self).tables_agree() { @tables_agree() }
+  claim if (old self).nothing_is_ahead() { @nothing_is_ahead() }
 
   // **Markers.** A job's total comes from its machine alone, which a marker only reads.
   claim if event.action is :period { identical(@machines, old @machines) }
@@ -99,6 +113,9 @@ pub fn State.apply(edit self, event: Event) {
 // ## Machines
 
 fn State.add_machine(edit self, name: Name, take machine: Machine) {
+  proved require machine.meters.is_empty()
+  claim if (old self).tables_agree() { @tables_agree() }
+
   if @machines.has(name) { fail Rejection.machine_exists }
   if @machines.size() >= max_machines { fail Rejection.too_many_machines }
   @machines.insert(name, machine)
@@ -138,6 +155,8 @@ fn State.start(
   machine_name: Name,
   size: Resources,
 ) {
+  claim if (old self).tables_agree() { @tables_agree() }
+
   if @running.has(name) { fail Rejection.job_running }
   if @bills.has(name) { fail Rejection.job_ended }
   if @running.size() >= max_running_jobs { fail Rejection.too_many_jobs }
@@ -152,6 +171,8 @@ fn State.start(
 }
 
 fn State.resize(edit self, time: Time, name: Name, size: Resources) {
+  claim if (old self).tables_agree() { @tables_agree() }
+
   var job = @running_job(name)
   var machine = @machine_at(job.machine, time)
   machine.resize(name, size)
@@ -163,6 +184,8 @@ fn State.resize(edit self, time: Time, name: Name, size: Resources) {
 }
 
 fn State.stop(edit self, time: Time, name: Name) {
+  claim if (old self).tables_agree() { @tables_agree() }
+
   var job = @running_job(name)
   var machine = @machine_at(job.machine, time)
   reading = machine.reading(name)
@@ -188,24 +211,72 @@ fn State.end_period(edit self, time: Time) {
   if time == @last_marker { fail Rejection.empty_period }
 
   var lines: List<Line> = [:period(@last_marker, time)]
+  @report_machines(edit lines, time)
+  report_groups(edit @groups, edit lines)
+  save_statement(edit @statements, time, lines)
+  @last_marker = time
+}
+
+// Adds a line for each machine, and an interim charge for each of its jobs.
+fn State.report_machines(edit self, edit lines: List<Line>, time: Time) {
+  claim @differs_only_in_charges(old self)
+
   for machine_name in @machines.all().keys() {
+    invariant @differs_only_in_charges(old self)
+
     machine = @machine_at(machine_name, time) catch _ { panic("no machine is ahead of the stream") }
     lines.push(:machine(machine_name, machine.totals()))
-    for (name, reading) in machine.readings() {
-      var job = @running.get(name) else panic("each job on a machine is running")
-      charge = job.charge(reading)
-      lines.push(:interim(name, job.group, machine_name, charge))
-      @charge_group(job.group, charge)
-      @running.put(name, job)
-    }
+    @charge_jobs_on(machine_name, machine, edit lines)
   }
+}
 
-  for (group, account) in @groups.all().to_list() {
+fn State.charge_jobs_on(edit self, machine_name: Name, machine: Machine, edit lines: List<Line>) {
+  claim @differs_only_in_charges(old self)
+
+  for (name, reading) in machine.readings() {
+    invariant @differs_only_in_charges(old self)
+
+    var job = @running.get(name) else panic("each job on a machine is running")
+    charge = job.charge(reading)
+    lines.push(:interim(name, job.group, machine_name, charge))
+    @charge_group(job.group, charge)
+    @running.put(name, job)
+  }
+}
+
+// Adds a line for each group that owes something new, which then stops being new.
+fn report_groups(edit groups: store.Table<Name, Account>, edit lines: List<Line>) {
+  claim has_same_keys(groups, old groups)
+
+  for (group, account) in groups.all().to_list() {
+    invariant has_same_keys(groups, old groups)
+
     if account.due == 0 { continue }
     lines.push(:group(group, account))
-    @groups.put(group, Account { total: account.total, due: 0 })
+    groups.put(group, Account { total: account.total, due: 0 })
+  }
+}
+
+fn save_statement(edit statements: Statements, time: Time, take lines: List<Line>) {
+  claim every key: (Int, Int) {
+    statements.row(key)
+      == if key.0 == time and 0 <= key.1 < (old lines).size {
+        some((old lines)[key.1])
+      } else {
+        (old statements).row(key)
+      }
   }
 
-  for position, line in take lines { @statements.insert((time, position), line) }
-  @last_marker = time
+  for position, line in take lines {
+    invariant every key: (Int, Int) {
+      statements.row(key)
+        == if key.0 == time and 0 <= key.1 < position {
+          some((old lines)[key.1])
+        } else {
+          (old statements).row(key)
+        }
+    }
+
+    statements.insert((time, position), line)
+  }
 }

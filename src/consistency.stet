@@ -1,0 +1,69 @@
+// How the tables agree with each other. It's true of a new server, and every event keeps it true.
+// Only proofs use it.
+part of state
+
+spec fn State.is_consistent(self) -> Bool { @nothing_is_ahead() and @tables_agree() }
+
+pub proof fn new_state_is_consistent() { claim State.new().is_consistent() }
+
+spec fn State.nothing_is_ahead(self) -> Bool {
+  @last_marker <= @now
+    and (every name: Name {
+      if @machines.row(name) is some(machine) { machine.now <= @now }
+    })
+    and every key: (Int, Int) {
+      if @statements.row(key) is not none { key.0 <= @last_marker }
+    }
+}
+
+spec fn State.tables_agree(self) -> Bool {
+  @meters_have_jobs() and @jobs_have_meters() and @items_have_jobs()
+}
+
+// Each meter on a machine is that of a different job, which runs there.
+spec fn State.meters_have_jobs(self) -> Bool {
+  every machine_name: Name {
+    if @machines.row(machine_name) is some(machine) {
+      machine.has_distinct_jobs() and every name: Name {
+        if machine.meter(name) is not none { @running.row(name)?.machine == machine_name }
+      }
+    }
+  }
+}
+
+// Each running job has a meter and an account, and no bill yet.
+spec fn State.jobs_have_meters(self) -> Bool {
+  every name: Name {
+    if @running.row(name) is some(job) {
+      @machines.row(job.machine) is some(machine)
+        and machine.meter(name) is some(meter)
+        and job.matches(machine, meter)
+        and @groups.row(job.group) is not none
+        and @bills.row(name) is none
+    }
+  }
+}
+
+// Each item is an ended job's, or began before a running job's current item.
+spec fn State.items_have_jobs(self) -> Bool {
+  every key: (Name, Int) {
+    if @items.row(key) is not none {
+      @bills.row(key.0) is not none
+        or (@running.row(key.0) is some(job) and key.1 < job.item_start.time)
+    }
+  }
+}
+
+// Whether all that has changed is how much the running jobs and their groups have been charged.
+spec fn State.differs_only_in_charges(self, before: State) -> Bool {
+  identical(self, State { ..before, running: @running, groups: @groups })
+    and @running.size() == before.running.size()
+    and (every name: Name {
+      @running.row(name)?.unbilled() == before.running.row(name)?.unbilled()
+    })
+    and has_same_keys(@groups, before.groups)
+}
+
+spec fn has_same_keys(a: store.Table<Name, Account>, b: store.Table<Name, Account>) -> Bool {
+  a.size() == b.size() and every name: Name { (a.row(name) is none) == (b.row(name) is none) }
+}
