@@ -77,6 +77,8 @@ pub fn RunningJob.end_item(edit self, reading: Reading) -> Item? {
 
 // Returns the item for the old size.
 pub fn RunningJob.resize(edit self, size: Resources, reading: Reading) -> Item? {
+  claim if succeeds { @size == size and @resizes == old @resizes + 1 }
+
   if @resizes >= max_resizes { fail Rejection.too_many_resizes }
   item = @end_item(reading)
   @size = size

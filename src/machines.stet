@@ -32,6 +32,9 @@ pub type Machine {
 pub Machine is Json, Bytes
 
 pub fn Machine.new(capacity: Capacity, rate: Rate, since: Time) -> Machine {
+  claim result.capacity == capacity and result.rate == rate and not result.is_down
+  claim result.since == since and result.now == since and result.meters.is_empty()
+
   Machine { capacity, rate, since, now: since }
 }
 
@@ -109,27 +112,6 @@ pub fn Machine.come_up(edit self) {
 
 // ## Jobs
 
-pub spec fn Machine.meter(self, job: Name) -> Meter? {
-  opaque
-
-  claim if result is some(meter) { meter.job == job }
-
-  @meters.first_where(meter => meter.job == job)
-}
-
-pub spec fn Machine.has_distinct_jobs(self) -> Bool {
-  opaque
-  every i in 0..@meters.size {
-    every j in 0..i { @meters[i].job != @meters[j].job }
-  }
-}
-
-// Whether every other job's meter is as it was, and no job has gained a second one.
-pub spec fn Machine.differs_only_in(self, before: Machine, job: Name) -> Bool {
-  (@has_distinct_jobs() or not before.has_distinct_jobs())
-    and every other: Name { other == job or @meter(other) == before.meter(other) }
-}
-
 fn Machine.weigh(self, size: Resources) -> Weight {
   if not size.fits(@capacity) { fail Rejection.job_too_large }
   largest_share(size, @capacity).weight
@@ -147,10 +129,7 @@ pub fn Machine.start(edit self, job: Name, size: Resources) {
       == old @meters + [Meter { job, weight: largest_share(size, @capacity).weight, parts: 0 }]
   }
 
-  claim if succeeds and (old self).meter(job) is none {
-    @meter(job) == Meter { job, weight: largest_share(size, @capacity).weight }
-      and @differs_only_in(old self, job)
-  }
+  claim if succeeds and (old self).meter(job) is none { @has_started(old self, job, size) }
 
   weight = @weigh(size)
   if @meters.size >= max_jobs { fail Rejection.too_many_jobs }
@@ -172,11 +151,7 @@ pub fn Machine.resize(edit self, job: Name, size: Resources) {
       }
   }
 
-  claim if succeeds {
-    (old self).meter(job) is some(was)
-      and @meter(job) == Meter { ..was, weight: largest_share(size, @capacity).weight }
-      and @differs_only_in(old self, job)
-  }
+  claim if succeeds { @has_resized(old self, job, size) }
 
   weight = @weigh(size)
   at = @position_of(job)
@@ -188,9 +163,7 @@ pub fn Machine.stop(edit self, job: Name) {
   claim identical(self, Machine { ..old self, meters: @meters, settled: @settled })
   claim @settled == old @settled + (old self).reading(job).credits
   claim @meters == (old @meters).without((old self).position_of(job))
-  claim if (old self).has_distinct_jobs() {
-    @meter(job) is none and @differs_only_in(old self, job)
-  }
+  claim if (old self).has_distinct_jobs() { @has_stopped(old self, job) }
 
   at = @position_of(job)
   @settled += @meters[at].credits()
@@ -255,4 +228,71 @@ pub fn Machine.totals(self) -> Totals {
   outage = @rate * @down_seconds
   jobs = @settled + @meters.sum(meter => meter.credits())
   Totals { cost, jobs, idle: cost - outage - jobs, outage }
+}
+
+// ## Terms for claims
+
+// The machine after `advance`, which a claim can't call. Code mustn't use this, or a slip in it
+// would be in the claims too.
+pub fn Machine.at(take self, time: Time) -> Machine {
+  @advance(time)
+  self
+}
+
+pub spec fn Machine.meter(self, job: Name) -> Meter? {
+  opaque
+
+  claim if result is some(meter) { meter.job == job }
+
+  @meters.first_where(meter => meter.job == job)
+}
+
+pub spec fn Machine.has_distinct_jobs(self) -> Bool {
+  opaque
+  every i in 0..@meters.size {
+    every j in 0..i { @meters[i].job != @meters[j].job }
+  }
+}
+
+// Whether every other job's meter is as it was, and no job has gained a second one.
+pub spec fn Machine.differs_only_in(self, before: Machine, job: Name) -> Bool {
+  (@has_distinct_jobs() or not before.has_distinct_jobs())
+    and every other: Name { other == job or @meter(other) == before.meter(other) }
+}
+
+spec fn Machine.has_same_history(self, before: Machine) -> Bool {
+  (@capacity, @rate, @since, @now) == (before.capacity, before.rate, before.since, before.now)
+    and (@down_seconds, @crowded_seconds) == (before.down_seconds, before.crowded_seconds)
+}
+
+pub spec fn Machine.has_switched(self, before: Machine) -> Bool {
+  @has_same_history(before)
+    and @is_down != before.is_down
+    and (@settled, @meters) == (before.settled, before.meters)
+}
+
+pub spec fn Machine.has_started(self, before: Machine, job: Name, size: Resources) -> Bool {
+  @has_same_history(before)
+    and (@is_down, @settled) == (before.is_down, before.settled)
+    and size.fits(@capacity)
+    and @meter(job) == Meter { job, weight: largest_share(size, @capacity).weight, parts: 0 }
+    and @differs_only_in(before, job)
+}
+
+pub spec fn Machine.has_resized(self, before: Machine, job: Name, size: Resources) -> Bool {
+  @has_same_history(before)
+    and (@is_down, @settled) == (before.is_down, before.settled)
+    and size.fits(@capacity)
+    and before.meter(job) is some(was)
+    and @meter(job) == Meter { ..was, weight: largest_share(size, @capacity).weight }
+    and @differs_only_in(before, job)
+}
+
+pub spec fn Machine.has_stopped(self, before: Machine, job: Name) -> Bool {
+  @has_same_history(before)
+    and @is_down == before.is_down
+    and before.meter(job) is some(was)
+    and @settled == before.settled + was.credits()
+    and @meter(job) is none
+    and @differs_only_in(before, job)
 }

@@ -1,9 +1,9 @@
 // The stored data, and what each event does to it.
-part consistency
+part consistency, event_rules
 
 import server/saved_state
 import server/store
-import ./events { Event }
+import ./events { Action, Event }
 import ./jobs { Bill, Item, RunningJob }
 import ./machines { Machine }
 import ./rejection { Rejection }
@@ -84,6 +84,18 @@ pub fn State.apply_until_refused(edit self, events: [Event], clock: Moment) -> P
 }
 
 pub fn State.apply(edit self, event: Event) {
+  // **Acceptance.** Every valid event is accepted, and no other.
+  claim if (old self).is_consistent() { succeeds == (old self).is_acceptable(event) }
+  claim if succeeds { @now == event.time and @event_count == old @event_count + 1 }
+
+  // **The right machine,** and no other, is brought up to the event's time and then changed.
+  claim if succeeds and (old self).is_consistent() and event.action is not :period {
+    (old self).machine_of(event.action) is some(name)
+      and @machines.differs_only_at(old @machines, name)
+      and @machines.row(name) is some(machine)
+      and takes_effect(event, (old @machines).row(name), machine)
+  }
+
   // **Refusals.** The events before a refused one are saved, so it mustn't leave anything behind.
   claim if fails { identical(self, old self) }
 

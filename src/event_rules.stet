@@ -1,0 +1,50 @@
+// When an event has to be accepted, and what it then does to the machines. Only proofs use this.
+part of state
+
+// The limits are README.md's, written out again so that a slip in a constant is noticed.
+spec fn State.is_acceptable(self, event: Event) -> Bool {
+  event.time >= @now and match event.action {
+    :add_machine(name, _, _) => @machines.row(name) is none and @machines.size() < 10_000
+    :start(job, group, machine_name, size) => @running.row(job) is none
+      and @bills.row(job) is none
+      and @running.size() < 100_000
+      and (@groups.row(group) is not none or @groups.size() < 100_000)
+      and @machines.row(machine_name) is some(machine)
+      and size.fits(machine.capacity)
+      and machine.meters.size < 1_000
+    :resize(name, size) => @running.row(name) is some(job)
+      and job.resizes < 10_000
+      and @machines.row(job.machine) is some(machine)
+      and size.fits(machine.capacity)
+    :stop(job) => @running.row(job) is not none
+    :down(name) => @machines.row(name)?.is_down == false
+    :up(name) => @machines.row(name)?.is_down == true
+    :period => event.time > @last_marker
+  }
+}
+
+// The machine that an action is about.
+spec fn State.machine_of(self, action: Action) -> Name? {
+  match action {
+    :add_machine(name, _, _) | :start(_, _, name, _) | :down(name) | :up(name) => name
+    :resize(job, _) | :stop(job) => @running.row(job)?.machine
+    :period => none
+  }
+}
+
+// Whether a machine that was `before` is `after` once the event has happened. It's first charged up
+// to the event's time as it was, and only then changed.
+spec fn takes_effect(event: Event, before: Machine?, after: Machine) -> Bool {
+  if event.action is :add_machine(_, capacity, rate) {
+    return before is none and after == Machine(capacity, rate, event.time)
+  }
+
+  before is some(stored) and stored.at(event.time) returns was and match event.action {
+    :start(job, _, _, size) => after.has_started(was, job, size)
+    :resize(job, size) => after.has_resized(was, job, size)
+    :stop(job) => after.has_stopped(was, job)
+    :down(_) => after.has_switched(was) and after.is_down
+    :up(_) => after.has_switched(was) and not after.is_down
+    :add_machine(_, _, _) | :period => false
+  }
+}
