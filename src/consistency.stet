@@ -2,7 +2,9 @@
 // Only proofs use it.
 part of state
 
-spec fn State.is_consistent(self) -> Bool { @nothing_is_ahead() and @tables_agree() }
+spec fn State.is_consistent(self) -> Bool {
+  @nothing_is_ahead() and @tables_agree() and @items_add_up()
+}
 
 pub proof fn new_state_is_consistent() { claim State.new().is_consistent() }
 

@@ -1,4 +1,4 @@
-// When an event has to be accepted, and what it then does to the machines. Only proofs use this.
+// When an event has to be accepted, and what it then does. Only proofs use this.
 part of state
 
 // The limits are README.md's, written out again so that a slip in a constant is noticed.
@@ -47,4 +47,26 @@ spec fn takes_effect(event: Event, before: Machine?, after: Machine) -> Bool {
     :up(_) => after.has_switched(was) and not after.is_down
     :add_machine(_, _, _) | :period => false
   }
+}
+
+// Whether a job that started is kept as it was described, and one that stopped is billed what its
+// meter read at that time.
+spec fn State.has_recorded(self, before: State, event: Event) -> Bool {
+  match event.action {
+    :start(name, group, machine, size) => @running.row(name) is some(job)
+      and (job.group, job.machine, job.size) == (group, machine, size)
+      and (job.billed, job.resizes) == (0, 0)
+    :stop(name) => before.running.row(name) is some(job)
+      and @bills.row(name) is some(bill)
+      and (bill.group, bill.machine, bill.stopped) == (job.group, job.machine, event.time)
+      and before.credits_at(name, event.time) == bill.charge.total
+      and bill.charge.due == bill.charge.total - job.billed
+    :add_machine(_, _, _) | :resize(_, _) | :down(_) | :up(_) | :period => true
+  }
+}
+
+// What a running job's meter will read at `time`, if nothing happens before then.
+spec fn State.credits_at(self, job: Name, time: Time) -> Int? {
+  stored = try @machines.row(try @running.row(job)?.machine)
+  if stored.at(time) returns machine { machine.meter(job)?.credits() } else { none }
 }

@@ -53,6 +53,7 @@ pub spec fn RunningJob.matches(self, machine: Machine, meter: Meter) -> Bool {
     and meter.weight == largest_share(@size, machine.capacity).weight
     and @item_start.credits <= meter.credits()
     and @item_start.time <= machine.now
+    and (@item_start.time < machine.now or @item_start.credits == meter.credits())
     and @item_start.down_seconds <= machine.down_seconds
     and @item_start.crowded_seconds <= machine.crowded_seconds
 }

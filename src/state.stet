@@ -1,5 +1,5 @@
 // The stored data, and what each event does to it.
-part consistency, event_rules
+part books, consistency, event_rules
 
 import server/saved_state
 import server/store
@@ -15,6 +15,7 @@ const max_machines = 10_000
 const max_groups = 100_000
 const max_running_jobs = 100_000
 
+pub type Items = store.Table<(Name, Int), Item, store.OnDisk>
 pub type Statements = store.Table<(Int, Int), Line, store.OnDisk>
 
 pub type State {
@@ -28,7 +29,7 @@ pub type State {
   // These keep growing, so they're on disk. An item's key is its job and the time that it began,
   // and a statement line's is its marker's time and its position.
   pub readonly bills: store.Table<Name, Bill, store.OnDisk> = store.Table(),
-  pub readonly items: store.Table<(Name, Int), Item, store.OnDisk> = store.Table(),
+  pub readonly items: Items = store.Table(),
   pub readonly statements: Statements = store.Table(),
 }
 
@@ -96,10 +97,13 @@ pub fn State.apply(edit self, event: Event) {
       and takes_effect(event, (old @machines).row(name), machine)
   }
 
+  claim if succeeds and (old self).is_consistent() { @has_recorded(old self, event) }
+
   // **Refusals.** The events before a refused one are saved, so it mustn't leave anything behind.
   claim if fails { identical(self, old self) }
 
   claim if (old self).tables_agree() { @tables_agree() }
+  claim if (old self).tables_agree() and (old self).items_add_up() { @items_add_up() }
   claim if (old self).nothing_is_ahead() { @nothing_is_ahead() }
 
   // **Markers.** A job's total comes from its machine alone, which a marker only reads.
@@ -168,6 +172,7 @@ fn State.start(
   size: Resources,
 ) {
   claim if (old self).tables_agree() { @tables_agree() }
+  claim if (old self).tables_agree() and (old self).items_add_up() { @items_add_up() }
 
   if @running.has(name) { fail Rejection.job_running }
   if @bills.has(name) { fail Rejection.job_ended }
@@ -184,6 +189,7 @@ fn State.start(
 
 fn State.resize(edit self, time: Time, name: Name, size: Resources) {
   claim if (old self).tables_agree() { @tables_agree() }
+  claim if (old self).tables_agree() and (old self).items_add_up() { @items_add_up() }
 
   var job = @running_job(name)
   var machine = @machine_at(job.machine, time)
@@ -197,6 +203,7 @@ fn State.resize(edit self, time: Time, name: Name, size: Resources) {
 
 fn State.stop(edit self, time: Time, name: Name) {
   claim if (old self).tables_agree() { @tables_agree() }
+  claim if (old self).tables_agree() and (old self).items_add_up() { @items_add_up() }
 
   var job = @running_job(name)
   var machine = @machine_at(job.machine, time)
