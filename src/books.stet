@@ -15,3 +15,59 @@ spec fn State.items_add_up(self) -> Bool {
       == (@bills.row(job)?.charge.total else @running.row(job)?.item_start.credits else 0)
   }
 }
+
+spec fn State.settled_adds_up(self) -> Bool {
+  @machines.sum(machine => machine.settled) == @bills.sum(bill => bill.charge.total)
+}
+
+// ## Groups
+
+// These sums are for one group, or for all of them if `whose` is none.
+spec fn part_for(whose: Name?, group: Name, amount: Int) -> Int {
+  if whose is none or whose == group { amount } else { 0 }
+}
+
+// What jobs have been charged, in their bills or, while they run, at markers.
+spec fn State.charged(self, whose: Name?) -> Int {
+  @bills.sum(bill => part_for(whose, bill.group, bill.charge.total))
+    + @running.sum(job => part_for(whose, job.group, job.billed))
+}
+
+// What groups owe, and haven't yet had on a statement.
+spec fn pending(groups: Groups, whose: Name?) -> Int {
+  groups.entries().sum(((group, account)) => part_for(whose, group, account.due))
+}
+
+spec fn group_due(line: Line, whose: Name?) -> Int {
+  if line is :group(group, account) { part_for(whose, group, account.due) } else { 0 }
+}
+
+spec fn dues_in(lines: [Line], whose: Name?) -> Int { lines.sum(line => group_due(line, whose)) }
+
+// The dues on the GROUP lines of all the statements.
+spec fn debited(statements: Statements, whose: Name?) -> Int {
+  statements.entries().sum(((_, line)) => group_due(line, whose))
+}
+
+// Each credit that a job is charged is on one statement for its group, or is waiting for the next.
+spec fn State.dues_add_up(self) -> Bool {
+  every whose: Name? {
+    debited(@statements, whose) + pending(@groups, whose) == @charged(whose)
+  }
+}
+
+spec fn State.group_totals_add_up(self) -> Bool {
+  every group: Name { (@groups.row(group)?.total else 0) == @charged(group) }
+}
+
+// Whether each group's account has gone up by just what its jobs were charged since `before`.
+spec fn State.accounts_follow_charges(self, before: State) -> Bool {
+  (every whose: Name? {
+    pending(@groups, whose) - pending(before.groups, whose)
+      == @charged(whose) - before.charged(whose)
+  })
+    and every group: Name {
+      (@groups.row(group)?.total else 0) - (before.groups.row(group)?.total else 0)
+        == @charged(group) - before.charged(group)
+    }
+}

@@ -3,7 +3,12 @@
 part of state
 
 spec fn State.is_consistent(self) -> Bool {
-  @nothing_is_ahead() and @tables_agree() and @items_add_up()
+  @nothing_is_ahead()
+    and @tables_agree()
+    and @items_add_up()
+    and @settled_adds_up()
+    and @dues_add_up()
+    and @group_totals_add_up()
 }
 
 pub proof fn new_state_is_consistent() { claim State.new().is_consistent() }
@@ -66,6 +71,6 @@ spec fn State.differs_only_in_charges(self, before: State) -> Bool {
     and has_same_keys(@groups, before.groups)
 }
 
-spec fn has_same_keys(a: store.Table<Name, Account>, b: store.Table<Name, Account>) -> Bool {
+spec fn has_same_keys(a: Groups, b: Groups) -> Bool {
   a.size() == b.size() and every name: Name { (a.row(name) is none) == (b.row(name) is none) }
 }

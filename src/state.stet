@@ -15,6 +15,7 @@ const max_machines = 10_000
 const max_groups = 100_000
 const max_running_jobs = 100_000
 
+pub type Groups = store.Table<Name, Account>
 pub type Items = store.Table<(Name, Int), Item, store.OnDisk>
 pub type Statements = store.Table<(Int, Int), Line, store.OnDisk>
 
@@ -24,7 +25,7 @@ pub type State {
   pub readonly event_count: Size = 0,
   pub readonly machines: store.Table<Name, Machine> = store.Table(),
   pub readonly running: store.Table<Name, RunningJob> = store.Table(),
-  groups: store.Table<Name, Account> = store.Table(),
+  groups: Groups = store.Table(),
 
   // These keep growing, so they're on disk. An item's key is its job and the time that it began,
   // and a statement line's is its marker's time and its position.
@@ -102,9 +103,13 @@ pub fn State.apply(edit self, event: Event) {
   // **Refusals.** The events before a refused one are saved, so it mustn't leave anything behind.
   claim if fails { identical(self, old self) }
 
+  // **Consistency,** a part at a time, since the whole is slow to prove.
+  claim if (old self).nothing_is_ahead() { @nothing_is_ahead() }
   claim if (old self).tables_agree() { @tables_agree() }
   claim if (old self).tables_agree() and (old self).items_add_up() { @items_add_up() }
-  claim if (old self).nothing_is_ahead() { @nothing_is_ahead() }
+  claim if (old self).settled_adds_up() { @settled_adds_up() }
+  claim if (old self).dues_add_up() { @dues_add_up() }
+  claim if (old self).group_totals_add_up() { @group_totals_add_up() }
 
   // **Markers.** A job's total comes from its machine alone, which a marker only reads.
   claim if event.action is :period { identical(@machines, old @machines) }
@@ -173,6 +178,8 @@ fn State.start(
 ) {
   claim if (old self).tables_agree() { @tables_agree() }
   claim if (old self).tables_agree() and (old self).items_add_up() { @items_add_up() }
+  claim if (old self).settled_adds_up() { @settled_adds_up() }
+  claim @accounts_follow_charges(old self)
 
   if @running.has(name) { fail Rejection.job_running }
   if @bills.has(name) { fail Rejection.job_ended }
@@ -190,6 +197,8 @@ fn State.start(
 fn State.resize(edit self, time: Time, name: Name, size: Resources) {
   claim if (old self).tables_agree() { @tables_agree() }
   claim if (old self).tables_agree() and (old self).items_add_up() { @items_add_up() }
+  claim if (old self).settled_adds_up() { @settled_adds_up() }
+  claim @accounts_follow_charges(old self)
 
   var job = @running_job(name)
   var machine = @machine_at(job.machine, time)
@@ -204,6 +213,8 @@ fn State.resize(edit self, time: Time, name: Name, size: Resources) {
 fn State.stop(edit self, time: Time, name: Name) {
   claim if (old self).tables_agree() { @tables_agree() }
   claim if (old self).tables_agree() and (old self).items_add_up() { @items_add_up() }
+  claim if (old self).settled_adds_up() { @settled_adds_up() }
+  claim @accounts_follow_charges(old self)
 
   var job = @running_job(name)
   var machine = @machine_at(job.machine, time)
@@ -219,6 +230,14 @@ fn State.stop(edit self, time: Time, name: Name) {
 }
 
 fn State.charge_group(edit self, group: Name, charge: Charge) {
+  claim identical(self, State { ..old self, groups: @groups })
+  claim @groups.differs_only_at(old @groups, group)
+  claim (old @groups).row(group) is some(was)
+    and @groups.row(group)?.total == was.total + charge.due
+  claim every whose: Name? {
+    pending(@groups, whose) == pending(old @groups, whose) + part_for(whose, group, charge.due)
+  }
+
   account = @groups.get(group) else panic("a group is added when its first job starts")
   @groups.put(group, account.plus(charge))
 }
@@ -227,6 +246,11 @@ fn State.charge_group(edit self, group: Name, charge: Charge) {
 
 // Charges each running job up to `time`, and saves the period's statement.
 fn State.end_period(edit self, time: Time) {
+  claim if (old self).tables_agree() { @tables_agree() }
+  claim if (old self).tables_agree() and (old self).items_add_up() { @items_add_up() }
+  claim if (old self).dues_add_up() { @dues_add_up() }
+  claim if (old self).group_totals_add_up() { @group_totals_add_up() }
+
   if time == @last_marker { fail Rejection.empty_period }
 
   var lines: List<Line> = [:period(@last_marker, time)]
@@ -238,10 +262,12 @@ fn State.end_period(edit self, time: Time) {
 
 // Adds a line for each machine, and an interim charge for each of its jobs.
 fn State.report_machines(edit self, edit lines: List<Line>, time: Time) {
-  claim @differs_only_in_charges(old self)
+  claim @differs_only_in_charges(old self) and @accounts_follow_charges(old self)
+  claim every whose: Name? { dues_in(lines, whose) == dues_in(old lines, whose) }
 
   for machine_name in @machines.all().keys() {
-    invariant @differs_only_in_charges(old self)
+    invariant @differs_only_in_charges(old self) and @accounts_follow_charges(old self)
+    invariant every whose: Name? { dues_in(lines, whose) == dues_in(old lines, whose) }
 
     machine = @machine_at(machine_name, time) catch _ { panic("no machine is ahead of the stream") }
     lines.push(:machine(machine_name, machine.totals()))
@@ -250,10 +276,12 @@ fn State.report_machines(edit self, edit lines: List<Line>, time: Time) {
 }
 
 fn State.charge_jobs_on(edit self, machine_name: Name, machine: Machine, edit lines: List<Line>) {
-  claim @differs_only_in_charges(old self)
+  claim @differs_only_in_charges(old self) and @accounts_follow_charges(old self)
+  claim every whose: Name? { dues_in(lines, whose) == dues_in(old lines, whose) }
 
   for (name, reading) in machine.readings() {
-    invariant @differs_only_in_charges(old self)
+    invariant @differs_only_in_charges(old self) and @accounts_follow_charges(old self)
+    invariant every whose: Name? { dues_in(lines, whose) == dues_in(old lines, whose) }
 
     var job = @running.get(name) else panic("each job on a machine is running")
     charge = job.charge(reading)
@@ -264,11 +292,31 @@ fn State.charge_jobs_on(edit self, machine_name: Name, machine: Machine, edit li
 }
 
 // Adds a line for each group that owes something new, which then stops being new.
-fn report_groups(edit groups: store.Table<Name, Account>, edit lines: List<Line>) {
+fn report_groups(edit groups: Groups, edit lines: List<Line>) {
   claim has_same_keys(groups, old groups)
+  claim every group: Name {
+    if (old groups).row(group) is some(account) {
+      groups.row(group) == Account { ..account, due: 0 }
+    }
+  }
 
-  for (group, account) in groups.all().to_list() {
+  claim every whose: Name? {
+    dues_in(lines, whose) == dues_in(old lines, whose) + pending(old groups, whose)
+  }
+
+  claim every whose: Name? { pending(groups, whose) == 0 }
+
+  spec accounts = groups.entries()
+  for done, (group, account) in groups.all().to_list() {
     invariant has_same_keys(groups, old groups)
+    invariant every i, (name, was) in accounts {
+      groups.row(name) == if i < done { Account { ..was, due: 0 } } else { was }
+    }
+
+    invariant every whose: Name? {
+      dues_in(lines, whose) + pending(groups, whose)
+        == dues_in(old lines, whose) + pending(old groups, whose)
+    }
 
     if account.due == 0 { continue }
     lines.push(:group(group, account))
@@ -277,6 +325,10 @@ fn report_groups(edit groups: store.Table<Name, Account>, edit lines: List<Line>
 }
 
 fn save_statement(edit statements: Statements, time: Time, take lines: List<Line>) {
+  claim every whose: Name? {
+    debited(statements, whose) == debited(old statements, whose) + dues_in(old lines, whose)
+  }
+
   claim every key: (Int, Int) {
     statements.row(key)
       == if key.0 == time and 0 <= key.1 < (old lines).size {
@@ -287,6 +339,11 @@ fn save_statement(edit statements: Statements, time: Time, take lines: List<Line
   }
 
   for position, line in take lines {
+    invariant every whose: Name? {
+      debited(statements, whose)
+        == debited(old statements, whose) + dues_in((old lines)[..position], whose)
+    }
+
     invariant every key: (Int, Int) {
       statements.row(key)
         == if key.0 == time and 0 <= key.1 < position {
