@@ -2,6 +2,27 @@
 // proofs use this.
 part of state
 
+// ## Statements
+
+// Something on the lines of statements that can be added up.
+type Column = machines_jobs | interim_dues(job: Name) | group_dues(whose: Name?)
+
+spec fn amount_in(line: Line, column: Column) -> Int {
+  match (line, column) {
+    (:machine(_, totals), :machines_jobs) => totals.jobs
+    (:interim(job, _, _, charge), :interim_dues(wanted)) if job == wanted => charge.due
+    (:group(group, account), :group_dues(whose)) => part_for(whose, group, account.due)
+    else => 0
+  }
+}
+
+spec fn sum_in(lines: [Line], column: Column) -> Int { lines.sum(line => amount_in(line, column)) }
+
+// The sum over all the statements that there have been.
+spec fn reported(statements: Statements, column: Column) -> Int {
+  statements.sum(line => amount_in(line, column))
+}
+
 // ## Bills
 
 spec fn itemized(items: Items, job: Name) -> Int {
@@ -15,6 +36,18 @@ spec fn State.items_add_up(self) -> Bool {
       == (@bills.row(job)?.charge.total else @running.row(job)?.item_start.credits else 0)
   }
 }
+
+// A job's interim dues, and then the due on its bill, add up to its total.
+spec fn State.interims_add_up(self) -> Bool {
+  every job: Name {
+    reported(@statements, :interim_dues(job)) == match @bills.row(job) {
+      some(bill) => bill.charge.total - bill.charge.due
+      none => @billed(job)
+    }
+  }
+}
+
+spec fn State.billed(self, job: Name) -> Int { @running.row(job)?.billed else 0 }
 
 spec fn State.settled_adds_up(self) -> Bool {
   @machines.sum(machine => machine.settled) == @bills.sum(bill => bill.charge.total)
@@ -38,21 +71,10 @@ spec fn pending(groups: Groups, whose: Name?) -> Int {
   groups.entries().sum(((group, account)) => part_for(whose, group, account.due))
 }
 
-spec fn group_due(line: Line, whose: Name?) -> Int {
-  if line is :group(group, account) { part_for(whose, group, account.due) } else { 0 }
-}
-
-spec fn dues_in(lines: [Line], whose: Name?) -> Int { lines.sum(line => group_due(line, whose)) }
-
-// The dues on the GROUP lines of all the statements.
-spec fn debited(statements: Statements, whose: Name?) -> Int {
-  statements.entries().sum(((_, line)) => group_due(line, whose))
-}
-
 // Each credit that a job is charged is on one statement for its group, or is waiting for the next.
 spec fn State.dues_add_up(self) -> Bool {
   every whose: Name? {
-    debited(@statements, whose) + pending(@groups, whose) == @charged(whose)
+    reported(@statements, :group_dues(whose)) + pending(@groups, whose) == @charged(whose)
   }
 }
 
@@ -69,5 +91,16 @@ spec fn State.accounts_follow_charges(self, before: State) -> Bool {
     and every group: Name {
       (@groups.row(group)?.total else 0) - (before.groups.row(group)?.total else 0)
         == @charged(group) - before.charged(group)
+    }
+}
+
+// Whether the lines that were added since `before` have each job's new charge, and debit no group.
+spec fn State.lines_follow_charges(self, before: State, lines: [Line], earlier: [Line]) -> Bool {
+  (every job: Name {
+    sum_in(lines, :interim_dues(job)) - sum_in(earlier, :interim_dues(job))
+      == @billed(job) - before.billed(job)
+  })
+    and every whose: Name? {
+      sum_in(lines, :group_dues(whose)) == sum_in(earlier, :group_dues(whose))
     }
 }

@@ -6,6 +6,7 @@ spec fn State.is_consistent(self) -> Bool {
   @nothing_is_ahead()
     and @tables_agree()
     and @items_add_up()
+    and @interims_add_up()
     and @settled_adds_up()
     and @dues_add_up()
     and @group_totals_add_up()

@@ -107,6 +107,7 @@ pub fn State.apply(edit self, event: Event) {
   claim if (old self).nothing_is_ahead() { @nothing_is_ahead() }
   claim if (old self).tables_agree() { @tables_agree() }
   claim if (old self).tables_agree() and (old self).items_add_up() { @items_add_up() }
+  claim if (old self).tables_agree() and (old self).interims_add_up() { @interims_add_up() }
   claim if (old self).settled_adds_up() { @settled_adds_up() }
   claim if (old self).dues_add_up() { @dues_add_up() }
   claim if (old self).group_totals_add_up() { @group_totals_add_up() }
@@ -178,6 +179,7 @@ fn State.start(
 ) {
   claim if (old self).tables_agree() { @tables_agree() }
   claim if (old self).tables_agree() and (old self).items_add_up() { @items_add_up() }
+  claim if (old self).tables_agree() and (old self).interims_add_up() { @interims_add_up() }
   claim if (old self).settled_adds_up() { @settled_adds_up() }
   claim @accounts_follow_charges(old self)
 
@@ -197,6 +199,7 @@ fn State.start(
 fn State.resize(edit self, time: Time, name: Name, size: Resources) {
   claim if (old self).tables_agree() { @tables_agree() }
   claim if (old self).tables_agree() and (old self).items_add_up() { @items_add_up() }
+  claim if (old self).tables_agree() and (old self).interims_add_up() { @interims_add_up() }
   claim if (old self).settled_adds_up() { @settled_adds_up() }
   claim @accounts_follow_charges(old self)
 
@@ -213,6 +216,7 @@ fn State.resize(edit self, time: Time, name: Name, size: Resources) {
 fn State.stop(edit self, time: Time, name: Name) {
   claim if (old self).tables_agree() { @tables_agree() }
   claim if (old self).tables_agree() and (old self).items_add_up() { @items_add_up() }
+  claim if (old self).tables_agree() and (old self).interims_add_up() { @interims_add_up() }
   claim if (old self).settled_adds_up() { @settled_adds_up() }
   claim @accounts_follow_charges(old self)
 
@@ -248,6 +252,7 @@ fn State.charge_group(edit self, group: Name, charge: Charge) {
 fn State.end_period(edit self, time: Time) {
   claim if (old self).tables_agree() { @tables_agree() }
   claim if (old self).tables_agree() and (old self).items_add_up() { @items_add_up() }
+  claim if (old self).tables_agree() and (old self).interims_add_up() { @interims_add_up() }
   claim if (old self).dues_add_up() { @dues_add_up() }
   claim if (old self).group_totals_add_up() { @group_totals_add_up() }
 
@@ -263,11 +268,11 @@ fn State.end_period(edit self, time: Time) {
 // Adds a line for each machine, and an interim charge for each of its jobs.
 fn State.report_machines(edit self, edit lines: List<Line>, time: Time) {
   claim @differs_only_in_charges(old self) and @accounts_follow_charges(old self)
-  claim every whose: Name? { dues_in(lines, whose) == dues_in(old lines, whose) }
+  claim @lines_follow_charges(old self, lines, old lines)
 
   for machine_name in @machines.all().keys() {
     invariant @differs_only_in_charges(old self) and @accounts_follow_charges(old self)
-    invariant every whose: Name? { dues_in(lines, whose) == dues_in(old lines, whose) }
+    invariant @lines_follow_charges(old self, lines, old lines)
 
     machine = @machine_at(machine_name, time) catch _ { panic("no machine is ahead of the stream") }
     lines.push(:machine(machine_name, machine.totals()))
@@ -277,11 +282,11 @@ fn State.report_machines(edit self, edit lines: List<Line>, time: Time) {
 
 fn State.charge_jobs_on(edit self, machine_name: Name, machine: Machine, edit lines: List<Line>) {
   claim @differs_only_in_charges(old self) and @accounts_follow_charges(old self)
-  claim every whose: Name? { dues_in(lines, whose) == dues_in(old lines, whose) }
+  claim @lines_follow_charges(old self, lines, old lines)
 
   for (name, reading) in machine.readings() {
     invariant @differs_only_in_charges(old self) and @accounts_follow_charges(old self)
-    invariant every whose: Name? { dues_in(lines, whose) == dues_in(old lines, whose) }
+    invariant @lines_follow_charges(old self, lines, old lines)
 
     var job = @running.get(name) else panic("each job on a machine is running")
     charge = job.charge(reading)
@@ -300,8 +305,10 @@ fn report_groups(edit groups: Groups, edit lines: List<Line>) {
     }
   }
 
-  claim every whose: Name? {
-    dues_in(lines, whose) == dues_in(old lines, whose) + pending(old groups, whose)
+  claim every column: Column {
+    sum_in(lines, column)
+      == sum_in(old lines, column)
+        + if column is :group_dues(whose) { pending(old groups, whose) } else { 0 }
   }
 
   claim every whose: Name? { pending(groups, whose) == 0 }
@@ -313,9 +320,14 @@ fn report_groups(edit groups: Groups, edit lines: List<Line>) {
       groups.row(name) == if i < done { Account { ..was, due: 0 } } else { was }
     }
 
-    invariant every whose: Name? {
-      dues_in(lines, whose) + pending(groups, whose)
-        == dues_in(old lines, whose) + pending(old groups, whose)
+    invariant every column: Column {
+      sum_in(lines, column)
+        == sum_in(old lines, column)
+          + if column is :group_dues(whose) {
+            pending(old groups, whose) - pending(groups, whose)
+          } else {
+            0
+          }
     }
 
     if account.due == 0 { continue }
@@ -325,8 +337,8 @@ fn report_groups(edit groups: Groups, edit lines: List<Line>) {
 }
 
 fn save_statement(edit statements: Statements, time: Time, take lines: List<Line>) {
-  claim every whose: Name? {
-    debited(statements, whose) == debited(old statements, whose) + dues_in(old lines, whose)
+  claim every column: Column {
+    reported(statements, column) == reported(old statements, column) + sum_in(old lines, column)
   }
 
   claim every key: (Int, Int) {
@@ -339,9 +351,9 @@ fn save_statement(edit statements: Statements, time: Time, take lines: List<Line
   }
 
   for position, line in take lines {
-    invariant every whose: Name? {
-      debited(statements, whose)
-        == debited(old statements, whose) + dues_in((old lines)[..position], whose)
+    invariant every column: Column {
+      reported(statements, column)
+        == reported(old statements, column) + sum_in((old lines)[..position], column)
     }
 
     invariant every key: (Int, Int) {
