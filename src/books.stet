@@ -104,3 +104,20 @@ spec fn State.lines_follow_charges(self, before: State, lines: [Line], earlier: 
       sum_in(lines, :group_dues(whose)) == sum_in(earlier, :group_dues(whose))
     }
 }
+
+// What the jobs that are running on one machine have been charged at markers.
+spec fn State.billed_on(self, machine: Name) -> Int {
+  @running.sum(job => if job.machine == machine { job.billed } else { 0 })
+}
+
+spec fn State.charged_on(self, machine: Name) -> Int {
+  (@machines.row(machine)?.settled else 0) + @billed_on(machine)
+}
+
+spec fn State.has_billed_only_on(self, before: State, machine: Name) -> Bool {
+  @running.sum(job => job.billed) - before.running.sum(job => job.billed)
+      == @billed_on(machine) - before.billed_on(machine)
+    and every other: Name {
+      other == machine or @billed_on(other) == before.billed_on(other)
+    }
+}

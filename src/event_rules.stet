@@ -70,3 +70,14 @@ spec fn State.credits_at(self, job: Name, time: Time) -> Int? {
   stored = try @machines.row(try @running.row(job)?.machine)
   if stored.at(time) returns machine { machine.meter(job)?.credits() } else { none }
 }
+
+spec fn State.has_closed_period(self, before: State, time: Time) -> Bool {
+  // A MACHINE line counts from when the machine was registered, so only this statement's are added.
+  machines_jobs =
+    reported(@statements, :machines_jobs) - reported(before.statements, :machines_jobs)
+  (every job: Name {
+    @running.row(job) is none or before.credits_at(job, time) == @billed(job)
+  })
+    and (every whose: Name? { reported(@statements, :group_dues(whose)) == @charged(whose) })
+    and reported(@statements, :group_dues(none)) == machines_jobs
+}

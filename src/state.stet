@@ -1,5 +1,5 @@
 // The stored data, and what each event does to it.
-part books, consistency, event_rules
+part books, consistency, event_rules, sum_lemmas
 
 import server/saved_state
 import server/store
@@ -99,6 +99,13 @@ pub fn State.apply(edit self, event: Event) {
   }
 
   claim if succeeds and (old self).is_consistent() { @has_recorded(old self, event) }
+
+  // **Statements.** A marker charges every running job up to its time. Each group's dues, over all
+  // the statements, then come to what its jobs were charged, and all the groups' dues to the job
+  // charges on this statement's MACHINE lines.
+  claim if succeeds and (old self).is_consistent() and event.action is :period {
+    @has_closed_period(old self, event.time)
+  }
 
   // **Refusals.** The events before a refused one are saved, so it mustn't leave anything behind.
   claim if fails { identical(self, old self) }
@@ -250,6 +257,7 @@ fn State.charge_group(edit self, group: Name, charge: Charge) {
 
 // Charges each running job up to `time`, and saves the period's statement.
 fn State.end_period(edit self, time: Time) {
+  claim if succeeds and (old self).is_consistent() { @has_closed_period(old self, time) }
   claim if (old self).tables_agree() { @tables_agree() }
   claim if (old self).tables_agree() and (old self).items_add_up() { @items_add_up() }
   claim if (old self).tables_agree() and (old self).interims_add_up() { @interims_add_up() }
@@ -263,36 +271,98 @@ fn State.end_period(edit self, time: Time) {
   report_groups(edit @groups, edit lines)
   save_statement(edit @statements, time, lines)
   @last_marker = time
+  proof charged_in_all(self)
 }
 
 // Adds a line for each machine, and an interim charge for each of its jobs.
 fn State.report_machines(edit self, edit lines: List<Line>, time: Time) {
   claim @differs_only_in_charges(old self) and @accounts_follow_charges(old self)
   claim @lines_follow_charges(old self, lines, old lines)
+  claim if (old self).tables_agree() {
+    every job: Name {
+      @running.row(job) is none or (old self).credits_at(job, time) == @billed(job)
+    }
+  }
 
-  for machine_name in @machines.all().keys() {
+  claim if (old self).tables_agree() {
+    sum_in(lines, :machines_jobs) - sum_in(old lines, :machines_jobs)
+      == @machines.sum(machine => machine.settled) + @running.sum(job => job.billed)
+  }
+
+  names = @machines.all().keys()
+  for done, machine_name in names {
     invariant @differs_only_in_charges(old self) and @accounts_follow_charges(old self)
     invariant @lines_follow_charges(old self, lines, old lines)
+    invariant if (old self).tables_agree() {
+      every name: Name {
+        if @running.row(name) is some(job) and names[..done].has(job.machine) {
+          (old self).credits_at(name, time) == job.billed
+        }
+      }
+    }
+
+    invariant if (old self).tables_agree() {
+      every i in done..names.size { @billed_on(names[i]) == (old self).billed_on(names[i]) }
+    }
+
+    invariant if (old self).tables_agree() {
+      sum_in(lines, :machines_jobs) - sum_in(old lines, :machines_jobs)
+        == names[..done].sum(name => (old self).charged_on(name))
+          + @running.sum(job => job.billed)
+          - (old @running).sum(job => job.billed)
+    }
 
     machine = @machine_at(machine_name, time) catch _ { panic("no machine is ahead of the stream") }
+    prove if (old self).tables_agree() { @runs_just(machine_name, machine) }
     lines.push(:machine(machine_name, machine.totals()))
     @charge_jobs_on(machine_name, machine, edit lines)
+  }
+
+  proof {
+    if (old self).tables_agree() { sum_by_machine(old self, names) }
   }
 }
 
 fn State.charge_jobs_on(edit self, machine_name: Name, machine: Machine, edit lines: List<Line>) {
+  spec is_its_machine = (old self).runs_just(machine_name, machine)
   claim @differs_only_in_charges(old self) and @accounts_follow_charges(old self)
   claim @lines_follow_charges(old self, lines, old lines)
+  claim sum_in(lines, :machines_jobs) == sum_in(old lines, :machines_jobs)
+  claim if is_its_machine {
+    every job: Name {
+      @billed(job) == (machine.meter(job)?.credits() else (old self).billed(job))
+    }
+  }
 
-  for (name, reading) in machine.readings() {
+  claim if is_its_machine { @has_billed_only_on(old self, machine_name) }
+  claim if is_its_machine {
+    @billed_on(machine_name) == machine.meters.sum(meter => meter.credits())
+  }
+
+  for done, (name, reading) in machine.readings() {
     invariant @differs_only_in_charges(old self) and @accounts_follow_charges(old self)
     invariant @lines_follow_charges(old self, lines, old lines)
+    invariant sum_in(lines, :machines_jobs) == sum_in(old lines, :machines_jobs)
+    invariant if is_its_machine { @has_billed_only_on(old self, machine_name) }
+    invariant if is_its_machine {
+      every i in 0..done {
+        @billed(machine.meters[i].job) == machine.meters[i].credits()
+      }
+    }
+
+    invariant every job: Name {
+      machine.meter(job) is not none or @billed(job) == (old self).billed(job)
+    }
 
     var job = @running.get(name) else panic("each job on a machine is running")
     charge = job.charge(reading)
     lines.push(:interim(name, job.group, machine_name, charge))
     @charge_group(job.group, charge)
     @running.put(name, job)
+  }
+
+  proof {
+    if is_its_machine { sum_by_meter(self, machine_name, machine) }
   }
 }
 
