@@ -121,3 +121,26 @@ spec fn State.has_billed_only_on(self, before: State, machine: Name) -> Bool {
       other == machine or @billed_on(other) == before.billed_on(other)
     }
 }
+
+spec fn State.bears_out_new(self, lines: [Line], earlier: [Line], time: Time) -> Bool {
+  every line in lines {
+    earlier.has(line) or (line is not :group(_, _) and @bears_out(line, time))
+  }
+}
+
+// Whether each line that was added is the interim charge of a job on this machine.
+spec fn State.has_interims(
+  self,
+  lines: [Line],
+  earlier: [Line],
+  machine_name: Name,
+  machine: Machine,
+) -> Bool {
+  every line in lines {
+    earlier.has(line)
+      or (line is :interim(job, group, on, charge)
+        and on == machine_name
+        and @running.row(job)?.group == group
+        and machine.meter(job)?.credits() == charge.total)
+  }
+}

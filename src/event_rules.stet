@@ -71,6 +71,12 @@ spec fn State.credits_at(self, job: Name, time: Time) -> Int? {
   if stored.at(time) returns machine { machine.meter(job)?.credits() } else { none }
 }
 
+spec fn State.has_true_statement(self, time: Time) -> Bool {
+  every position: Int {
+    if @statements.row((time, position)) is some(line) { @bears_out(line, time) }
+  }
+}
+
 spec fn State.has_closed_period(self, before: State, time: Time) -> Bool {
   // A MACHINE line counts from when the machine was registered, so only this statement's are added.
   machines_jobs =
@@ -80,4 +86,19 @@ spec fn State.has_closed_period(self, before: State, time: Time) -> Bool {
   })
     and (every whose: Name? { reported(@statements, :group_dues(whose)) == @charged(whose) })
     and reported(@statements, :group_dues(none)) == machines_jobs
+}
+
+// Whether a line of the statement for `time` is true. `dues_add_up` and `interims_add_up` cover the
+// dues.
+spec fn State.bears_out(self, line: Line, time: Time) -> Bool {
+  match line {
+    :period(_, to) => to == time
+    :machine(name, totals) => @machines.row(name) is some(stored)
+      and stored.at(time) returns machine
+      and totals == machine.totals()
+    :interim(name, group, machine, charge) => @running.row(name) is some(job)
+      and (job.group, job.machine) == (group, machine)
+      and @credits_at(name, time) == charge.total
+    :group(name, account) => @groups.row(name)?.total == account.total
+  }
 }

@@ -104,7 +104,7 @@ pub fn State.apply(edit self, event: Event) {
   // the statements, then come to what its jobs were charged, and all the groups' dues to the job
   // charges on this statement's MACHINE lines.
   claim if succeeds and (old self).is_consistent() and event.action is :period {
-    @has_closed_period(old self, event.time)
+    @has_closed_period(old self, event.time) and @has_true_statement(event.time)
   }
 
   // **Refusals.** The events before a refused one are saved, so it mustn't leave anything behind.
@@ -258,6 +258,7 @@ fn State.charge_group(edit self, group: Name, charge: Charge) {
 // Charges each running job up to `time`, and saves the period's statement.
 fn State.end_period(edit self, time: Time) {
   claim if succeeds and (old self).is_consistent() { @has_closed_period(old self, time) }
+  claim if succeeds and (old self).is_consistent() and time >= @now { @has_true_statement(time) }
   claim if (old self).tables_agree() { @tables_agree() }
   claim if (old self).tables_agree() and (old self).items_add_up() { @items_add_up() }
   claim if (old self).tables_agree() and (old self).interims_add_up() { @interims_add_up() }
@@ -289,6 +290,8 @@ fn State.report_machines(edit self, edit lines: List<Line>, time: Time) {
       == @machines.sum(machine => machine.settled) + @running.sum(job => job.billed)
   }
 
+  claim if (old self).tables_agree() { (old self).bears_out_new(lines, old lines, time) }
+
   names = @machines.all().keys()
   for done, machine_name in names {
     invariant @differs_only_in_charges(old self) and @accounts_follow_charges(old self)
@@ -311,6 +314,8 @@ fn State.report_machines(edit self, edit lines: List<Line>, time: Time) {
           + @running.sum(job => job.billed)
           - (old @running).sum(job => job.billed)
     }
+
+    invariant if (old self).tables_agree() { (old self).bears_out_new(lines, old lines, time) }
 
     machine = @machine_at(machine_name, time) catch _ { panic("no machine is ahead of the stream") }
     prove if (old self).tables_agree() { @runs_just(machine_name, machine) }
@@ -339,6 +344,10 @@ fn State.charge_jobs_on(edit self, machine_name: Name, machine: Machine, edit li
     @billed_on(machine_name) == machine.meters.sum(meter => meter.credits())
   }
 
+  claim if is_its_machine {
+    (old self).has_interims(lines, old lines, machine_name, machine)
+  }
+
   for done, (name, reading) in machine.readings() {
     invariant @differs_only_in_charges(old self) and @accounts_follow_charges(old self)
     invariant @lines_follow_charges(old self, lines, old lines)
@@ -352,6 +361,10 @@ fn State.charge_jobs_on(edit self, machine_name: Name, machine: Machine, edit li
 
     invariant every job: Name {
       machine.meter(job) is not none or @billed(job) == (old self).billed(job)
+    }
+
+    invariant if is_its_machine {
+      (old self).has_interims(lines, old lines, machine_name, machine)
     }
 
     var job = @running.get(name) else panic("each job on a machine is running")
@@ -383,6 +396,10 @@ fn report_groups(edit groups: Groups, edit lines: List<Line>) {
 
   claim every whose: Name? { pending(groups, whose) == 0 }
 
+  claim every line in lines {
+    (old lines).has(line) or (line is :group(name, account) and (old groups).row(name) == account)
+  }
+
   spec accounts = groups.entries()
   for done, (group, account) in groups.all().to_list() {
     invariant has_same_keys(groups, old groups)
@@ -398,6 +415,10 @@ fn report_groups(edit groups: Groups, edit lines: List<Line>) {
           } else {
             0
           }
+    }
+
+    invariant every line in lines {
+      (old lines).has(line) or (line is :group(name, account) and (old groups).row(name) == account)
     }
 
     if account.due == 0 { continue }
