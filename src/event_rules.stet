@@ -32,6 +32,13 @@ spec fn State.machine_of(self, action: Action) -> Name? {
   }
 }
 
+spec fn State.has_changed_machine(self, before: State, event: Event) -> Bool {
+  before.machine_of(event.action) is some(name)
+    and @machines.differs_only_at(before.machines, name)
+    and @machines.row(name) is some(machine)
+    and takes_effect(event, before.machines.row(name), machine)
+}
+
 // Whether a machine that was `before` is `after` once the event has happened. It's first charged up
 // to the event's time as it was, and only then changed.
 spec fn takes_effect(event: Event, before: Machine?, after: Machine) -> Bool {
@@ -49,27 +56,107 @@ spec fn takes_effect(event: Event, before: Machine?, after: Machine) -> Bool {
   }
 }
 
-// Whether a job that started is kept as it was described, and one that stopped is billed what its
-// meter read at that time.
+// Whether the event's job, and no other, has had its row, its items and its bill brought up to
+// date.
 spec fn State.has_recorded(self, before: State, event: Event) -> Bool {
+  opaque
   match event.action {
-    :start(name, group, machine, size) => @running.row(name) is some(job)
-      and (job.group, job.machine, job.size) == (group, machine, size)
-      and (job.billed, job.resizes) == (0, 0)
-    :stop(name) => before.running.row(name) is some(job)
-      and @bills.row(name) is some(bill)
-      and (bill.group, bill.machine, bill.stopped) == (job.group, job.machine, event.time)
-      and before.credits_at(name, event.time) == bill.charge.total
-      and bill.charge.due == bill.charge.total - job.billed
-    :add_machine(_, _, _) | :resize(_, _) | :down(_) | :up(_) | :period => true
+    :start(name, group, machine, size) =>
+      @has_recorded_start(before, event.time, name, group, machine, size)
+    :resize(name, size) => @has_recorded_resize(before, event.time, name, size)
+    :stop(name) => @has_recorded_stop(before, event.time, name)
+    :add_machine(_, _, _) | :down(_) | :up(_) =>
+      identical(self, State { ..before, machines: @machines, now: @now, event_count: @event_count })
+    :period => true
   }
 }
 
-// What a running job's meter will read at `time`, if nothing happens before then.
-spec fn State.credits_at(self, job: Name, time: Time) -> Int? {
-  stored = try @machines.row(try @running.row(job)?.machine)
-  if stored.at(time) returns machine { machine.meter(job)?.credits() } else { none }
+spec fn State.has_recorded_start(
+  self,
+  before: State,
+  time: Time,
+  name: Name,
+  group: Name,
+  machine: Name,
+  size: Resources,
+) -> Bool {
+  @running.differs_only_at(before.running, name)
+    and @running.row(name) is some(job)
+    and (job.group, job.machine, job.size, job.started) == (group, machine, size, time)
+    and (job.billed, job.resizes) == (0, 0)
+    and @machines.row(machine)?.reading_of(name) == job.item_start
+    and @groups.differs_only_at(before.groups, group)
+    and @groups.row(group) == (before.groups.row(group) else Account {})
+    and identical(@bills, before.bills)
+    and identical(@items, before.items)
 }
+
+spec fn State.has_recorded_resize(
+  self,
+  before: State,
+  time: Time,
+  name: Name,
+  size: Resources,
+) -> Bool {
+  before.running.row(name) is some(was)
+    and before.reading_at(name, time) is some(reading)
+    and @running.differs_only_at(before.running, name)
+    and @running.row(name) is some(job)
+    and (job.group, job.machine, job.started, job.billed)
+      == (was.group, was.machine, was.started, was.billed)
+    and (job.size, job.item_start, job.resizes) == (size, reading, was.resizes + 1)
+    and has_ended_item(@items, before.items, name, was, reading)
+    and identical(@bills, before.bills)
+    and identical(@groups, before.groups)
+}
+
+spec fn State.has_recorded_stop(self, before: State, time: Time, name: Name) -> Bool {
+  before.running.row(name) is some(job)
+    and before.machines.row(job.machine) is some(machine)
+    and before.reading_at(name, time) is some(reading)
+    and @running.differs_only_at(before.running, name)
+    and @running.row(name) is none
+    and @bills.differs_only_at(before.bills, name)
+    and @bills.row(name) is some(bill)
+    and (bill.group, bill.machine, bill.started, bill.stopped)
+      == (job.group, job.machine, job.started, time)
+    and (bill.capacity, bill.rate) == (machine.capacity, machine.rate)
+    and bill.charge.total == reading.credits
+    and bill.charge.due == reading.credits - job.billed
+    and has_ended_item(@items, before.items, name, job, reading)
+    and @groups.differs_only_at(before.groups, job.group)
+    and before.groups.row(job.group) is some(was)
+    and @groups.row(job.group) is some(account)
+    and account.total == was.total + bill.charge.due
+    and account.due == was.due + bill.charge.due
+}
+
+// Whether the job has one more item, for its time at its old size, unless that was no time at all.
+spec fn has_ended_item(
+  items: Items,
+  before: Items,
+  name: Name,
+  job: RunningJob,
+  end: Reading,
+) -> Bool {
+  start = job.item_start
+  if end.time == start.time { return identical(items, before) }
+
+  items.differs_only_at(before, (name, start.time))
+    and items.row((name, start.time)) is some(item)
+    and (item.from, item.to, item.size) == (start.time, end.time, job.size)
+    and item.credits == end.credits - start.credits
+    and item.down_seconds == end.down_seconds - start.down_seconds
+    and item.crowded_seconds == end.crowded_seconds - start.crowded_seconds
+}
+
+// What a running job's meter will read at `time`, if nothing happens before then.
+spec fn State.reading_at(self, job: Name, time: Time) -> Reading? {
+  stored = try @machines.row(try @running.row(job)?.machine)
+  if stored.at(time) returns machine { machine.reading_of(job) } else { none }
+}
+
+spec fn State.credits_at(self, job: Name, time: Time) -> Int? { @reading_at(job, time)?.credits }
 
 spec fn State.has_true_statement(self, time: Time) -> Bool {
   every position: Int {

@@ -31,10 +31,14 @@ pub data Bill {
   charge: Charge,
 }
 
+pub spec fn Bill.without_due(self) -> Bill {
+  Bill { ..self, charge: Charge { total: @charge.total, due: 0 } }
+}
+
 pub type RunningJob {
   pub readonly group: Name,
   pub readonly machine: Name,
-  started: Time,
+  pub readonly started: Time,
   pub readonly size: Resources,
   pub readonly item_start: Reading,
   pub readonly resizes: Size = 0,

@@ -177,7 +177,7 @@ pub fn Machine.stop(edit self, job: Name) {
 pub data Reading { time: Time, credits: Credits, down_seconds: Seconds, crowded_seconds: Seconds }
 
 pub fn Machine.reading(self, job: Name) -> Reading {
-  claim @meter(job) is some(meter) and result == @read_meter(meter)
+  claim @reading_of(job) == result
 
   @read_meter(@meters[@position_of(job)])
 }
@@ -247,6 +247,8 @@ pub spec fn Machine.meter(self, job: Name) -> Meter? {
   @meters.first_where(meter => meter.job == job)
 }
 
+pub spec fn Machine.reading_of(self, job: Name) -> Reading? { @read_meter(try @meter(job)) }
+
 pub spec fn Machine.has_distinct_jobs(self) -> Bool {
   opaque
   every i in 0..@meters.size {
@@ -275,7 +277,9 @@ pub spec fn Machine.has_started(self, before: Machine, job: Name, size: Resource
   @has_same_history(before)
     and (@is_down, @settled) == (before.is_down, before.settled)
     and size.fits(@capacity)
-    and @meter(job) == Meter { job, weight: largest_share(size, @capacity).weight, parts: 0 }
+    and @meter(job) is some(meter)
+    and meter == Meter { job, weight: largest_share(size, @capacity).weight, parts: 0 }
+    and @meters == before.meters + [meter]
     and @differs_only_in(before, job)
 }
 
@@ -284,7 +288,10 @@ pub spec fn Machine.has_resized(self, before: Machine, job: Name, size: Resource
     and (@is_down, @settled) == (before.is_down, before.settled)
     and size.fits(@capacity)
     and before.meter(job) is some(was)
-    and @meter(job) == Meter { ..was, weight: largest_share(size, @capacity).weight }
+    and @meter(job) is some(meter)
+    and meter == Meter { ..was, weight: largest_share(size, @capacity).weight }
+    and before.meters.find_where(each => each.job == job) is some(at)
+    and @meters == before.meters.with_item_at(at, meter)
     and @differs_only_in(before, job)
 }
 
@@ -294,5 +301,7 @@ pub spec fn Machine.has_stopped(self, before: Machine, job: Name) -> Bool {
     and before.meter(job) is some(was)
     and @settled == before.settled + was.credits()
     and @meter(job) is none
+    and before.meters.find_where(each => each.job == job) is some(at)
+    and @meters == before.meters.without(at)
     and @differs_only_in(before, job)
 }

@@ -1,11 +1,11 @@
 // The stored data, and what each event does to it.
-part books, consistency, event_rules, sum_lemmas
+part books, consistency, consistency_proof, event_rules, marker_proof, sum_lemmas
 
 import server/saved_state
 import server/store
 import ./events { Action, Event }
 import ./jobs { Bill, Item, RunningJob }
-import ./machines { Machine }
+import ./machines { Machine, Reading }
 import ./rejection { Rejection }
 import ./resources { Resources }
 import ./statements { Account, Charge, Line }
@@ -92,10 +92,7 @@ pub fn State.apply(edit self, event: Event) {
 
   // **The right machine,** and no other, is brought up to the event's time and then changed.
   claim if succeeds and (old self).is_consistent() and event.action is not :period {
-    (old self).machine_of(event.action) is some(name)
-      and @machines.differs_only_at(old @machines, name)
-      and @machines.row(name) is some(machine)
-      and takes_effect(event, (old @machines).row(name), machine)
+    @has_changed_machine(old self, event)
   }
 
   claim if succeeds and (old self).is_consistent() { @has_recorded(old self, event) }
@@ -110,17 +107,11 @@ pub fn State.apply(edit self, event: Event) {
   // **Refusals.** The events before a refused one are saved, so it mustn't leave anything behind.
   claim if fails { identical(self, old self) }
 
-  // **Consistency,** a part at a time, since the whole is slow to prove.
-  claim if (old self).nothing_is_ahead() { @nothing_is_ahead() }
-  claim if (old self).tables_agree() { @tables_agree() }
-  claim if (old self).tables_agree() and (old self).items_add_up() { @items_add_up() }
-  claim if (old self).tables_agree() and (old self).interims_add_up() { @interims_add_up() }
-  claim if (old self).settled_adds_up() { @settled_adds_up() }
-  claim if (old self).dues_add_up() { @dues_add_up() }
-  claim if (old self).group_totals_add_up() { @group_totals_add_up() }
+  claim if (old self).is_consistent() { @is_consistent() }
 
   // **Markers.** A job's total comes from its machine alone, which a marker only reads.
   claim if event.action is :period { identical(@machines, old @machines) }
+  claim if event.action is :period { differ_only_by_markers(self, old self) }
 
   Event { time, action } = event
   if time < @now { fail Rejection.out_of_order }
@@ -137,14 +128,16 @@ pub fn State.apply(edit self, event: Event) {
 
   @now = time
   @event_count += 1
+  proof {
+    if (old self).is_consistent() and action is not :period {
+      stays_consistent(old self, self, event)
+    }
+  }
 }
 
 // ## Machines
 
 fn State.add_machine(edit self, name: Name, take machine: Machine) {
-  proved require machine.meters.is_empty()
-  claim if (old self).tables_agree() { @tables_agree() }
-
   if @machines.has(name) { fail Rejection.machine_exists }
   if @machines.size() >= max_machines { fail Rejection.too_many_machines }
   @machines.insert(name, machine)
@@ -184,11 +177,9 @@ fn State.start(
   machine_name: Name,
   size: Resources,
 ) {
-  claim if (old self).tables_agree() { @tables_agree() }
-  claim if (old self).tables_agree() and (old self).items_add_up() { @items_add_up() }
-  claim if (old self).tables_agree() and (old self).interims_add_up() { @interims_add_up() }
-  claim if (old self).settled_adds_up() { @settled_adds_up() }
-  claim @accounts_follow_charges(old self)
+  claim if succeeds and (old self).tables_agree() {
+    @has_recorded_start(old self, time, name, group, machine_name, size)
+  }
 
   if @running.has(name) { fail Rejection.job_running }
   if @bills.has(name) { fail Rejection.job_ended }
@@ -204,11 +195,9 @@ fn State.start(
 }
 
 fn State.resize(edit self, time: Time, name: Name, size: Resources) {
-  claim if (old self).tables_agree() { @tables_agree() }
-  claim if (old self).tables_agree() and (old self).items_add_up() { @items_add_up() }
-  claim if (old self).tables_agree() and (old self).interims_add_up() { @interims_add_up() }
-  claim if (old self).settled_adds_up() { @settled_adds_up() }
-  claim @accounts_follow_charges(old self)
+  claim if succeeds and (old self).tables_agree() {
+    @has_recorded_resize(old self, time, name, size)
+  }
 
   var job = @running_job(name)
   var machine = @machine_at(job.machine, time)
@@ -221,11 +210,7 @@ fn State.resize(edit self, time: Time, name: Name, size: Resources) {
 }
 
 fn State.stop(edit self, time: Time, name: Name) {
-  claim if (old self).tables_agree() { @tables_agree() }
-  claim if (old self).tables_agree() and (old self).items_add_up() { @items_add_up() }
-  claim if (old self).tables_agree() and (old self).interims_add_up() { @interims_add_up() }
-  claim if (old self).settled_adds_up() { @settled_adds_up() }
-  claim @accounts_follow_charges(old self)
+  claim if succeeds and (old self).tables_agree() { @has_recorded_stop(old self, time, name) }
 
   var job = @running_job(name)
   var machine = @machine_at(job.machine, time)
@@ -257,6 +242,7 @@ fn State.charge_group(edit self, group: Name, charge: Charge) {
 
 // Charges each running job up to `time`, and saves the period's statement.
 fn State.end_period(edit self, time: Time) {
+  claim differ_only_by_markers(self, old self)
   claim if succeeds and (old self).is_consistent() { @has_closed_period(old self, time) }
   claim if succeeds and (old self).is_consistent() and time >= @now { @has_true_statement(time) }
   claim if (old self).tables_agree() { @tables_agree() }

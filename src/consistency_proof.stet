@@ -1,0 +1,75 @@
+// The proof that what event_rules.stet says of an event keeps the tables consistent.
+part of state
+
+spec fn State.follows(self, before: State, event: Event) -> Bool {
+  before.is_acceptable(event)
+    and @has_changed_machine(before, event)
+    and @has_recorded(before, event)
+    and identical(@statements, before.statements)
+    and @last_marker == before.last_marker
+    and @now == event.time
+}
+
+proof fn stays_consistent(before: State, after: State, event: Event) {
+  require before.is_consistent(), after.follows(before, event)
+  claim after.is_consistent()
+
+  tables_still_agree(before, after, event)
+  bills_still_add_up(before, after, event)
+  accounts_still_add_up(before, after, event)
+}
+
+proof fn tables_still_agree(before: State, after: State, event: Event) {
+  require before.is_consistent(), after.follows(before, event)
+  claim after.nothing_is_ahead()
+  claim after.meters_have_jobs()
+  claim after.jobs_have_meters()
+  claim after.items_have_jobs()
+}
+
+proof fn bills_still_add_up(before: State, after: State, event: Event) {
+  require before.is_consistent(), after.follows(before, event)
+  claim after.settled_adds_up()
+  claim after.interims_add_up() by { cases event.action }
+  claim after.items_add_up() by { cases event.action }
+
+  match event.action {
+    :resize(name, _) | :stop(name) => if before.running.row(name) is some(job) {
+      if not identical(after.items, before.items) {
+        itemized_moves(before.items, after.items, (name, job.item_start.time))
+      }
+    }
+    else => {}
+  }
+}
+
+proof fn accounts_still_add_up(before: State, after: State, event: Event) {
+  require before.is_consistent(), after.follows(before, event)
+  claim after.group_totals_add_up() by { cases event.action }
+  claim after.dues_add_up() by { cases event.action }
+
+  match event.action {
+    :start(_, group, _, _) => pending_moves(before.groups, after.groups, group)
+    :stop(name) => if before.running.row(name) is some(job) {
+      pending_moves(before.groups, after.groups, job.group)
+    }
+    else => {}
+  }
+}
+
+proof fn itemized_moves(before: Items, after: Items, key: (Name, Int)) {
+  require after.differs_only_at(before, key), before.row(key) is none
+  claim every job: Name {
+    itemized(after, job)
+      == itemized(before, job) + if job == key.0 { after.row(key)?.credits else 0 } else { 0 }
+  }
+}
+
+proof fn pending_moves(before: Groups, after: Groups, group: Name) {
+  require after.differs_only_at(before, group)
+  claim every whose: Name? {
+    pending(after, whose)
+      == pending(before, whose)
+        + part_for(whose, group, (after.row(group)?.due else 0) - (before.row(group)?.due else 0))
+  }
+}

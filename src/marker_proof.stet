@@ -1,0 +1,97 @@
+// The proof that markers never change a job's total. Nothing calls these functions.
+part of state
+
+// Sends any stream to one new server, and the same without its markers to another. Both accept the
+// same events, and their bills differ in nothing but `due`. An event that's out of order is left
+// out of both, since it may only be a marker that makes it late.
+pub fn markers_change_no_bill(events: [Event]) -> ProofOnly<Bool> fails nothing {
+  claim result
+
+  var marked = State.new(), unmarked = State.new()
+  for event in events {
+    invariant marked.is_consistent() and unmarked.is_consistent()
+    invariant unmarked.now <= marked.now and differ_only_by_markers(marked, unmarked)
+
+    if event.action is :period {
+      _ = accepts(edit marked, event)
+    } else if event.time >= marked.now {
+      if not answer_alike(edit marked, edit unmarked, event) { return proof_only(false) }
+    }
+  }
+
+  proof_only(have_same_bills(marked, unmarked) and have_same_items(marked, unmarked))
+}
+
+fn accepts(edit state: State, event: Event) -> Bool {
+  state.apply(event) catch _ { return false }
+  true
+}
+
+fn answer_alike(edit marked: State, edit unmarked: State, event: Event) -> Bool {
+  proved require marked.is_consistent() and unmarked.is_consistent()
+  proved require differ_only_by_markers(marked, unmarked)
+  proved require event.action is not :period and unmarked.now <= marked.now <= event.time
+
+  claim result
+  claim marked.is_consistent() and unmarked.is_consistent() and unmarked.now <= marked.now
+  claim differ_only_by_markers(marked, unmarked)
+
+  spec a = marked
+  spec b = unmarked
+  is_accepted = accepts(edit marked, event)
+  is_alike = accepts(edit unmarked, event) == is_accepted
+  prove is_alike
+  proof {
+    if is_accepted {
+      machines_stay_alike(a, b, marked, unmarked, event)
+      jobs_stay_alike(a, b, marked, unmarked, event)
+    }
+  }
+
+  is_alike
+}
+
+proof fn machines_stay_alike(a: State, b: State, next_a: State, next_b: State, event: Event) {
+  require differ_only_by_markers(a, b)
+  require next_a.has_changed_machine(a, event) and next_b.has_changed_machine(b, event)
+  claim have_same_machines(next_a, next_b)
+}
+
+proof fn jobs_stay_alike(a: State, b: State, next_a: State, next_b: State, event: Event) {
+  require differ_only_by_markers(a, b) and have_same_machines(next_a, next_b)
+  require event.action is not :period
+  require next_a.has_recorded(a, event) and next_b.has_recorded(b, event)
+  claim have_same_jobs(next_a, next_b)
+  claim have_same_bills(next_a, next_b)
+  claim have_same_items(next_a, next_b)
+  claim has_same_keys(next_a.groups, next_b.groups)
+}
+
+spec fn differ_only_by_markers(a: State, b: State) -> Bool {
+  have_same_machines(a, b)
+    and have_same_jobs(a, b)
+    and have_same_bills(a, b)
+    and have_same_items(a, b)
+    and has_same_keys(a.groups, b.groups)
+}
+
+spec fn have_same_machines(a: State, b: State) -> Bool {
+  a.machines.size() == b.machines.size()
+    and every name: Name { a.machines.row(name) == b.machines.row(name) }
+}
+
+spec fn have_same_jobs(a: State, b: State) -> Bool {
+  a.running.size() == b.running.size() and every job: Name {
+    a.running.row(job)?.unbilled() == b.running.row(job)?.unbilled()
+  }
+}
+
+spec fn have_same_bills(a: State, b: State) -> Bool {
+  every job: Name {
+    a.bills.row(job)?.without_due() == b.bills.row(job)?.without_due()
+  }
+}
+
+spec fn have_same_items(a: State, b: State) -> Bool {
+  every key: (Name, Int) { a.items.row(key) == b.items.row(key) }
+}
