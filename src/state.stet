@@ -1,5 +1,7 @@
 // The stored data, and what each event does to it.
-part books, consistency, consistency_proof, event_rules, marker_proof, sum_lemmas
+part periods
+part books, consistency, event_rules
+part proofs/markers, proofs/stays_consistent, proofs/sums
 
 import server/saved_state
 import server/store
@@ -236,212 +238,4 @@ fn State.charge_group(edit self, group: Name, charge: Charge) {
 
   account = @groups.get(group) else panic("a group is added when its first job starts")
   @groups.put(group, account.plus(charge))
-}
-
-// ## Periods
-
-// Charges each running job up to `time`, and saves the period's statement.
-fn State.end_period(edit self, time: Time) {
-  claim differ_only_by_markers(self, old self)
-  claim if succeeds and (old self).is_consistent() { @has_closed_period(old self, time) }
-  claim if succeeds and (old self).is_consistent() and time >= @now { @has_true_statement(time) }
-  claim if (old self).tables_agree() { @tables_agree() }
-  claim if (old self).tables_agree() and (old self).items_add_up() { @items_add_up() }
-  claim if (old self).tables_agree() and (old self).interims_add_up() { @interims_add_up() }
-  claim if (old self).dues_add_up() { @dues_add_up() }
-  claim if (old self).group_totals_add_up() { @group_totals_add_up() }
-
-  if time == @last_marker { fail Rejection.empty_period }
-
-  var lines: List<Line> = [:period(@last_marker, time)]
-  @report_machines(edit lines, time)
-  report_groups(edit @groups, edit lines)
-  save_statement(edit @statements, time, lines)
-  @last_marker = time
-  proof charged_in_all(self)
-}
-
-// Adds a line for each machine, and an interim charge for each of its jobs.
-fn State.report_machines(edit self, edit lines: List<Line>, time: Time) {
-  claim @differs_only_in_charges(old self) and @accounts_follow_charges(old self)
-  claim @lines_follow_charges(old self, lines, old lines)
-  claim if (old self).tables_agree() {
-    every job: Name {
-      @running.row(job) is none or (old self).credits_at(job, time) == @billed(job)
-    }
-  }
-
-  claim if (old self).tables_agree() {
-    sum_in(lines, :machines_jobs) - sum_in(old lines, :machines_jobs)
-      == @machines.sum(machine => machine.settled) + @running.sum(job => job.billed)
-  }
-
-  claim if (old self).tables_agree() { (old self).bears_out_new(lines, old lines, time) }
-
-  names = @machines.all().keys()
-  for done, machine_name in names {
-    invariant @differs_only_in_charges(old self) and @accounts_follow_charges(old self)
-    invariant @lines_follow_charges(old self, lines, old lines)
-    invariant if (old self).tables_agree() {
-      every name: Name {
-        if @running.row(name) is some(job) and names[..done].has(job.machine) {
-          (old self).credits_at(name, time) == job.billed
-        }
-      }
-    }
-
-    invariant if (old self).tables_agree() {
-      every i in done..names.size { @billed_on(names[i]) == (old self).billed_on(names[i]) }
-    }
-
-    invariant if (old self).tables_agree() {
-      sum_in(lines, :machines_jobs) - sum_in(old lines, :machines_jobs)
-        == names[..done].sum(name => (old self).charged_on(name))
-          + @running.sum(job => job.billed)
-          - (old @running).sum(job => job.billed)
-    }
-
-    invariant if (old self).tables_agree() { (old self).bears_out_new(lines, old lines, time) }
-
-    machine = @machine_at(machine_name, time) catch _ { panic("no machine is ahead of the stream") }
-    prove if (old self).tables_agree() { @runs_just(machine_name, machine) }
-    lines.push(:machine(machine_name, machine.totals()))
-    @charge_jobs_on(machine_name, machine, edit lines)
-  }
-
-  proof {
-    if (old self).tables_agree() { sum_by_machine(old self, names) }
-  }
-}
-
-fn State.charge_jobs_on(edit self, machine_name: Name, machine: Machine, edit lines: List<Line>) {
-  spec is_its_machine = (old self).runs_just(machine_name, machine)
-  claim @differs_only_in_charges(old self) and @accounts_follow_charges(old self)
-  claim @lines_follow_charges(old self, lines, old lines)
-  claim sum_in(lines, :machines_jobs) == sum_in(old lines, :machines_jobs)
-  claim if is_its_machine {
-    every job: Name {
-      @billed(job) == (machine.meter(job)?.credits() else (old self).billed(job))
-    }
-  }
-
-  claim if is_its_machine { @has_billed_only_on(old self, machine_name) }
-  claim if is_its_machine {
-    @billed_on(machine_name) == machine.meters.sum(meter => meter.credits())
-  }
-
-  claim if is_its_machine {
-    (old self).has_interims(lines, old lines, machine_name, machine)
-  }
-
-  for done, (name, reading) in machine.readings() {
-    invariant @differs_only_in_charges(old self) and @accounts_follow_charges(old self)
-    invariant @lines_follow_charges(old self, lines, old lines)
-    invariant sum_in(lines, :machines_jobs) == sum_in(old lines, :machines_jobs)
-    invariant if is_its_machine { @has_billed_only_on(old self, machine_name) }
-    invariant if is_its_machine {
-      every i in 0..done {
-        @billed(machine.meters[i].job) == machine.meters[i].credits()
-      }
-    }
-
-    invariant every job: Name {
-      machine.meter(job) is not none or @billed(job) == (old self).billed(job)
-    }
-
-    invariant if is_its_machine {
-      (old self).has_interims(lines, old lines, machine_name, machine)
-    }
-
-    var job = @running.get(name) else panic("each job on a machine is running")
-    charge = job.charge(reading)
-    lines.push(:interim(name, job.group, machine_name, charge))
-    @charge_group(job.group, charge)
-    @running.put(name, job)
-  }
-
-  proof {
-    if is_its_machine { sum_by_meter(self, machine_name, machine) }
-  }
-}
-
-// Adds a line for each group that owes something new, which then stops being new.
-fn report_groups(edit groups: Groups, edit lines: List<Line>) {
-  claim has_same_keys(groups, old groups)
-  claim every group: Name {
-    if (old groups).row(group) is some(account) {
-      groups.row(group) == Account { ..account, due: 0 }
-    }
-  }
-
-  claim every column: Column {
-    sum_in(lines, column)
-      == sum_in(old lines, column)
-        + if column is :group_dues(whose) { pending(old groups, whose) } else { 0 }
-  }
-
-  claim every whose: Name? { pending(groups, whose) == 0 }
-
-  claim every line in lines {
-    (old lines).has(line) or (line is :group(name, account) and (old groups).row(name) == account)
-  }
-
-  spec accounts = groups.entries()
-  for done, (group, account) in groups.all().to_list() {
-    invariant has_same_keys(groups, old groups)
-    invariant every i, (name, was) in accounts {
-      groups.row(name) == if i < done { Account { ..was, due: 0 } } else { was }
-    }
-
-    invariant every column: Column {
-      sum_in(lines, column)
-        == sum_in(old lines, column)
-          + if column is :group_dues(whose) {
-            pending(old groups, whose) - pending(groups, whose)
-          } else {
-            0
-          }
-    }
-
-    invariant every line in lines {
-      (old lines).has(line) or (line is :group(name, account) and (old groups).row(name) == account)
-    }
-
-    if account.due == 0 { continue }
-    lines.push(:group(group, account))
-    groups.put(group, Account { total: account.total, due: 0 })
-  }
-}
-
-fn save_statement(edit statements: Statements, time: Time, take lines: List<Line>) {
-  claim every column: Column {
-    reported(statements, column) == reported(old statements, column) + sum_in(old lines, column)
-  }
-
-  claim every key: (Int, Int) {
-    statements.row(key)
-      == if key.0 == time and 0 <= key.1 < (old lines).size {
-        some((old lines)[key.1])
-      } else {
-        (old statements).row(key)
-      }
-  }
-
-  for position, line in take lines {
-    invariant every column: Column {
-      reported(statements, column)
-        == reported(old statements, column) + sum_in((old lines)[..position], column)
-    }
-
-    invariant every key: (Int, Int) {
-      statements.row(key)
-        == if key.0 == time and 0 <= key.1 < position {
-          some((old lines)[key.1])
-        } else {
-          (old statements).row(key)
-        }
-    }
-
-    statements.insert((time, position), line)
-  }
 }
