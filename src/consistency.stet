@@ -5,6 +5,7 @@ part of state
 spec fn State.is_consistent(self) -> Bool {
   @nothing_is_ahead()
     and @tables_agree()
+    and @is_never_overbilled(@now)
     and @items_add_up()
     and @interims_add_up()
     and @settled_adds_up()
@@ -48,6 +49,15 @@ spec fn State.jobs_have_meters(self) -> Bool {
         and job.matches(machine, meter)
         and @groups.row(job.group) is not none
         and @bills.row(name) is none
+    }
+  }
+}
+
+// No job has been charged more than its meter reads at `time`.
+spec fn State.is_never_overbilled(self, time: Time) -> Bool {
+  every name: Name {
+    if @running.row(name) is some(job) {
+      @credits_at(name, time) is some(credits) and job.billed <= credits
     }
   }
 }

@@ -239,6 +239,23 @@ pub fn Machine.at(take self, time: Time) -> Machine {
   self
 }
 
+pub proof fn charges_never_fall(machine: Machine, early: Time, late: Time) {
+  require machine.now <= early <= late
+  claim machine.at(early) returns first and machine.at(late) returns second and every job: Name {
+    if first.meter(job) is some(was) {
+      second.meter(job) is some(meter) and was.credits() <= meter.credits()
+    }
+  }
+
+  if machine.at(early) returns first and machine.at(late) returns second {
+    prove every i in 0..machine.meters.size { first.meters[i].job == second.meters[i].job }
+    prove every i in 0..machine.meters.size { first.meters[i].parts <= second.meters[i].parts }
+    prove every i in 0..machine.meters.size {
+      first.meters[i].credits() <= second.meters[i].credits()
+    }
+  }
+}
+
 pub spec fn Machine.meter(self, job: Name) -> Meter? {
   opaque
 

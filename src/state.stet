@@ -7,7 +7,7 @@ import server/saved_state
 import server/store
 import ./events { Action, Event }
 import ./jobs { Bill, Item, RunningJob }
-import ./machines { Machine, Reading }
+import ./machines { Machine, Reading, charges_never_fall }
 import ./rejection { Rejection }
 import ./resources { Resources }
 import ./statements { Account, Charge, Line }

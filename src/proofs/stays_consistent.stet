@@ -15,6 +15,7 @@ proof fn stays_consistent(before: State, after: State, event: Event) {
   claim after.is_consistent()
 
   tables_still_agree(before, after, event)
+  still_not_overbilled(before, after, event)
   bills_still_add_up(before, after, event)
   accounts_still_add_up(before, after, event)
 }
@@ -25,6 +26,28 @@ proof fn tables_still_agree(before: State, after: State, event: Event) {
   claim after.meters_have_jobs()
   claim after.jobs_have_meters()
   claim after.items_have_jobs()
+}
+
+proof fn not_overbilled_later(state: State, time: Time) {
+  require state.is_consistent(), state.now <= time
+  claim state.is_never_overbilled(time)
+
+  prove every name: Name {
+    if state.running.row(name) is some(job) {
+      state.credits_at(name, time) is some(credits) and job.billed <= credits
+    }
+  } by {
+    if state.running.row(name) is some(job) and state.machines.row(job.machine) is some(machine) {
+      charges_never_fall(machine, state.now, time)
+    }
+  }
+}
+
+proof fn still_not_overbilled(before: State, after: State, event: Event) {
+  require before.is_consistent(), after.follows(before, event), after.tables_agree()
+  claim after.is_never_overbilled(event.time) by { cases event.action }
+
+  not_overbilled_later(before, event.time)
 }
 
 proof fn bills_still_add_up(before: State, after: State, event: Event) {
