@@ -6,6 +6,7 @@ SPEC.md is silent on these, so each has a working answer for the owner to confir
 - **Who pays for fractions of a credit?** For now a job's total is rounded down, once, and the fraction counts as idle time. So a machine that's always full can show a little idle cost.
 - **Is an outage the end of the jobs on that machine?** For now they stay, uncharged, until they're stopped, and they're charged again once it's up.
 - **Can a machine's size or rate change, or a machine be retired?** For now, no. Register it again under a new name. The old one goes on collecting idle cost, which no group pays.
+- **Should events carry a serial number?** Without one, rule 5 has a hole. A RESIZE, DOWN or UP that's sent again in the same second, after a later event has undone it, looks like a new one and takes effect. For now a client has to ask STATUS where to carry on, and not guess.
 - **Can an accepted event be corrected?** For now, no.
 
 ## Rules that always hold

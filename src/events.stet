@@ -19,5 +19,9 @@ pub type Action =
 // Time never goes back, so one mistyped time would charge the running jobs for years, and shut out
 // every later event.
 pub fn Event.check_has_happened(self, now: Moment) {
+  claim fails == @is_in_future(now)
+
   if Moment.from_seconds(@time) > now + max_clock_difference { fail Rejection.in_the_future }
 }
+
+pub spec fn Event.is_in_future(self, now: Moment) -> Bool { Moment.from_seconds(@time) - now > 24h }

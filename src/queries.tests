@@ -163,3 +163,10 @@ test "a charge that's a hair short of a whole credit may reach it, as prices are
   var state = state_after(["MACHINE 0 m 1 999999937 0 1", "START 0 a g m 0 666666625 0"])
   expect send(edit state, "STOP 1999999871 a").contains(" total=1333333248 ")
 }
+
+test "a DOWN that's sent again after its UP is refused, unless it's still the same second" {
+  var state = state_after(["MACHINE 0 m 1 1 0 1", "DOWN 10 m", "UP 10 m"])
+  expect send(edit state, "DOWN 10 m") == "OK 0"
+  expect send(edit state, "UP 11 m") == "OK 0"
+  expect send(edit state, "DOWN 10 m") == "ERR out_of_order"
+}

@@ -1,7 +1,7 @@
 // The stored data, and what each event does to it.
 part periods
 part books, consistency, event_rules
-part proofs/markers, proofs/stays_consistent, proofs/sums
+part proofs/markers, proofs/repeats, proofs/stays_consistent, proofs/sums
 
 import server/saved_state
 import server/store
@@ -75,6 +75,16 @@ pub data Progress { accepted: Size, refusal: Rejection? }
 pub fn State.apply_until_refused(edit self, events: [Event], clock: Moment) -> Progress {
   claim if (old self).is_consistent() { @is_consistent() }
 
+  // STATUS counts just the events that get OK, and none of those is from the future.
+  claim result.accepted <= events.size and @event_count == old @event_count + result.accepted
+  claim every event in events[..result.accepted] { not event.is_in_future(clock) }
+
+  // It stops only at an event that has to be refused.
+  claim (result.refusal is none) == (result.accepted == events.size)
+  claim if (old self).is_consistent() and events.get(result.accepted) is some(next) {
+    next.is_in_future(clock) or not @is_acceptable(next)
+  }
+
   for accepted, event in events {
     {
       event.check_has_happened(clock)
@@ -91,6 +101,9 @@ pub fn State.apply(edit self, event: Event) {
   // **Acceptance.** Every valid event is accepted, and no other.
   claim if (old self).is_consistent() { succeeds == (old self).is_acceptable(event) }
   claim if succeeds { @now == event.time and @event_count == old @event_count + 1 }
+  claim if succeeds {
+    @last_marker == if event.action is :period { event.time } else { old @last_marker }
+  }
 
   // **The right machine,** and no other, is brought up to the event's time and then changed.
   claim if succeeds and (old self).is_consistent() and event.action is not :period {
