@@ -12,6 +12,10 @@ import server/saved_state_disk
 import ./state { database }
 import ./talk
 
+// Nothing else changes the data, and nothing skips the check of the token.
+claim never uses saved_state.Database.change except [talk.record]
+claim never uses talk.serve_administrator except [talk.handle_connection]
+
 data Options is cli.Cli {
   listen: net.Address,  // where clients connect
   data: cli.File?,      // the folder that holds the charges (data by default)
@@ -22,6 +26,9 @@ data Options is cli.Cli {
 const store_options: saved_state.Options = saved_state.Options { max_change_bytes: 256 << 20 }
 
 fn run_listener(address: net.Address, tokens: config.Tokens) {
+  // A client's only way to the data is through the function that checks its token.
+  claim never uses saved_state.Store except [talk.handle_connection]
+
   has_listened = listener.serve(
     address.host,
     address.port,

@@ -28,6 +28,13 @@ pub fn handle_connection(edit connection: listener.Connection, tokens: config.To
   claim before serve_administrator(_) { auth_throttle.verify_token_text returned :valid(_) }
   claim never uses saved_state.Store except [serve_administrator]
 
+  // Nor is it told anything but that it's refused.
+  claim before listener.Connection.send(_, bytes) {
+    auth_throttle.verify_token_text returned :valid(_)
+      or bytes == "ERR unauthorized\n"
+      or bytes == "ERR unavailable\n"
+  }
+
   connection.mark_idle()
   line = connection.read_line(max_line_size).utf8_lossy()
   ["AUTH", token] = line.words().list()[..] else return connection.send("ERR unauthorized\n")
@@ -97,6 +104,9 @@ fn read_batch(edit connection: listener.Connection, first: Event) -> List<Event>
 
 // Saves the events and replies to each. Returns false if one was refused.
 fn record(edit connection: listener.Connection, batch: [Event]) -> Bool {
+  // No event is answered until the batch is on disk.
+  claim before listener.Connection.send(_, _) { saved_state.Database.change returned _ }
+
   progress =
     database.change(rules.no_caller(), (state, tx) => state.apply_until_refused(batch, tx.now))
   for event in batch[..progress.accepted] {
