@@ -1,6 +1,7 @@
 // These tests run the real main on a simulated network, disk and clock.
 import tasks
 import server/scenarios { checkpoint, power_loss, send_sigterm, start, wait, write_bytes }
+import ./model { Exchange, Step, awkward_fleet, exchanges }
 
 with scenarios
 
@@ -220,4 +221,48 @@ test "whatever fails, STATUS says where to carry on, and no confirmed event is l
 
     expect send("again", "PERIOD 10") == final_statement
   })
+}
+
+test "when a stop and a marker race, the job's total is the same and its group pays it once" {
+  with_server(() => {
+    expect send("admin", "MACHINE 0 m 3 1 0 1\nSTART 0 j g m 1 0 0") == "OK 0\nOK 0"
+    for name in ["STOP 10 j", "PERIOD 10"] { sign_in(name) }
+    [bill, statement] = simulate(
+      only: [],
+      () => tasks.map(["STOP 10 j", "PERIOD 10"], line => send(line, line)),
+    )[..] else panic("each client gets a reply")
+
+    was_running = statement.contains("INTERIM j group=g machine=m total=3 due=3\n")
+    expect bill.contains(" total=3 due={if was_running { 0 } else { 3 }}\n")
+    expect statement.ends_with("GROUP g total=3 due=3")
+    expect not send("admin", "PERIOD 20").contains("GROUP")
+  })
+}
+
+type ShortStream = List<Step> where it.size <= 12
+
+// The fractions of a credit have to be saved too, and they're too large for 64 bits.
+test "the server's replies are the model's, across a power failure" (steps: ShortStream, cut: u8) {
+  // The server refuses an event from the future, so a wait lasts about three years at most.
+  past_steps = steps.map(step => if step is :wait_long(seconds) {
+    Step.wait_long(seconds % 100_000_000 + 10)
+  } else {
+    step
+  })
+
+  all = exchanges(awkward_fleet, past_steps)
+  with_server(() => {
+    expect_replies("admin", all[..cut % all.size])
+    power_loss()
+    start([])
+    sign_in("again")
+    expect_replies("again", all[cut % all.size..])
+  })
+}
+
+// Sends all the requests at once, so that they're saved in batches.
+fn expect_replies(connection: Str, expected: [Exchange]) {
+  if expected.is_empty() { return }
+  expect send(connection, expected.map(exchange => exchange.request).join("\n"))
+    == expected.map(exchange => exchange.reply).join("\n")
 }

@@ -22,6 +22,15 @@ pub const small_fleet: Fleet = [
   Hardware { size: small_size, rate: 1 },
 ]
 
+// These sizes are primes near the limits, so hardly any price is exact. One has no accelerators.
+pub const awkward_fleet: Fleet = [
+  Hardware {
+    size: Shape { processors: 99_991, memory: 999_999_937, accelerators: 9_973 },
+    rate: 100_000_000,
+  },
+  Hardware { size: Shape { processors: 99_989, memory: 999_999_929, accelerators: 0 }, rate: 1 },
+]
+
 // The latest time that a long wait reaches. It leaves room for the short ones that follow.
 const horizon = 9_999_000_000
 

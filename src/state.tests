@@ -1,5 +1,5 @@
 import ./helpers { send, state_after }
-import ./model { Fleet, Hardware, Shape, Step, exchanges, small_fleet }
+import ./model { Fleet, Shape, Step, awkward_fleet, exchanges, small_fleet }
 
 // ## Whole streams, generated from the model's steps
 
@@ -17,15 +17,6 @@ test "every reply is what the model predicts, on small machines" (steps: List<St
 test "every reply is what the model predicts, on any machines" (fleet: Fleet, steps: List<Step>) {
   expect_predicted_replies(fleet, steps)
 }
-
-// These sizes are primes near the limits, so hardly any price is exact. One has no accelerators.
-const awkward_fleet: Fleet = [
-  Hardware {
-    size: Shape { processors: 99_991, memory: 999_999_937, accelerators: 9_973 },
-    rate: 100_000_000,
-  },
-  Hardware { size: Shape { processors: 99_989, memory: 999_999_929, accelerators: 0 }, rate: 1 },
-]
 
 test "every reply is what the model predicts, where prices are rounded" (steps: List<Step>) {
   expect_predicted_replies(awkward_fleet, steps)
