@@ -49,6 +49,7 @@ spec fn State.interims_add_up(self) -> Bool {
 
 spec fn State.billed(self, job: Name) -> Int { @running.row(job)?.billed else 0 }
 
+// What the machines count for their ended jobs is the sum of the bills.
 spec fn State.settled_adds_up(self) -> Bool {
   @machines.sum(machine => machine.settled) == @bills.sum(bill => bill.charge.total)
 }
@@ -82,6 +83,8 @@ spec fn State.group_totals_add_up(self) -> Bool {
   every group: Name { (@groups.row(group)?.total else 0) == @charged(group) }
 }
 
+// ## Partway through a marker
+
 // Whether each group's account has gone up by just what its jobs were charged since `before`.
 spec fn State.accounts_follow_charges(self, before: State) -> Bool {
   (every whose: Name? {
@@ -110,6 +113,7 @@ spec fn State.billed_on(self, machine: Name) -> Int {
   @running.sum(job => if job.machine == machine { job.billed } else { 0 })
 }
 
+// The same, plus the bills of the jobs that have ended there.
 spec fn State.charged_on(self, machine: Name) -> Int {
   (@machines.row(machine)?.settled else 0) + @billed_on(machine)
 }
@@ -122,6 +126,7 @@ spec fn State.has_billed_only_on(self, before: State, machine: Name) -> Bool {
     }
 }
 
+// Whether each line that was added is true, and none is a group's.
 spec fn State.bears_out_new(self, lines: [Line], earlier: [Line], time: Time) -> Bool {
   every line in lines {
     earlier.has(line) or (line is not :group(_, _) and @bears_out(line, time))

@@ -72,6 +72,8 @@ spec fn State.items_have_jobs(self) -> Bool {
   }
 }
 
+// ## Partway through a marker
+
 // Whether all that has changed is how much the running jobs and their groups have been charged.
 spec fn State.differs_only_in_charges(self, before: State) -> Bool {
   identical(self, State { ..before, running: @running, groups: @groups })

@@ -194,15 +194,6 @@ fn save_statement(edit statements: Statements, time: Time, take lines: List<Line
         == reported(old statements, column) + sum_in((old lines)[..position], column)
     }
 
-    invariant every key: (Int, Int) {
-      statements.row(key)
-        == if key.0 == time and 0 <= key.1 < position {
-          some((old lines)[key.1])
-        } else {
-          (old statements).row(key)
-        }
-    }
-
     statements.insert((time, position), line)
   }
 }

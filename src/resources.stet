@@ -61,6 +61,8 @@ pub fn largest_share(size: Resources, capacity: Capacity) -> Share {
   by_memory = capacity.processors * size.memory * accelerators
   by_accelerators = capacity.processors * capacity.memory * size.accelerators
   weight = max(by_processors, max(by_memory, by_accelerators))
+
+  // Each of the three is exactly that resource's share of the whole.
   prove by_processors * capacity.processors == size.processors * whole
   prove by_memory * capacity.memory == size.memory * whole
   prove by_accelerators * capacity.accelerators == size.accelerators * whole

@@ -145,6 +145,10 @@ pub fn State.apply(edit self, event: Event) {
   @event_count += 1
   proof {
     if (old self).is_consistent() and action is not :period {
+      // These come one at a time, which is much quicker to prove.
+      prove (old self).is_acceptable(event)
+      prove @has_changed_machine(old self, event)
+      prove @has_recorded(old self, event)
       stays_consistent(old self, self, event)
     }
   }

@@ -10,6 +10,8 @@ pub fn markers_change_no_bill(events: [Event]) -> ProofOnly<Bool> fails nothing 
   var marked = State.new(), unmarked = State.new()
   for event in events {
     invariant marked.is_consistent() and unmarked.is_consistent()
+
+    // The two servers stay alike, apart from what has been charged at markers.
     invariant unmarked.now <= marked.now and differ_only_by_markers(marked, unmarked)
 
     if event.action is :period {
@@ -23,6 +25,8 @@ pub fn markers_change_no_bill(events: [Event]) -> ProofOnly<Bool> fails nothing 
 }
 
 fn accepts(edit state: State, event: Event) -> Bool {
+  claim if (old state).is_consistent() { result == (old state).is_acceptable(event) }
+
   state.apply(event) catch _ { return false }
   true
 }
@@ -38,6 +42,7 @@ fn answer_alike(edit marked: State, edit unmarked: State, event: Event) -> Bool 
 
   spec a = marked
   spec b = unmarked
+  proof accept_alike(a, b, event)
   is_accepted = accepts(edit marked, event)
   is_alike = accepts(edit unmarked, event) == is_accepted
   prove is_alike
@@ -49,6 +54,12 @@ fn answer_alike(edit marked: State, edit unmarked: State, event: Event) -> Bool 
   }
 
   is_alike
+}
+
+proof fn accept_alike(a: State, b: State, event: Event) {
+  require differ_only_by_markers(a, b)
+  require event.action is not :period and b.now <= a.now <= event.time
+  claim a.is_acceptable(event) == b.is_acceptable(event)
 }
 
 proof fn machines_stay_alike(a: State, b: State, next_a: State, next_b: State, event: Event) {

@@ -25,14 +25,11 @@ pub fn State.ignores_an_echo(edit self, event: Event) -> ProofOnly<Bool> fails n
 
   if not accepts(edit self, event) { return proof_only(true) }
   spec once = self
-  prove @remembers(event)
   prove if event.action is :down(_) | :up(_) { not @is_acceptable(event) }
   if not accepts(edit self, event) { return proof_only(identical(self, once)) }
 
   prove event.action is :resize(_, _)
   prove have_same_machines(self, once)
-  prove identical(@items, once.items)
-  prove identical(@bills, once.bills) and identical(@groups, once.groups)
   proof_only(
     have_same_machines(self, once)
       and identical(@items, once.items)

@@ -53,8 +53,8 @@ proof fn still_not_overbilled(before: State, after: State, event: Event) {
 proof fn bills_still_add_up(before: State, after: State, event: Event) {
   require before.is_consistent(), after.follows(before, event)
   claim after.settled_adds_up()
-  claim after.interims_add_up() by { cases event.action }
-  claim after.items_add_up() by { cases event.action }
+  claim after.interims_add_up()
+  claim after.items_add_up()
 
   match event.action {
     :resize(name, _) | :stop(name) => if before.running.row(name) is some(job) {
@@ -68,8 +68,8 @@ proof fn bills_still_add_up(before: State, after: State, event: Event) {
 
 proof fn accounts_still_add_up(before: State, after: State, event: Event) {
   require before.is_consistent(), after.follows(before, event)
-  claim after.group_totals_add_up() by { cases event.action }
-  claim after.dues_add_up() by { cases event.action }
+  claim after.group_totals_add_up()
+  claim after.dues_add_up()
 
   match event.action {
     :start(_, group, _, _) => pending_moves(before.groups, after.groups, group)

@@ -7,25 +7,10 @@ spec fn are_distinct(names: [Name]) -> Bool {
   }
 }
 
-proof fn sum_of_one<T: Exact>(xs: [T], at: Int, f: fn(T) -> Int) {
-  require 0 <= at < xs.size, every i, x in xs { i == at or f(x) == 0 }
-  claim xs.sum(f) == f(xs[at])
-
-  sum_differs_at(xs, at, f, _ => 0)
-}
-
 // A sum can be taken a name at a time, if each item that counts has one of the names.
 proof fn sum_by_name<T: Exact>(xs: [T], names: [Name], name_of: fn(T) -> Name, f: fn(T) -> Int) {
   require are_distinct(names), every x in xs { f(x) == 0 or names.has(name_of(x)) }
   claim xs.sum(f) == names.sum(name => xs.sum(x => if name_of(x) == name { f(x) } else { 0 }))
-
-  prove every x in xs {
-    f(x) == names.sum(name => if name_of(x) == name { f(x) } else { 0 })
-  } by {
-    if names.find(name_of(x)) is some(at) {
-      sum_of_one(names, at, name => if name_of(x) == name { f(x) } else { 0 })
-    }
-  }
 
   sum_by_rows_or_columns(
     names,
@@ -44,14 +29,6 @@ proof fn sum_by_key<V>(rows: SpecMap<Name, V>, keys: [Name], f: fn(V) -> Int) {
 
   entries = rows.entry_list()
   sum_by_name(entries, keys, entry => entry.key, entry => f(entry.value))
-  prove every key in keys {
-    entries.sum(entry => if entry.key == key { f(entry.value) } else { 0 })
-      == if rows.get(key) is some(row) { f(row) } else { 0 }
-  } by {
-    if entries.find_where(entry => entry.key == key) is some(at) {
-      sum_of_one(entries, at, entry => if entry.key == key { f(entry.value) } else { 0 })
-    }
-  }
 }
 
 proof fn sum_by_machine(state: State, names: [Name]) {
