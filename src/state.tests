@@ -1,5 +1,5 @@
 import ./helpers { send, state_after }
-import ./model { Fleet, Shape, Step, awkward_fleet, exchanges, small_fleet }
+import ./model { Fleet, Host, Shape, Step, awkward_fleet, exchanges, small_fleet }
 
 // ## Whole streams, generated from the model's steps
 
@@ -19,6 +19,19 @@ test "every reply is what the model predicts, on any machines" (fleet: Fleet, st
 }
 
 test "every reply is what the model predicts, where prices are rounded" (steps: List<Step>) {
+  expect_predicted_replies(awkward_fleet, steps)
+}
+
+// An error of 10⁻¹² in a price moves a total by a hundredth of a credit at most, so this reads
+// thousands of totals.
+test "every reply is what the model predicts, for many jobs over three centuries" {
+  var steps = List<Step>()
+  for i in 1..=40 {
+    shape = Shape { processors: 97 * i, memory: 1_234_567 * i, accelerators: 0 }
+    for host in Host.all { steps.push(:start_many(2, :physics, host, shape)) }
+  }
+
+  for _ in 0..30 { steps.extend([:wait_long(333_000_001), :marker]) }
   expect_predicted_replies(awkward_fleet, steps)
 }
 
