@@ -86,15 +86,29 @@ Proved, of one machine:
 - While it's up, each job pays for exactly its largest share, scaled down if it's crowded, and never for more. A second's price is rounded up to 10⁻¹⁸ of a credit.
 - Starting, resizing or stopping a job changes nobody's charge so far.
 
-Proved, of the rest:
-- A period marker leaves every machine, with its jobs' running charges, exactly as it was. That a bill's total is read from those alone is only tested.
-- Each interim or final charge is the job's total so far, less what it was already charged.
-- An event that's refused because of what came before it, such as a second STOP or an earlier time, changes nothing.
-- A connection doesn't reach the data until its token is accepted.
+Proved, of any stream of events:
+- **Markers.** With and without its markers, a stream gives the same bills and items, apart from `due`. The same events are accepted, unless they're out of order.
+- **The right machine.** A START, RESIZE, STOP, DOWN or UP first charges its machine up to the event's time, and then changes that machine alone.
+- **Bills.** A bill's total is what the job had run up on its machine when it stopped. Its items add up to that total, and so do its interim dues and its final due.
+- **Statements.** A marker charges each running job up to its time. Each group's dues, over all the statements so far, then equal what its jobs have been charged, and all the groups' dues equal the job charges on that statement's `MACHINE` lines. Those lines hold their machines' totals at that time.
+- **Acceptance.** An event isn't refused if it's in order, isn't from the future, is within the limits and makes sense for its job or machine. Any other is refused, and changes nothing.
+- **Repeats.** An accepted event is refused if it's sent again. The exception is a RESIZE, DOWN or UP in the same second, which is only proved to change no charge if nothing came in between (NOTES.md).
+
+Proved, of a connection:
+- Until its token is accepted, it doesn't reach the data, and a first line that's read whole gets only `ERR unauthorized` or `ERR unavailable`.
+- A batch of events isn't answered until the store has confirmed it.
+
+Where the proofs stop:
+- They run from a parsed event to the stored rows. Parsing, reading the rows back into a reply's words, which request gets which reply, halting after a refusal, and which tokens are valid are only tested. So are a statement's `PERIOD` line, the order of its lines, and that it lists the machines and jobs that have nothing to charge.
+- They cover the calls that return. That no event panics is only tested. A panic would save nothing of its batch.
+- They take the store's word that rows read back as they were saved.
+- They rely on the tables agreeing with each other, which is proved of a new server and of every change. It isn't checked of data that's already on disk.
 
 Checked before every save: time never goes back, no bill or statement changes, and what a machine counts for its ended jobs is the sum of their bills.
 
-The rest is only tested. Generated streams are compared, reply for reply, with a slow model in exact fractions, and are run again with more markers, with none, and with repeated events. That covers bills' items, groups' totals, and that each event reaches the right machine at the right time. Other tests cover parsing, clients that race, crashes, power failures and bad disks, and test/run.stet runs the built server at its limits.
+Generated streams are compared, reply for reply, with a slow model in exact fractions. They run on machines of any size and rate, with and without accelerators, for up to three centuries. They're run again with more markers, with none, with repeated events, and through the server across a power failure. Other tests cover parsing, clients that race, crashes and bad disks, and test/run.stet runs the built server at its limits.
 
 ## The code
-In src/, **resources** weighs a job, **meters** prices an interval, and **machines** divides one machine's cost. **jobs** and **statements** make bills and charges from that, and **state** applies each event to the stored tables. **protocol** parses requests, **queries** words the replies, and **talk** handles a connection.
+In src/, **resources** weighs a job, **meters** prices an interval, and **machines** divides one machine's cost. **jobs** and **statements** make bills and charges from that, and **state** applies each event to the stored tables, with markers in **periods**. **protocol** parses requests, **queries** words the replies, and **talk** handles a connection.
+
+The claims about streams are on `State.apply`. Their terms are in **event_rules** (what each event does), **consistency** (how the tables agree) and **books** (how the money adds up). src/proofs/ has the rules about markers and repeats, and the lemmas.
