@@ -1,6 +1,8 @@
 // These tests run the real main on a simulated network, disk and clock.
 import tasks
-import server/scenarios { checkpoint, power_loss, send_sigterm, start, wait, write_bytes }
+import server/scenarios {
+  checkpoint, close, power_loss, send_sigterm, set_disk_fault, start, wait, write_bytes,
+}
 import ./model { Exchange, Step, awkward_fleet, exchanges }
 
 with scenarios
@@ -220,6 +222,39 @@ test "whatever fails, STATUS says where to carry on, and no confirmed event is l
     }
 
     expect send("again", "PERIOD 10") == final_statement
+  })
+}
+
+// Asks STATUS and sends the rest of the events, as README.md says to, and again if one is refused.
+fn carry_on(connection: Str, events: [Str]) {
+  for _ in 0..3 {
+    unsaved = events[saved_event_count(connection)..]
+    expect send(connection, "RESUME") == "OK 0"
+    if unsaved.is_empty() or not send(connection, unsaved.join("\n")).contains("ERR") { return }
+  }
+}
+
+test "a client that reconnects while its last events are being saved is billed the same" {
+  events = [
+    "MACHINE 0 m 4 4 0 4",
+    "START 0 j g m 1 1 0",
+    "RESIZE 10 j 4 1 0",
+    "START 10 k g m 0 0 0",
+    "RESIZE 10 j 1 1 0",
+    "DOWN 20 m",
+    "UP 90 m",
+  ]
+  with_server(() => {
+    expect send("admin", events[..2].join("\n")) == "OK 0\nOK 0"
+    set_disk_fault(:slow(2s))
+    expect write_bytes("admin", events[2..5].join("\n") + "\n", 100ms).bytes().is_empty()
+    close("admin")
+    set_disk_fault(:ok)
+
+    sign_in("again")
+    carry_on("again", events)
+    expect send("again", "RESUME\nSTOP 100 j").contains(" total=30 ")
+    expect saved_event_count("again") == events.size + 1
   })
 }
 
