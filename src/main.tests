@@ -3,7 +3,7 @@ import tasks
 import server/scenarios {
   checkpoint, close, power_loss, send_sigterm, set_disk_fault, start, wait, write_bytes,
 }
-import ./model { Exchange, Step, awkward_fleet, exchanges }
+import ./model { Exchange, Shape, Step, awkward_fleet, exchanges, small_fleet }
 
 with scenarios
 
@@ -300,4 +300,75 @@ fn expect_replies(connection: Str, expected: [Exchange]) {
   if expected.is_empty() { return }
   expect send(connection, expected.map(exchange => exchange.request).join("\n"))
     == expected.map(exchange => exchange.reply).join("\n")
+}
+
+// These keep to one machine, so that its events often share a second.
+type BusyStep = grow | shrink | stop | switch_power | marker | tick
+type BusyStream = List<BusyStep> where it.size <= 12
+
+fn BusyStep.step(self) -> Step {
+  match self {
+    :grow =>
+      :start_or_resize(:a, :physics, :fast, Shape { processors: 4, memory: 1, accelerators: 0 })
+    :shrink =>
+      :start_or_resize(:a, :physics, :fast, Shape { processors: 1, memory: 1, accelerators: 0 })
+    :stop => :stop(:a)
+    :switch_power => :switch_power(:fast)
+    :marker => :marker
+    :tick => :wait(1)
+  }
+}
+
+// What reaches the server next: a line that was sent before a connection broke, or one from the
+// client's new connection.
+type Arrival = late_event | late_status | resent_event
+type Arrivals = List<Arrival> where it.size <= 16
+
+test "however late a broken connection's lines arrive, each event counts once" (
+  steps: BusyStream,
+  cut: u8,
+  arrivals: Arrivals,
+) {
+  all = exchanges(small_fleet, steps.map(step => step.step()))
+  with_server(() => {
+    var saved = Int(cut) % all.size
+    expect_replies("admin", all[..saved])
+    sign_in("again")
+    var late_at = saved, resent_at = saved_event_count("again")
+    for arrival in arrivals {
+      if saved == all.size { break }
+      match arrival {
+        :late_status => _ = send("admin", "STATUS")
+        :late_event => if is_accepted("admin", all[late_at]) {
+          expect late_at == saved
+          late_at += 1
+          saved += 1
+        }
+        :resent_event => if is_accepted("again", all[resent_at]) {
+          expect resent_at == saved
+          resent_at += 1
+          saved += 1
+        } else {
+          resent_at = saved_event_count("again")
+          expect send("again", "RESUME") == "OK 0"
+        }
+      }
+    }
+
+    // Once the client has been told the true count, the rest of its stream goes through.
+    if resent_at < saved {
+      expect not is_accepted("again", all[resent_at])
+      expect saved_event_count("again") == saved
+      expect send("again", "RESUME") == "OK 0"
+    }
+
+    expect_replies("again", all[saved..])
+  })
+}
+
+fn is_accepted(connection: Str, exchange: Exchange) -> Bool {
+  reply = send(connection, exchange.request)
+  if reply.starts_with("ERR ") { return false }
+  expect reply == exchange.reply
+  true
 }
