@@ -6,7 +6,7 @@ SPEC.md is silent on these, so each has a working answer for the owner to confir
 - **Who pays for fractions of a credit?** For now a job's total is rounded down, once, and the fraction counts as idle time. So a machine that's always full can show a little idle cost.
 - **Is an outage the end of the jobs on that machine?** For now they stay, uncharged, until they're stopped, and they're charged again once it's up.
 - **Can a machine's size or rate change, or a machine be retired?** For now, no. Register it again under a new name. The old one goes on collecting idle cost, which no group pays.
-- **Should events carry a serial number?** Without one, rule 5 has a hole. A RESIZE, DOWN or UP that's sent again in the same second, after a later event has undone it, looks like a new one and takes effect. For now a client has to ask STATUS where to carry on, and not guess.
+- **Should events carry a serial number?** Without one, rule 5 has a hole. If a client guesses where to carry on, a RESIZE, DOWN or UP that it sends again in the same second can look like a new one. It then takes effect, and STATUS counts it twice. For now a client has to ask STATUS, which helps only if no other client sends events.
 - **Can an accepted event be corrected?** For now, no.
 
 ## Rules that always hold
@@ -20,6 +20,7 @@ SPEC.md is silent on these, so each has a working answer for the owner to confir
 
 ## Other rules
 - Events at the same time take effect in the order that they're sent. A marker has to be later than the last one, and the first period begins at time 0.
+- A connection has missed some events if another's were accepted since it signed in, had one accepted or asked STATUS. A STATUS straight after an accepted event doesn't count, since the client may not have waited for its answer.
 - A job runs on one machine. It's refused if it alone is larger than the machine, but jobs may together ask for more than there is, which counts as crowding.
 - A job may start, resize or stop during an outage. A job of size zero is free.
 - A size that lasted no time gets no item. If two shares tie, the item names processors before memory, and memory before accelerators.

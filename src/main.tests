@@ -258,6 +258,21 @@ test "a client that reconnects while its last events are being saved is billed t
   })
 }
 
+test "a connection that has missed events is refused only what may be a repeat of one" {
+  with_server(() => {
+    sign_in("other")
+    _ = send("admin", "MACHINE 0 m 2 1 0 2\nMACHINE 0 n 2 1 0 2\nSTART 5 j g m 1 0 0\nDOWN 5 m")
+    line = each("RESIZE 5 j 2 0 0", "DOWN 5 n", "UP 6 m", "STOP 5 j", "PERIOD 5", "UP 5 m")
+    if line == "UP 5 m" {
+      expect send("other", "{line}\n{line}") == "ERR maybe_repeat\nERR halted"
+      expect send("other", "RESUME\n{line}") == "OK 0\nERR maybe_repeat"
+      expect send("other", "STATUS\nRESUME") == "OK 1\nSTATUS time=5 events=4 marker=0\nOK 0"
+    }
+
+    expect send("other", line).starts_with("OK ")
+  })
+}
+
 test "when a stop and a marker race, the job's total is the same and its group pays it once" {
   with_server(() => {
     expect send("admin", "MACHINE 0 m 3 1 0 1\nSTART 0 j g m 1 0 0") == "OK 0\nOK 0"

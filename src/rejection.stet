@@ -6,6 +6,7 @@ pub type Rejection =
   | bad_number  // It's malformed or out of range.
   | halted  // An earlier event on this connection was refused, and RESUME hasn't been sent since.
   | out_of_order  // The event is earlier than one that was already accepted.
+  | maybe_repeat  // Another connection may just have sent the same event. Ask STATUS.
   | in_the_future
   | machine_exists
   | too_many_machines

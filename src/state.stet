@@ -69,20 +69,43 @@ pub State is saved_state.Stored {
   }
 }
 
-// How many events were accepted, and why the next one wasn't.
-pub data Progress { accepted: Size, refusal: Rejection? }
+// How many events were accepted, why the next one wasn't, and how many the server now has in all.
+pub data Progress { accepted: Size, refusal: Rejection?, event_count: Size }
 
-pub fn State.apply_until_refused(edit self, events: [Event], clock: Moment) -> Progress {
+// `known_count` is how many events the server had, when the sender of these last knew.
+pub fn State.apply_until_refused(
+  edit self,
+  events: [Event],
+  known_count: Size,
+  clock: Moment,
+) -> Progress {
   claim if (old self).is_consistent() { @is_consistent() }
 
   // STATUS counts just the events that get OK, and none of those is from the future.
   claim result.accepted <= events.size and @event_count == old @event_count + result.accepted
+  claim result.event_count == @event_count
   claim every event in events[..result.accepted] { not event.is_in_future(clock) }
 
-  // It stops only at an event that has to be refused.
+  // A sender that has missed some events can't begin with one that may be among them.
+  spec is_doubtful = known_count != old @event_count
+    and events.first() is some(first)
+    and (old self).may_have_had(first)
+  claim if is_doubtful { result.accepted == 0 and identical(self, old self) }
+
+  // Nor with one that has to be refused.
+  claim if (old self).is_consistent() and result.accepted > 0 {
+    (old self).is_acceptable(events[0])
+  }
+
+  // Otherwise it stops only at an event that has to be refused.
   claim (result.refusal is none) == (result.accepted == events.size)
   claim if (old self).is_consistent() and events.get(result.accepted) is some(next) {
-    next.is_in_future(clock) or not @is_acceptable(next)
+    is_doubtful or next.is_in_future(clock) or not @is_acceptable(next)
+  }
+
+  // If the first event is new, so are those behind it.
+  if known_count != @event_count and events.first() is some(first) and @may_have_had(first) {
+    return Progress { accepted: 0, refusal: :maybe_repeat, event_count: @event_count }
   }
 
   for accepted, event in events {
@@ -90,11 +113,27 @@ pub fn State.apply_until_refused(edit self, events: [Event], clock: Moment) -> P
       event.check_has_happened(clock)
       @apply(event)
     } catch reason {
-      return Progress { accepted, refusal: reason }
+      return Progress { accepted, refusal: reason, event_count: @event_count }
     }
   }
 
-  Progress { accepted: events.size, refusal: none }
+  Progress { accepted: events.size, refusal: none, event_count: @event_count }
+}
+
+// Whether this could be a repeat that `apply` would take for a new event.
+fn State.may_have_had(self, event: Event) -> Bool {
+  claim if result {
+    event.time == @now and event.action is :resize(_, _) | :down(_) | :up(_)
+  }
+
+  event.time == @now and match event.action {
+    :resize(name, _) =>
+      @running.get(name) is some(job) and job.resizes > 0 and job.item_start.time == @now
+    :down(name) =>
+      @machines.get(name) is some(machine) and machine.now == @now and not machine.is_down
+    :up(name) => @machines.get(name) is some(machine) and machine.now == @now and machine.is_down
+    :add_machine(_, _, _) | :start(_, _, _, _) | :stop(_) | :period => false
+  }
 }
 
 pub fn State.apply(edit self, event: Event) {

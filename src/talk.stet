@@ -12,7 +12,7 @@ import ./events { Event }
 import ./protocol { Query }
 import ./queries
 import ./rejection { Rejection }
-import ./state { database }
+import ./state { Progress, database }
 
 const max_line_size = 1_024
 const max_batch_size = 1_000
@@ -54,10 +54,16 @@ fn serve_administrator(edit connection: listener.Connection) {
   }
 }
 
+// A refused event halts the stream. If the events behind it went ahead, it would be too late to
+// send it again, and a job whose STOP was mistyped would go on being charged.
+type Flow = starting | streaming | halted
+
 fn serve_requests(edit connection: listener.Connection) {
-  // A refused event halts the stream. If the events behind it went ahead, it would be too late to
-  // send it again, and a job whose STOP was mistyped would go on being charged.
-  var is_halted = false
+  var flow = Flow.starting
+
+  // How many events the server had when this client last knew. A broken connection's events can
+  // still arrive after the client has asked STATUS on a new one, and then one of the two is behind.
+  var known_count = database.state().event_count
   loop {
     connection.mark_idle()  // A shutdown doesn't wait for a connection that is between requests.
     line = connection.read_line(max_line_size)
@@ -66,19 +72,29 @@ fn serve_requests(edit connection: listener.Connection) {
 
       // The client may be speaking another protocol, so its later lines mustn't run as commands.
       if reason is :unknown_command { return }
-      is_halted = true
+      flow = :halted
       continue
     }
 
     match request {
-      :query(query) => connection.send(answer(query))
-      :event(_) if is_halted => connection.send(refusal(:halted))
+      :query(query) => {
+        // The events behind a STATUS in mid-stream may have been sent without waiting for its
+        // answer.
+        if query is :status and flow is not :streaming {
+          known_count = database.state().event_count
+        }
+
+        connection.send(answer(query))
+      }
+      :event(_) if flow is :halted => connection.send(refusal(:halted))
       :event(event) => {
         batch = read_batch(edit connection, event)
-        is_halted = not record(edit connection, batch)
+        progress = record(edit connection, batch, known_count)
+        if progress.accepted > 0 { known_count = progress.event_count }
+        flow = if progress.refusal is none { :streaming } else { :halted }
       }
       :resume => {
-        is_halted = false
+        flow = :starting
         connection.send(ok)
       }
     }
@@ -102,21 +118,23 @@ fn read_batch(edit connection: listener.Connection, first: Event) -> List<Event>
   batch
 }
 
-// Saves the events and replies to each. Returns false if one was refused.
-fn record(edit connection: listener.Connection, batch: [Event]) -> Bool {
+// Saves the events and replies to each.
+fn record(edit connection: listener.Connection, batch: [Event], known_count: Size) -> Progress {
   // No event is answered until the batch is on disk.
   claim before listener.Connection.send(_, _) { saved_state.Database.change returned _ }
 
-  progress =
-    database.change(rules.no_caller(), (state, tx) => state.apply_until_refused(batch, tx.now))
+  progress = database.change(
+    rules.no_caller(),
+    (state, tx) => state.apply_until_refused(batch, known_count, tx.now),
+  )
   for event in batch[..progress.accepted] {
     connection.send(if protocol.query_after(event) is some(query) { answer(query) } else { ok })
   }
 
-  reason = progress.refusal else return true
+  reason = progress.refusal else return progress
   connection.send(refusal(reason))
   for _ in progress.accepted + 1..batch.size { connection.send(refusal(:halted)) }
-  false
+  progress
 }
 
 fn answer(query: Query) -> Text {

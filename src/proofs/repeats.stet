@@ -7,18 +7,47 @@ pub fn State.refuses_a_repeat(edit self, event: Event, between: [Event]) -> Bool
   proved require @is_consistent()
   claim result
 
-  if not accepts(edit self, event) { return true }
-  for other in between {
-    invariant @is_consistent() and @remembers(event)
-
-    _ = accepts(edit self, other)
-  }
-
+  if not @accepts_before(event, between) { return true }
   may_be_new = @now == event.time and event.action is :resize(_, _) | :down(_) | :up(_)
   may_be_new or not accepts(edit self, event)
 }
 
-// Even one of those changes no charge, if nothing came in between.
+// There's no exception for a client that hasn't heard that the event was accepted, as when it asked
+// STATUS just before. Nothing in its batch takes effect.
+pub fn State.refuses_a_stale_batch(
+  edit self,
+  event: Event,
+  between: [Event],
+  batch: [Event],
+  known_count: Size,
+  clock: Moment,
+) -> Bool fails nothing {
+  proved require @is_consistent() and known_count <= @event_count
+  proved require batch.size > 0 and batch[0] == event
+  claim result
+
+  if not @accepts_before(event, between) { return true }
+  @apply_until_refused(batch, known_count, clock).accepted == 0
+}
+
+// Sends the event, and then the others if it's accepted.
+fn State.accepts_before(edit self, event: Event, others: [Event]) -> Bool {
+  proved require @is_consistent()
+  claim if result {
+    @is_consistent() and @remembers(event) and @event_count > old @event_count
+  }
+
+  if not accepts(edit self, event) { return false }
+  for other in others {
+    invariant @is_consistent() and @remembers(event) and @event_count > old @event_count
+
+    _ = accepts(edit self, other)
+  }
+
+  true
+}
+
+// A repeat in the same second changes no charge, if nothing came in between.
 pub fn State.ignores_an_echo(edit self, event: Event) -> ProofOnly<Bool> fails nothing {
   proved require @is_consistent()
   claim result
@@ -44,6 +73,8 @@ spec fn State.remembers(self, event: Event) -> Bool {
     :start(job, _, _, _) => @running.row(job) is not none or @bills.row(job) is not none
     :stop(job) => @bills.row(job) is not none
     :period => @last_marker >= event.time
-    :resize(_, _) | :down(_) | :up(_) => true
+    :resize(name, _) => @bills.row(name) is not none
+      or (@running.row(name) is some(job) and job.resizes > 0 and job.item_start.time >= event.time)
+    :down(name) | :up(name) => @machines.row(name) is some(machine) and machine.now >= event.time
   }
 }
