@@ -192,6 +192,18 @@ test "a stream gives the same charges however it's split into packets" {
   })
 }
 
+test "a client may send a long stream before it reads any reply" {
+  var text = "MACHINE 0 m 1 1 0 1\n"
+  for i in 0..5_000 {
+    text.add("START {i} job-{i} g m 1 1 0\nSTOP {i + 1} job-{i}\n")
+  }
+
+  with_server(() => {
+    replies = write_bytes("admin", text, 10s).bytes().utf8_lossy()
+    expect replies.count("OK ") == 10_001
+  })
+}
+
 test "events before a refused one are kept, and those behind it aren't" {
   with_server(() => {
     expect send("admin", "{stream[0]}\n{stream[1]}\nSTART 2 b h m 5 1 0\n{stream[4]}\n{stream[5]}")
