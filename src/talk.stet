@@ -46,6 +46,9 @@ pub fn handle_connection(edit connection: listener.Connection, tokens: config.To
 }
 
 fn serve_administrator(edit connection: listener.Connection) {
+  // `send` stops reading while it waits, and the client may be waiting to finish sending.
+  claim never uses listener.Connection.send except [listener.Connection.send_while_reading]
+
   connection.send(ok)
   connection.idle_timeout = forever  // A stream may be quiet for days.
   serve_requests(edit connection) catch error.Error(failure) {

@@ -33,10 +33,10 @@ fn ask(edit client: listener.Connection, request: Str) -> List<Text> {
   read_reply(edit client)
 }
 
-// Sends the requests without waiting, and then returns all of their replies' lines.
+// Sends all the requests before it reads anything, and then returns their replies' lines.
 fn stream(edit client: listener.Connection, count: Size, request: fn(Int) -> Text) -> List<Text> {
   started = Clock.monotonic()
-  client.send_while_reading(List.filled_by(count, i => request(i) + "\n").join(""), 1 << 30)
+  client.send(List.filled_by(count, i => request(i) + "\n").join(""))
   var lines = List<Text>()
   for _ in 0..count { lines.append(read_reply(edit client)) }
   Console.print("{count} x {request(0).cut(' ').0}: {Clock.monotonic() - started}")
