@@ -46,7 +46,7 @@ Most lines get `OK 0`. The marker and the stop get these:
 - A job's total is rounded down to whole credits, once. The rest of the cost is idle time.
 
 ## The protocol
-A request is one line of words. The reply is `OK n` and then n lines, or `ERR reason` (src/rejection.stet lists the reasons). You needn't wait for one reply before you send the next request.
+A request is one line of words. The reply is `OK n` and then n lines, or `ERR reason` (src/rejection.stet lists the reasons). You needn't wait for one reply before you send the next request, but start reading within a minute, and before you've sent 256 MiB, or the connection may be reset.
 
 | Request | What it does |
 |-|-|

@@ -16,6 +16,8 @@ import ./state { Progress, database }
 
 const max_line_size = 1_024
 const max_batch_size = 1_000
+const max_read_ahead = 256 << 20  // How much a client may send before it reads a reply.
+const write_size = 64 << 10
 const ok = "OK 0\n"
 
 pub const options: listener.Options = listener.Options {
@@ -49,11 +51,11 @@ fn serve_administrator(edit connection: listener.Connection) {
   // `send` stops reading while it waits, and the client may be waiting to finish sending.
   claim never uses listener.Connection.send except [listener.Connection.send_while_reading]
 
-  connection.send(ok)
+  reply(edit connection, ok)
   connection.idle_timeout = forever  // A stream may be quiet for days.
   serve_requests(edit connection) catch error.Error(failure) {
     Log.line("the store failed: {failure}")
-    connection.send("ERR unavailable\n")
+    reply(edit connection, "ERR unavailable\n")
   }
 }
 
@@ -71,7 +73,7 @@ fn serve_requests(edit connection: listener.Connection) {
     connection.mark_idle()  // A shutdown doesn't wait for a connection that is between requests.
     line = connection.read_line(max_line_size)
     request = protocol.parse(line) catch reason {
-      connection.send(refusal(reason))
+      reply(edit connection, refusal(reason))
 
       // The client may be speaking another protocol, so its later lines mustn't run as commands.
       if reason is :unknown_command { return }
@@ -87,9 +89,9 @@ fn serve_requests(edit connection: listener.Connection) {
           known_count = database.state().event_count
         }
 
-        connection.send(answer(query))
+        reply(edit connection, answer(query))
       }
-      :event(_) if flow is :halted => connection.send(refusal(:halted))
+      :event(_) if flow is :halted => reply(edit connection, refusal(:halted))
       :event(event) => {
         batch = read_batch(edit connection, event)
         progress = record(edit connection, batch, known_count)
@@ -98,7 +100,7 @@ fn serve_requests(edit connection: listener.Connection) {
       }
       :resume => {
         flow = :starting
-        connection.send(ok)
+        reply(edit connection, ok)
       }
     }
   }
@@ -130,14 +132,25 @@ fn record(edit connection: listener.Connection, batch: [Event], known_count: Siz
     rules.no_caller(),
     (state, tx) => state.apply_until_refused(batch, known_count, tx.now),
   )
+
+  // Short replies share a write.
+  var replies = ""
   for event in batch[..progress.accepted] {
-    connection.send(if protocol.query_after(event) is some(query) { answer(query) } else { ok })
+    if replies.size >= write_size { reply(edit connection, replace(edit replies, "")) }
+    replies.add(if protocol.query_after(event) is some(query) { answer(query) } else { ok })
   }
 
-  reason = progress.refusal else return progress
-  connection.send(refusal(reason))
-  for _ in progress.accepted + 1..batch.size { connection.send(refusal(:halted)) }
+  if progress.refusal is some(reason) {
+    replies.add(refusal(reason))
+    for _ in progress.accepted + 1..batch.size { replies.add(refusal(:halted)) }
+  }
+
+  reply(edit connection, replies)
   progress
+}
+
+fn reply(edit connection: listener.Connection, text: Str) {
+  connection.send_while_reading(text, max_read_ahead)
 }
 
 fn answer(query: Query) -> Text {
