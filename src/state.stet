@@ -81,6 +81,9 @@ pub fn State.apply_until_refused(
 ) -> Progress {
   claim if (old self).is_consistent() { @is_consistent() }
 
+  // The events are applied as they were sent, and in order.
+  claim before State.apply(_, event) { events.get(State.apply.calls.size) == event }
+
   // STATUS counts just the events that get OK, and none of those is from the future.
   claim result.accepted <= events.size and @event_count == old @event_count + result.accepted
   claim result.event_count == @event_count
