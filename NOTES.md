@@ -7,7 +7,9 @@ SPEC.md is silent on these, so each has a working answer for the owner to confir
 - **Is an outage the end of the jobs on that machine?** For now they stay, uncharged, until they're stopped, and they're charged again once it's up.
 - **Can a machine's size or rate change, or a machine be retired?** For now, no. Register it again under a new name. The old one goes on collecting idle cost, which no group pays.
 - **Should events carry a serial number?** Without one, rule 5 has a hole. If a client guesses where to carry on, a RESIZE, DOWN or UP that it sends again in the same second can look like a new one. It then takes effect, and STATUS counts it twice. For now a client has to ask STATUS, which helps only if no other client sends events.
-- **Can an accepted event be corrected?** For now, no.
+- **Can an accepted event be corrected?** For now, no. So a time that's mistyped by up to a day ahead charges the running jobs until then, and their true STOPs are refused as out of order.
+- **Will more than one client send events?** For now they may, but a refusal halts only its own connection. If a STOP is refused, and another client sends a marker before it's mended, the job is charged up to the marker. The alternative is to allow one sender at a time.
+- **Should a RESIZE to the same size count?** For now it begins a new item, and uses one of the job's 10,000. A scheduler that reports sizes every minute runs out in a week, and then can't shrink the job.
 
 ## Rules that always hold
 1. A machine's job charges, idle time and outage time add up to exactly its full cost, in whole credits, and none of the three is negative.

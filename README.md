@@ -77,7 +77,7 @@ A time is in seconds since 1970, and can't be earlier than the last event's or o
 | One job | 10,000 resizes |
 | The server | 10,000 machines, 100,000 groups, 100,000 running jobs, lines of 1,024 bytes |
 
-At all of those limits at once, it took about 450 MB of memory, and 2 seconds for a marker.
+At all of those limits at once, it took up to 560 MB of memory, and about 3 seconds for a marker. Allow it 1 GB for that, since a marker that runs out of memory resets the connection and isn't saved.
 
 ## What's proved, and what's tested
 Proved, of one machine:
