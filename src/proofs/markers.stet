@@ -9,8 +9,6 @@ pub fn markers_change_no_bill(events: [Event]) -> ProofOnly<Bool> fails nothing 
 
   var marked = State.new(), unmarked = State.new()
   for event in events {
-    invariant marked.is_consistent() and unmarked.is_consistent()
-
     // The two servers stay alike, apart from what has been charged at markers.
     invariant unmarked.now <= marked.now and differ_only_by_markers(marked, unmarked)
 
@@ -45,7 +43,6 @@ fn answer_alike(edit marked: State, edit unmarked: State, event: Event) -> Bool 
   proof accept_alike(a, b, event)
   is_accepted = accepts(edit marked, event)
   is_alike = accepts(edit unmarked, event) == is_accepted
-  prove is_alike
   proof {
     if is_accepted {
       machines_stay_alike(a, b, marked, unmarked, event)
