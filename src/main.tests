@@ -94,6 +94,15 @@ test "when clients stop the same job at once, it's billed once" {
   })
 }
 
+// Sends an unanswered event again, and returns its reply. If the first try was still being saved,
+// the second gets `refusal`, and `query` has the reply.
+fn resend(event: Str, refusal: Str, query: Str) -> Text {
+  reply = send("again", event)
+  if reply != refusal { return reply }
+  expect send("again", "RESUME") == "OK 0"
+  send("again", query)
+}
+
 // This runs many times, with a crash, a power loss or a bad disk at each write and sync in turn.
 test "whatever fails, a job is stopped wholly or not at all, and a bill that was sent is kept" {
   with_server(() => {
@@ -108,7 +117,7 @@ test "whatever fails, a job is stopped wholly or not at all, and a bill that was
       """
     if send("again", "BILL j") != bill {
       expect reply != bill
-      expect send("again", "STOP 10 j") == bill
+      expect resend("STOP 10 j", "ERR job_ended", "BILL j") == bill
     }
   })
 }
@@ -132,7 +141,7 @@ test "whatever fails, a marker charges every job or none, and a statement that w
       """
     if send("again", "STATEMENT 10") != statement {
       expect reply != statement
-      expect send("again", "PERIOD 10") == statement
+      expect resend("PERIOD 10", "ERR empty_period", "STATEMENT 10") == statement
     }
 
     expect send("again", "STOP 12 b").contains("total=60 due=10\n")
@@ -222,28 +231,55 @@ fn saved_event_count(connection: Str) -> Int {
   count[0].to_int() else panic("STATUS gives a number")
 }
 
+// Asks STATUS and sends the rest of the events, as README.md says to. One may be refused only if
+// the old connection has saved more in the meantime.
+fn carry_on(connection: Str, events: [Str]) {
+  var saved = saved_event_count(connection)
+  while saved < events.size and send(connection, events[saved..].join("\n")).contains("ERR") {
+    was_saved = replace(edit saved, saved_event_count(connection))
+    expect saved > was_saved
+    expect send(connection, "RESUME") == "OK 0"
+  }
+
+  expect saved_event_count(connection) == events.size
+}
+
 test "whatever fails, STATUS says where to carry on, and no confirmed event is lost" {
   with_server(() => {
     replies = simulate(() => send("admin", stream.join("\n")))
 
     sign_in("again")
-    saved = saved_event_count("again")
-    expect saved >= replies.count("OK ")
-    if saved < stream.size {
-      expect not send("again", stream[saved..].join("\n")).contains("ERR")
-    }
-
+    expect saved_event_count("again") >= replies.count("OK ")
+    carry_on("again", stream)
     expect send("again", "PERIOD 10") == final_statement
   })
 }
 
-// Asks STATUS and sends the rest of the events, as README.md says to, and again if one is refused.
-fn carry_on(connection: Str, events: [Str]) {
-  for _ in 0..3 {
-    unsaved = events[saved_event_count(connection)..]
-    expect send(connection, "RESUME") == "OK 0"
-    if unsaved.is_empty() or not send(connection, unsaved.join("\n")).contains("ERR") { return }
-  }
+test "a marker that's sent again while it's being saved is charged once" {
+  with_server(() => {
+    _ = send("admin", stream.join("\n"))
+    set_disk_fault(:slow(700ms))
+    expect write_bytes("admin", "PERIOD 10\n", 10ms).bytes().is_empty()
+    close("admin")
+    set_disk_fault(:ok)
+
+    sign_in("again")
+    expect send("again", "STATEMENT 10") == "ERR no_such_period"
+    expect send("again", "PERIOD 10") == "ERR empty_period"
+    expect send("again", "STATEMENT 10") == final_statement
+  })
+}
+
+test "a client that gives up between two slow batches can carry on" {
+  with_server(() => {
+    set_disk_fault(:slow(700ms))
+    expect send("admin", stream.join("\n")).count("OK ") == 4
+    set_disk_fault(:ok)
+
+    sign_in("again")
+    carry_on("again", stream)
+    expect send("again", "PERIOD 10") == final_statement
+  })
 }
 
 test "a client that reconnects while its last events are being saved is billed the same" {
@@ -265,8 +301,7 @@ test "a client that reconnects while its last events are being saved is billed t
 
     sign_in("again")
     carry_on("again", events)
-    expect send("again", "RESUME\nSTOP 100 j").contains(" total=30 ")
-    expect saved_event_count("again") == events.size + 1
+    expect send("again", "STOP 100 j").contains(" total=30 ")
   })
 }
 
