@@ -434,3 +434,60 @@ fn is_accepted(connection: Str, exchange: Exchange) -> Bool {
   expect reply == exchange.reply
   true
 }
+
+// ## Reports of a job's unchanged size
+
+// Sends events that have no more to say than OK.
+fn expect_accepted(connection: Str, events: [Text]) {
+  expect send(connection, events.join("\n")).count("OK 0") == events.size
+}
+
+test "a job whose size is reported every minute can still shrink after a week" {
+  with_server(() => {
+    expect_accepted("admin", ["MACHINE 0 m 10 1000 0 10", "START 0 long bio m 10 0 0"])
+    expect_accepted("admin", List.filled_by(10_080, i => "RESIZE {60 * (i + 1)} long 10 0 0"))
+    expect send("admin", "STATUS") == "OK 1\nSTATUS time=604800 events=10082 marker=0"
+
+    start([])
+    sign_in("again")
+    expect send("again", "RESIZE 604800 long 1 0 0") == "OK 0"
+    expect send("again", "STOP 1209600 long") == """
+      OK 3
+      JOB long group=bio machine=m rate=10 from=0 to=1209600 total=6652800 due=6652800
+      ITEM from=0 to=604800 processors=10/10 down=0 crowded=0 credits=6048000
+      ITEM from=604800 to=1209600 processors=1/10 down=0 crowded=0 credits=604800
+      """
+  })
+}
+
+test "a report moves the time on, and a new size begins an item even with the same share" {
+  with_server(() => {
+    expect_accepted("admin", [
+      "MACHINE 0 m 10 1000 0 10",
+      "START 1209600 b bio m 5 100 0",
+      "RESIZE 1209610 b 5 100 0",
+    ])
+    expect send("admin", "RESIZE 1209605 b 5 100 0") == "ERR out_of_order"
+    expect_accepted("admin", ["RESUME", "RESIZE 1209620 b 5 200 0"])
+    expect send("admin", "STOP 1209630 b") == """
+      OK 3
+      JOB b group=bio machine=m rate=10 from=1209600 to=1209630 total=150 due=150
+      ITEM from=1209600 to=1209620 processors=5/10 down=0 crowded=0 credits=100
+      ITEM from=1209620 to=1209630 processors=5/10 down=0 crowded=0 credits=50
+      """
+  })
+}
+
+test "a job that has used up its resizes can still report its size" {
+  with_server(() => {
+    expect_accepted("admin", ["MACHINE 0 m 10 1000 0 10", "START 1209630 c bio m 1 0 0"])
+    expect_accepted("admin", List.filled_by(10_000, i => "RESIZE {1209631 + i} c {2 - i % 2} 0 0"))
+    expect send("admin", "RESIZE 1219631 c 1 0 0") == "OK 0"
+    expect send("admin", "RESIZE 1219632 c 2 0 0") == "ERR too_many_resizes"
+    expect send("admin", "RESUME") == "OK 0"
+
+    bill = send("admin", "STOP 1219632 c")
+    expect bill.count("\nITEM ") == 10_001 and bill.contains(" total=15002 ")
+    expect bill.ends_with("ITEM from=1219630 to=1219632 processors=1/10 down=0 crowded=0 credits=2")
+  })
+}
