@@ -13,7 +13,7 @@ spec fn State.is_acceptable(self, event: Event) -> Bool {
       and size.fits(machine.capacity)
       and machine.meters.size < 1_000
     :resize(name, size) => @running.row(name) is some(job)
-      and job.resizes < 10_000
+      and (size == job.size or job.resizes < 10_000)
       and @machines.row(job.machine) is some(machine)
       and size.fits(machine.capacity)
     :stop(job) => @running.row(job) is not none

@@ -256,6 +256,15 @@ pub proof fn charges_never_fall(machine: Machine, early: Time, late: Time) {
   }
 }
 
+// Charging up to a time in two steps comes to the same as in one.
+pub proof fn pause_changes_nothing(machine: Machine, early: Time, late: Time) {
+  require machine.now <= early <= late
+  claim machine.at(early) returns paused
+    and paused.at(late) returns resumed
+    and machine.at(late) returns direct
+    and resumed == direct
+}
+
 pub spec fn Machine.meter(self, job: Name) -> Meter? {
   opaque
 

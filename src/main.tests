@@ -365,7 +365,7 @@ fn expect_replies(connection: Str, expected: [Exchange]) {
 }
 
 // These keep to one machine, so that its events often share a second.
-type BusyStep = grow | shrink | stop | switch_power | marker | tick
+type BusyStep = grow | shrink | report | stop | switch_power | marker | tick
 type BusyStream = List<BusyStep> where it.size <= 12
 
 fn BusyStep.step(self) -> Step {
@@ -374,6 +374,7 @@ fn BusyStep.step(self) -> Step {
       :start_or_resize(:a, :physics, :fast, Shape { processors: 4, memory: 1, accelerators: 0 })
     :shrink =>
       :start_or_resize(:a, :physics, :fast, Shape { processors: 1, memory: 1, accelerators: 0 })
+    :report => :report(:a)
     :stop => :stop(:a)
     :switch_power => :switch_power(:fast)
     :marker => :marker

@@ -43,6 +43,7 @@ pub type Step =
   | wait_long(LongPause)
   | start_or_resize(Slot, Team, Host, Shape)
   | start_many(Headcount, Team, Host, Shape)  // These have no slot, and run until the end.
+  | report(Slot)                              // Sends the job's present size again.
   | stop(Slot)
   | switch_power(Host)
   | marker
@@ -85,6 +86,7 @@ data Job {
   team: Team,
   host: Host,
   started: Int,
+  size: Shape,
   stretch: Stretch,
   items: List<Text> = [],
   exact: Fraction = Fraction(0),
@@ -187,18 +189,21 @@ fn Model.start(edit self, slot: Slot?, team: Team, host: Host, shape: Shape) {
   }
 
   stretch = Stretch { from: @now, share: size.largest_share(machine) }
-  @jobs.push(Job { name, slot, team, host, started: @now, stretch })
+  @jobs.push(Job { name, slot, team, host, started: @now, size, stretch })
   @say(request)
 }
 
 fn Model.resize(edit self, at: Int, shape: Shape) {
   machine = @fleet[Int(@jobs[at].host)].size
   size = shape.within(machine)
-  @jobs[at].end_stretch(@now)
-  @jobs[at].stretch = Stretch {
-    from: @now,
-    share: size.largest_share(machine),
-    credits_before: @jobs[at].credits(),
+  if size != @jobs[at].size {
+    @jobs[at].end_stretch(@now)
+    @jobs[at].size = size
+    @jobs[at].stretch = Stretch {
+      from: @now,
+      share: size.largest_share(machine),
+      credits_before: @jobs[at].credits(),
+    }
   }
 
   @say("RESIZE {@now} {@jobs[at].name} {size.words()}")
@@ -266,6 +271,7 @@ pub fn exchanges(fleet: Fleet, steps: [Step]) -> List<Exchange> {
       :start_many(count, team, host, shape) => for _ in 0..count {
         model.start(none, team, host, shape)
       }
+      :report(slot) => if model.find(slot) is some(at) { model.resize(at, model.jobs[at].size) }
       :stop(slot) => if model.find(slot) is some(at) { model.stop(at) }
       :switch_power(host) => {
         is_down = not model.hosts[Int(host)].is_down

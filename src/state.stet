@@ -1,13 +1,13 @@
 // The stored data, and what each event does to it.
 part periods
 part books, consistency, event_rules
-part proofs/markers, proofs/repeats, proofs/stays_consistent, proofs/sums
+part proofs/markers, proofs/repeats, proofs/reports, proofs/stays_consistent, proofs/sums
 
 import server/saved_state
 import server/store
 import ./events { Action, Event }
 import ./jobs { Bill, Item, RunningJob }
-import ./machines { Machine, Reading, charges_never_fall }
+import ./machines { Machine, Reading, charges_never_fall, pause_changes_nothing }
 import ./rejection { Rejection }
 import ./resources { Resources }
 import ./statements { Account, Charge, Line }

@@ -1,5 +1,5 @@
 import ./helpers { send, state_after }
-import ./model { Fleet, Host, Shape, Step, awkward_fleet, exchanges, small_fleet }
+import ./model { Fleet, Host, Shape, Slot, Step, awkward_fleet, exchanges, small_fleet }
 
 // ## Whole streams, generated from the model's steps
 
@@ -66,6 +66,30 @@ test "bills are the same with no markers, and with one every second" (steps: Lis
   }
 
   expect bills(fleet, dense) == bills(fleet, steps.filter(step => step is not :marker))
+}
+
+fn bills_and_statements(fleet: Fleet, steps: [Step]) -> List<Text> {
+  var state = State.new()
+  replies = exchanges(fleet, steps).map(exchange => send(edit state, exchange.request))
+  replies.filter(reply => reply != "OK 0")
+}
+
+test "bills and statements are the same with no reports, and with one every second" (
+  steps: List<Step>,
+) {
+  fleet = each(small_fleet, awkward_fleet)
+  reports = Slot.all.map(slot => Step.report(slot))
+  var dense = List<Step>()
+  for step in steps {
+    if step is :wait(seconds) {
+      for _ in 0..seconds { dense.append([Step.wait(1)] + reports) }
+    } else {
+      dense.append([step] + reports)
+    }
+  }
+
+  expect bills_and_statements(fleet, dense)
+    == bills_and_statements(fleet, steps.filter(step => step is not :report(_)))
 }
 
 test "sending events again adds nothing" (steps: List<Step>, break_at: u8, resend: u8) {
