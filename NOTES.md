@@ -9,7 +9,6 @@ SPEC.md is silent on these, so each has a working answer for the owner to confir
 - **Should events carry a serial number?** Without one, rule 5 has a hole. If a client guesses where to carry on, a RESIZE, DOWN or UP that it sends again in the same second can look like a new one. It then takes effect, and STATUS counts it twice. For now a client has to ask STATUS, which helps only if no other client sends events.
 - **Can an accepted event be corrected?** For now, no. So a time that's mistyped by up to a day ahead charges the running jobs until then, and their true STOPs are refused as out of order.
 - **Will more than one client send events?** For now they may, but a refusal halts only its own connection. If a STOP is refused, and another client sends a marker before it's mended, the job is charged up to the marker. The alternative is to allow one sender at a time.
-- **Should a RESIZE to the same size count?** For now it begins a new item, and uses one of the job's 10,000. A scheduler that reports sizes every minute runs out in a week, and then can't shrink the job.
 
 ## Rules that always hold
 1. A machine's job charges, idle time and outage time add up to exactly its full cost, in whole credits, and none of the three is negative.
@@ -19,10 +18,15 @@ SPEC.md is silent on these, so each has a working answer for the owner to confir
 5. Nobody is charged twice: a job's interim and final charges add up to its total, and sending an event again adds nothing.
 6. An event that got `OK` is never lost, and one that was refused changes nothing.
 7. Only the administrator can send events or read charges.
+8. Reporting a job's unchanged size, however often, changes no bill, item or statement.
+9. A client that carries on from STATUS after a broken connection, as README.md says, has each event counted once, including those reports.
 
 ## Other rules
 - Events at the same time take effect in the order that they're sent. A marker has to be later than the last one, and the first period begins at time 0.
 - A connection has missed some events if another's were accepted since it signed in, had one accepted or asked STATUS. A STATUS straight after an accepted event doesn't count, since the client may not have waited for its answer.
+- Such a connection's RESIZE gets `ERR maybe_repeat` if it's in the latest event's second, and its job has already had a RESIZE in that second, even a report.
+- A RESIZE that changes any of the three numbers begins an item and counts toward the job's 10,000, even if the largest share stays the same.
+- A report that an older version saved as a resize keeps its item, and still counts. If that has used up a job's resizes, stop the job and start it again under a new name.
 - A job runs on one machine. It's refused if it alone is larger than the machine, but jobs may together ask for more than there is, which counts as crowding.
 - A job may start, resize or stop during an outage. A job of size zero is free.
 - A size that lasted no time gets no item. If two shares tie, the item names processors before memory, and memory before accelerators.

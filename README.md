@@ -53,7 +53,7 @@ A request is one line of words. The reply is `OK n` and then n lines, or `ERR re
 | `AUTH token` | Has to come first |
 | `MACHINE time machine processors memory accelerators rate` | Registers a machine |
 | `START time job group machine processors memory accelerators` | Starts a job, whose name has never been used |
-| `RESIZE time job processors memory accelerators` | Changes a job's size |
+| `RESIZE time job processors memory accelerators` | Changes a job's size, or reports that it's the same |
 | `STOP time job` | Ends a job, and returns its bill |
 | `DOWN time machine`, `UP time machine` | Begins or ends an outage |
 | `PERIOD time` | Ends a period, and returns its statement |
@@ -62,6 +62,8 @@ A request is one line of words. The reply is `OK n` and then n lines, or `ERR re
 | `RESUME` | Lets events through again after a refusal |
 
 A time is in seconds since 1970, and can't be earlier than the last event's or over a day ahead of the server's clock. Memory is in MiB, and a rate is in credits a second for the whole machine. A name has 1 to 64 ASCII letters, digits or `-_.:@+`.
+
+**A report** is a RESIZE whose three numbers all equal the job's present ones. It begins no item and doesn't count toward the job's 10,000 resizes, so send as many as you like. In every other way it's an event like the rest, and `STATUS` counts it.
 
 **A bill** has an `ITEM` for each size that the job kept, with its largest share, and the seconds that its machine was down or crowded. `total` is the job's whole charge, and `due` is the part that no interim charge has covered.
 
@@ -74,7 +76,7 @@ A time is in seconds since 1970, and can't be earlier than the last event's or o
 | Limit | |
 |-|-|
 | One machine | 100,000 processors, 10⁹ MiB, 10,000 accelerators, 10⁸ credits a second, 1,000 jobs at once |
-| One job | 10,000 resizes |
+| One job | 10,000 resizes that change its size |
 | The server | 10,000 machines, 100,000 groups, 100,000 running jobs, lines of 1,024 bytes |
 
 At all of those limits at once, it took up to 560 MB of memory, and about 3 seconds for a marker. Allow it 1 GB for that, since a marker that runs out of memory resets the connection and isn't saved.
@@ -88,6 +90,7 @@ Proved, of one machine:
 
 Proved, of any stream of events:
 - **Markers.** With and without its markers, a stream gives the same bills and items, apart from `due`. The same events are accepted, unless they're out of order.
+- **Reports.** A report that's in order isn't refused for any limit. It adds no item, uses no resize and changes no bill, statement or group's account, and every machine and meter is the same at any later time as it would have been without it. That's proved of each report. That a whole stream then gets the same replies is only tested.
 - **The right machine.** A START, RESIZE, STOP, DOWN or UP first charges its machine up to the event's time, and then changes that machine alone.
 - **Bills.** A bill's total is what the job had run up on its machine when it stopped. Its items add up to that total, and so do its interim dues and its final due.
 - **Statements.** A marker charges each running job up to its time. Each group's dues, over all the statements so far, then equal what its jobs have been charged, and all the groups' dues equal the job charges on that statement's `MACHINE` lines. Those lines hold their machines' totals at that time.
@@ -106,9 +109,9 @@ Where the proofs stop:
 
 Checked before every save: time never goes back, no bill or statement changes, and what a machine counts for its ended jobs is the sum of their bills.
 
-Generated streams are compared, reply for reply, with a slow model in exact fractions. They run on machines of any size and rate, with and without accelerators, for up to three centuries. They're run again with more markers, with none, with repeated events, and through the server across a power failure. Other tests cover parsing, clients that race or reconnect while their events are arriving, crashes and bad disks, and test/run.stet runs the built server at its limits.
+Generated streams are compared, reply for reply, with a slow model in exact fractions. They run on machines of any size and rate, with and without accelerators, for up to three centuries. They're run again with more markers, with none, with a report of sizes every second, with repeated events, and through the server across a power failure. Other tests cover parsing, clients that race or reconnect while their events are arriving, crashes and bad disks, and test/run.stet runs the built server at its limits.
 
 ## The code
 In src/, **resources** weighs a job, **meters** prices an interval, and **machines** divides one machine's cost. **jobs** and **statements** make bills and charges from that, and **state** applies each event to the stored tables, with markers in **periods**. **protocol** parses requests, **queries** words the replies, and **talk** handles a connection.
 
-The claims about streams are on `State.apply`. Their terms are in **event_rules** (what each event does), **consistency** (how the tables agree) and **books** (how the money adds up). src/proofs/ has the rules about markers and repeats, and the lemmas.
+The claims about streams are on `State.apply`. Their terms are in **event_rules** (what each event does), **consistency** (how the tables agree) and **books** (how the money adds up). src/proofs/ has the rules about markers, reports and repeats, and the lemmas.

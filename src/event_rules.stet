@@ -84,6 +84,7 @@ spec fn State.has_recorded_start(
     and @running.row(name) is some(job)
     and (job.group, job.machine, job.size, job.started) == (group, machine, size, time)
     and (job.billed, job.resizes) == (0, 0)
+    and job.last_resize is none
     and @machines.row(machine)?.reading_of(name) == job.item_start
     and @groups.differs_only_at(before.groups, group)
     and @groups.row(group) == (before.groups.row(group) else Account {})
@@ -104,10 +105,17 @@ spec fn State.has_recorded_resize(
     and @running.row(name) is some(job)
     and (job.group, job.machine, job.started, job.billed)
       == (was.group, was.machine, was.started, was.billed)
-    and (job.size, job.item_start, job.resizes) == (size, reading, was.resizes + 1)
-    and has_ended_item(@items, before.items, name, was, reading)
+    and job.size == size
+    and job.last_resize == time
     and identical(@bills, before.bills)
     and identical(@groups, before.groups)
+    and if size == was.size {
+      (job.item_start, job.resizes) == (was.item_start, was.resizes)
+        and identical(@items, before.items)
+    } else {
+      (job.item_start, job.resizes) == (reading, was.resizes + 1)
+        and has_ended_item(@items, before.items, name, was, reading)
+    }
 }
 
 spec fn State.has_recorded_stop(self, before: State, time: Time, name: Name) -> Bool {

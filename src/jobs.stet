@@ -41,8 +41,9 @@ pub type RunningJob {
   pub readonly started: Time,
   pub readonly size: Resources,
   pub readonly item_start: Reading,
-  pub readonly resizes: Size = 0,
-  pub readonly billed: Credits = 0,  // The sum of its interim charges.
+  pub readonly resizes: Size = 0,          // Only those that changed its size.
+  pub readonly billed: Credits = 0,        // The sum of its interim charges.
+  pub readonly last_resize: Time? = none,  // Even one that changed nothing, which may be repeated.
 }
 
 pub RunningJob is Json, Bytes
@@ -64,6 +65,10 @@ pub spec fn RunningJob.matches(self, machine: Machine, meter: Meter) -> Bool {
 
 pub spec fn RunningJob.unbilled(self) -> RunningJob { RunningJob { ..self, billed: 0 } }
 
+pub spec fn RunningJob.without_last_resize(self) -> RunningJob {
+  RunningJob { ..self, last_resize: none }
+}
+
 // Ends the current item at this reading, and begins the next. An item that took no time is dropped.
 pub fn RunningJob.end_item(edit self, reading: Reading) -> Item? {
   start = replace(edit @item_start, reading)
@@ -80,10 +85,15 @@ pub fn RunningJob.end_item(edit self, reading: Reading) -> Item? {
   }
 }
 
-// Returns the item for the old size.
+// Returns the item for the old size. If the size is the same, that item goes on.
 pub fn RunningJob.resize(edit self, size: Resources, reading: Reading) -> Item? {
-  claim if succeeds { @size == size and @resizes == old @resizes + 1 }
+  claim if succeeds { @size == size and @last_resize == reading.time }
+  claim if succeeds {
+    @resizes == old @resizes + if size == old @size { 0 } else { 1 }
+  }
 
+  @last_resize = reading.time
+  if size == @size { return none }
   if @resizes >= max_resizes { fail Rejection.too_many_resizes }
   item = @end_item(reading)
   @size = size

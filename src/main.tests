@@ -492,3 +492,44 @@ test "a job that has used up its resizes can still report its size" {
     expect bill.ends_with("ITEM from=1219630 to=1219632 processors=1/10 down=0 crowded=0 credits=2")
   })
 }
+
+test "a client that reconnects while a report is being saved has it counted once" {
+  events = [
+    "MACHINE 0 m 4 4 0 4",
+    "START 0 j g m 1 1 0",
+    "RESIZE 10 j 1 1 0",
+    "DOWN 20 m",
+    "UP 90 m",
+  ]
+  with_server(() => {
+    expect send("admin", events[..2].join("\n")) == "OK 0\nOK 0"
+    set_disk_fault(:slow(2s))
+    expect write_bytes("admin", "{events[2]}\n", 100ms).bytes().is_empty()
+    close("admin")
+    set_disk_fault(:ok)
+
+    sign_in("again")
+    carry_on("again", events)
+    expect send("again", "STOP 100 j").contains(" total=30 ")
+  })
+}
+
+test "a connection that has missed events is refused a RESIZE only if that job has just had one" {
+  with_server(() => {
+    sign_in("other")
+    expect_accepted("admin", [
+      "MACHINE 0 m 4 1 0 4",
+      "START 0 j g m 1 0 0",
+      "START 0 k g m 1 0 0",
+      "RESIZE 5 j 1 0 0",
+    ])
+
+    (line, reply) = each(
+      ("RESIZE 5 j 1 0 0", "ERR maybe_repeat"),
+      ("RESIZE 5 j 2 0 0", "ERR maybe_repeat"),
+      ("RESIZE 5 k 1 0 0", "OK 0"),
+      ("RESIZE 6 j 1 0 0", "OK 0"),
+    )
+    expect send("other", line) == reply
+  })
+}

@@ -47,8 +47,11 @@ test "each size that a job kept is an item, and the items add up to the total" {
 }
 
 test "a job that has used up its resizes can still be stopped" {
-  var state = state_after(["MACHINE 0 m 2 1 0 2", "START 0 a g m 1 0 0"])
-  for time in 1..=10_000 { expect send(edit state, "RESIZE {time} a 1 0 0") == "OK 0" }
+  var state = state_after(["MACHINE 0 m 2 2 0 2", "START 0 a g m 1 0 0"])
+  for time in 1..=10_000 {
+    expect send(edit state, "RESIZE {time} a 1 {time % 2} 0") == "OK 0"
+  }
+
   expect send(edit state, "RESIZE 10001 a 2 0 0") == "ERR too_many_resizes"
   expect send(edit state, "STOP 10002 a").lines().first_items(2)
     == ["OK 10002", "JOB a group=g machine=m rate=2 from=0 to=10002 total=10002 due=10002"]

@@ -130,8 +130,7 @@ fn State.may_have_had(self, event: Event) -> Bool {
   }
 
   event.time == @now and match event.action {
-    :resize(name, _) =>
-      @running.get(name) is some(job) and job.resizes > 0 and job.item_start.time == @now
+    :resize(name, _) => @running.get(name) is some(job) and job.last_resize == @now
     :down(name) =>
       @machines.get(name) is some(machine) and machine.now == @now and not machine.is_down
     :up(name) => @machines.get(name) is some(machine) and machine.now == @now and machine.is_down
@@ -238,6 +237,13 @@ fn State.start(
   machine_name: Name,
   size: Resources,
 ) {
+  spec event = Event { time, action: :start(name, group, machine_name, size) }
+  claim if (old self).is_consistent() and time >= @now {
+    succeeds == (old self).is_acceptable(event)
+  }
+
+  claim if fails { identical(self, old self) }
+  claim if succeeds and (old self).tables_agree() { @has_changed_machine(old self, event) }
   claim if succeeds and (old self).tables_agree() {
     @has_recorded_start(old self, time, name, group, machine_name, size)
   }
@@ -256,6 +262,13 @@ fn State.start(
 }
 
 fn State.resize(edit self, time: Time, name: Name, size: Resources) {
+  spec event = Event { time, action: :resize(name, size) }
+  claim if (old self).is_consistent() and time >= @now {
+    succeeds == (old self).is_acceptable(event)
+  }
+
+  claim if fails { identical(self, old self) }
+  claim if succeeds and (old self).tables_agree() { @has_changed_machine(old self, event) }
   claim if succeeds and (old self).tables_agree() {
     @has_recorded_resize(old self, time, name, size)
   }
@@ -271,6 +284,13 @@ fn State.resize(edit self, time: Time, name: Name, size: Resources) {
 }
 
 fn State.stop(edit self, time: Time, name: Name) {
+  spec event = Event { time, action: :stop(name) }
+  claim if (old self).is_consistent() and time >= @now {
+    succeeds == (old self).is_acceptable(event)
+  }
+
+  claim if fails { identical(self, old self) }
+  claim if succeeds and (old self).tables_agree() { @has_changed_machine(old self, event) }
   claim if succeeds and (old self).tables_agree() { @has_recorded_stop(old self, time, name) }
 
   var job = @running_job(name)

@@ -10,6 +10,7 @@ const machine_count = 10_000
 const job_count = 100_000
 const rate = 100_000_000
 const largest = "100000 1000000000 10000"
+const less_memory = "100000 1 10000"
 
 fn name(kind: Str, number: Int) -> Text { "{kind}-{number}".pad_end(64, '_') }
 
@@ -58,7 +59,14 @@ fn fill(edit client: listener.Connection) {
     job_count,
     i => "START 0 {name("j", i)} {name("g", i)} {name("m", i / 1_000)} {largest}",
   )
-  _ = stream(edit client, 10_000, i => "RESIZE {i + 1} {name("j", 0)} {largest}")
+
+  // Its memory changes, and its largest share doesn't. Then every job reports its size.
+  _ = stream(
+    edit client,
+    10_000,
+    i => "RESIZE {i + 1} {name("j", 0)} {if i % 2 == 0 { less_memory } else { largest }}",
+  )
+  _ = stream(edit client, job_count, i => "RESIZE 10000 {name("j", i)} {largest}")
 }
 
 fn check_refusal(edit client: listener.Connection, request: Str, reason: Str) {
@@ -91,6 +99,7 @@ fn main() {
   fill(edit client)
   check_refusal(edit client, "MACHINE 10000 another 1 1 0 1", "too_many_machines")
   check_refusal(edit client, "START 10000 another g {name("m", 500)} 1 1 0", "too_many_jobs")
+  check_refusal(edit client, "RESIZE 10000 {name("j", 0)} {less_memory}", "too_many_resizes")
 
   // A hundred machines are full, and the rest are idle.
   statement = stream(edit client, 1, _ => "PERIOD 20000")

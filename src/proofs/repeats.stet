@@ -74,7 +74,7 @@ spec fn State.remembers(self, event: Event) -> Bool {
     :stop(job) => @bills.row(job) is not none
     :period => @last_marker >= event.time
     :resize(name, _) => @bills.row(name) is not none
-      or (@running.row(name) is some(job) and job.resizes > 0 and job.item_start.time >= event.time)
+      or (@running.row(name)?.last_resize is some(time) and event.time <= time <= @now)
     :down(name) | :up(name) => @machines.row(name) is some(machine) and machine.now >= event.time
   }
 }

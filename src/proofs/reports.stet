@@ -1,4 +1,4 @@
-// The proof that reporting a job's unchanged size costs nothing. Nothing calls this function.
+// The proof that reporting a job's unchanged size costs nothing. Nothing calls these functions.
 part of state
 
 // A report that's in order is accepted, however many resizes the job has had. It leaves alone all
@@ -20,23 +20,51 @@ pub fn State.ignores_a_report(
     return proof_only(false)
   }
 
-  proof {
-    if before.running.row(name) is some(job) and before.machines.row(job.machine) is some(machine) {
-      pause_changes_nothing(machine, time, later)
-    }
-  }
-
+  proof machines_ignore_a_report(before, self, time, name, size, later)
   proof_only(
     identical(@bills, before.bills)
       and identical(@items, before.items)
       and identical(@statements, before.statements)
       and identical(@groups, before.groups)
       and @last_marker == before.last_marker
-      and (every job: Name { @running.row(job) == before.running.row(job) })
+      and (every job: Name {
+        @running.row(job)?.without_last_resize() == before.running.row(job)?.without_last_resize()
+      })
       and every machine: Name {
         @machine_by(machine, later) == before.machine_by(machine, later)
       }
   )
+}
+
+proof fn machines_ignore_a_report(
+  before: State,
+  after: State,
+  time: Time,
+  name: Name,
+  size: Resources,
+  later: Time,
+) {
+  require before.jobs_have_meters(), before.running.row(name)?.size == size, time <= later
+  require after.has_changed_machine(before, Event { time, action: :resize(name, size) })
+  claim every machine: Name {
+    after.machine_by(machine, later) == before.machine_by(machine, later)
+  }
+
+  if before.running.row(name) is some(job) and before.machines.row(job.machine) is some(stored) {
+    if stored.at(time) returns was and after.machines.row(job.machine) is some(resized) {
+      prove was.meter(name)?.weight == resized.meter(name)?.weight
+      prove was.meter(name) == resized.meter(name)
+      same_meter_changes_nothing(was, resized, name, size)
+      prove identical(was, resized)
+      pause_changes_nothing(stored, time, later)
+      prove after.machine_by(job.machine, later) == before.machine_by(job.machine, later)
+    }
+  }
+}
+
+proof fn same_meter_changes_nothing(was: Machine, resized: Machine, job: Name, size: Resources) {
+  require resized.has_resized(was, job, size), resized.meter(job) == was.meter(job)
+  claim identical(resized, was)
 }
 
 // The machine as it will be at `time`, if nothing happens before then.
