@@ -1,7 +1,7 @@
 // These tests run the real main on a simulated network, disk and clock.
 import tasks
 import server/scenarios {
-  checkpoint, close, power_loss, send_sigterm, set_disk_fault, start, wait, write_bytes,
+  checkpoint, close, move_clock, power_loss, send_sigterm, set_disk_fault, start, wait, write_bytes,
 }
 import ./model { Exchange, Shape, Step, awkward_fleet, exchanges, small_fleet }
 
@@ -531,5 +531,26 @@ test "a connection that has missed events is refused a RESIZE only if that job h
       ("RESIZE 6 j 1 0 0", "OK 0"),
     )
     expect send("other", line) == reply
+  })
+}
+
+// ## Times ahead of the server's clock
+
+// Moves the clock on to a whole second, and returns that. The next few requests arrive within it.
+fn begin_second() -> Int {
+  second = Clock.now().seconds() + 1
+  move_clock(Moment.from_seconds(second) - Clock.now())
+  second
+}
+
+test "a marker that's sent hours early is refused, and the job pays only for what it used" {
+  with_server(() => {
+    now = begin_second()
+    expect_accepted("admin", ["MACHINE 0 m 10 1000 0 10", "START {now - 10} j bio m 1 0 0"])
+    expect send("admin", "PERIOD {now + 25200}") == "ERR in_the_future"
+    expect send("admin", "RESUME\nSTOP {now - 5} j").contains(" total=5 due=5\n")
+
+    expect send("admin", "DOWN {now + 301} m") == "ERR in_the_future"
+    expect_accepted("admin", ["RESUME", "DOWN {now + 300} m"])
   })
 }
