@@ -24,4 +24,4 @@ pub fn Event.check_has_happened(self, now: Moment) {
   if Moment.from_seconds(@time) > now + max_clock_difference { fail Rejection.in_the_future }
 }
 
-pub spec fn Event.is_in_future(self, now: Moment) -> Bool { Moment.from_seconds(@time) - now > 24h }
+pub spec fn Event.is_in_future(self, now: Moment) -> Bool { Moment.from_seconds(@time) - now > 300s }

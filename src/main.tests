@@ -148,15 +148,6 @@ test "whatever fails, a marker charges every job or none, and a statement that w
   })
 }
 
-test "an event from more than a day ahead is refused, and doesn't move the time" {
-  with_server(() => {
-    tomorrow = (Clock.now() + 24h).seconds()
-    expect send("admin", "PERIOD {tomorrow + 60}") == "ERR in_the_future"
-    sign_in("again")
-    expect send("again", "PERIOD {tomorrow}") == "OK 1\nPERIOD from=0 to={tomorrow}"
-  })
-}
-
 test "after a refused event, the events behind it wait for RESUME" {
   with_server(() => {
     expect send("admin", "MACHINE 0 m 1 1 0 1\nSTART 0 j g m 1 1 0") == "OK 0\nOK 0"
@@ -552,5 +543,53 @@ test "a marker that's sent hours early is refused, and the job pays only for wha
 
     expect send("admin", "DOWN {now + 301} m") == "ERR in_the_future"
     expect_accepted("admin", ["RESUME", "DOWN {now + 300} m"])
+  })
+}
+
+test "any event may be 300 seconds ahead and no more, even just after the clock is set" {
+  (command, rest) = each(
+    ("MACHINE", "new 1 1 0 1"),
+    ("START", "new g m 1 0 0"),
+    ("RESIZE", "j 2 0 0"),
+    ("RESIZE", "j 1 0 0"),
+    ("STOP", "j"),
+    ("DOWN", "m"),
+    ("UP", "broken"),
+    ("PERIOD", ""),
+  )
+  with_server(() => {
+    expect_accepted("admin", [
+      "MACHINE 0 m 2 1 0 1",
+      "MACHINE 0 broken 1 1 0 1",
+      "DOWN 0 broken",
+      "START 0 j g m 1 0 0",
+    ])
+
+    move_clock(each(0s, -30s, -1h, 1h))
+    now = begin_second()
+    expect send("admin", "{command} {now + 301} {rest}") == "ERR in_the_future"
+    expect send("admin", "RESUME\nSTATUS") == "OK 0\nOK 1\nSTATUS time=0 events=4 marker=0"
+
+    later = begin_second()
+    expect send("admin", "{command} {later + 300} {rest}").starts_with("OK ")
+  })
+}
+
+test "data whose latest event is hours ahead still opens, and goes on once the clock gets there" {
+  with_server(() => {
+    now = begin_second()
+    expect_accepted("admin", ["MACHINE 0 m 2 1 0 2", "START 0 a g m 1 0 0", "START 0 b g m 1 0 0"])
+    bill = send("admin", "STOP {now} a")
+    statement = send("admin", "PERIOD {now}")
+
+    send_sigterm()
+    move_clock(-7h)
+    start([])
+    sign_in("again")
+    expect send("again", "BILL a") == bill and send("again", "STATEMENT {now}") == statement
+    expect send("again", "STOP {now} b") == "ERR in_the_future"
+
+    move_clock(7h)
+    expect send("again", "RESUME\nSTOP {now} b").contains(" total={now} due=0\n")
   })
 }
