@@ -7,7 +7,7 @@ SPEC.md is silent on these, so each has a working answer for the owner to confir
 - **Is an outage the end of the jobs on that machine?** For now they stay, uncharged, until they're stopped, and they're charged again once it's up.
 - **Can a machine's size or rate change, or a machine be retired?** For now, no. Register it again under a new name. The old one goes on collecting idle cost, which no group pays.
 - **Should events carry a serial number?** Without one, rule 5 has a hole. If a client guesses where to carry on, a RESIZE, DOWN or UP that it sends again in the same second can look like a new one. It then takes effect, and STATUS counts it twice. For now a client has to ask STATUS, which helps only if no other client sends events.
-- **Can an accepted event be corrected?** For now, no. So a time that's mistyped by up to a day ahead charges the running jobs until then, and their true STOPs are refused as out of order.
+- **Can an accepted event be corrected?** For now, no.
 - **Will more than one client send events?** For now they may, but a refusal halts only its own connection. If a STOP is refused, and another client sends a marker before it's mended, the job is charged up to the marker. The alternative is to allow one sender at a time.
 
 ## Rules that always hold
@@ -20,9 +20,11 @@ SPEC.md is silent on these, so each has a working answer for the owner to confir
 7. Only the administrator can send events or read charges.
 8. Reporting a job's unchanged size, however often, changes no bill, item or statement.
 9. A client that carries on from STATUS after a broken connection, as README.md says, has each event counted once, including those reports.
+10. No event is accepted more than 300 seconds ahead of the server's clock.
 
 ## Other rules
 - Events at the same time take effect in the order that they're sent. A marker has to be later than the last one, and the first period begins at time 0.
+- If the latest saved event is more than 300 seconds ahead of the clock, the data still opens and can be read. Every new event is then out of order or in the future, until the clock is within 300 seconds of it.
 - A connection has missed some events if another's were accepted since it signed in, had one accepted or asked STATUS. A STATUS straight after an accepted event doesn't count, since the client may not have waited for its answer.
 - Such a connection's RESIZE gets `ERR maybe_repeat` if it's in the latest event's second, and its job has already had a RESIZE in that second, even a report.
 - A RESIZE that changes any of the three numbers begins an item and counts toward the job's 10,000, even if the largest share stays the same.

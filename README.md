@@ -61,7 +61,7 @@ A request is one line of words. The reply is `OK n` and then n lines, or `ERR re
 | `STATUS` | Returns the latest event's time, the number of events accepted, and the latest marker's time |
 | `RESUME` | Lets events through again after a refusal |
 
-A time is in seconds since 1970, and can't be earlier than the last event's or over a day ahead of the server's clock. Memory is in MiB, and a rate is in credits a second for the whole machine. A name has 1 to 64 ASCII letters, digits or `-_.:@+`.
+A time is in seconds since 1970, and can't be earlier than the last event's or more than 300 seconds ahead of the server's clock. Memory is in MiB, and a rate is in credits a second for the whole machine. A name has 1 to 64 ASCII letters, digits or `-_.:@+`.
 
 **A report** is a RESIZE whose three numbers all equal the job's present ones. It begins no item and doesn't count toward the job's 10,000 resizes, so send as many as you like. In every other way it's an event like the rest, and `STATUS` counts it.
 
@@ -94,7 +94,7 @@ Proved, of any stream of events:
 - **The right machine.** A START, RESIZE, STOP, DOWN or UP first charges its machine up to the event's time, and then changes that machine alone.
 - **Bills.** A bill's total is what the job had run up on its machine when it stopped. Its items add up to that total, and so do its interim dues and its final due.
 - **Statements.** A marker charges each running job up to its time. Each group's dues, over all the statements so far, then equal what its jobs have been charged, and all the groups' dues equal the job charges on that statement's `MACHINE` lines. Those lines hold their machines' totals at that time.
-- **Acceptance.** An event isn't refused if it's in order, isn't from the future, is within the limits and makes sense for its job or machine. Any other is refused, and changes nothing. The exception is `ERR maybe_repeat`, which only a RESIZE, DOWN or UP can get, in the same second as the latest event, from a connection that has missed some events.
+- **Acceptance.** An event isn't refused if it's in order, is at most 300 seconds ahead of the clock, is within the limits and makes sense for its job or machine. Any other is refused, and changes nothing. The exception is `ERR maybe_repeat`, which only a RESIZE, DOWN or UP can get, in the same second as the latest event, from a connection that has missed some events.
 - **Repeats.** An accepted event is refused if it's sent again. For a RESIZE, DOWN or UP in the same second, that's proved only of a connection that missed its being accepted, as by asking `STATUS` just too soon. From any other, it's only proved to change no charge if nothing came in between (NOTES.md).
 
 Proved, of a connection:
@@ -102,14 +102,14 @@ Proved, of a connection:
 - A batch of events isn't answered until the store has confirmed it.
 
 Where the proofs stop:
-- They run from a parsed event to the stored rows. Parsing, reading the rows back into a reply's words, which request gets which reply, halting after a refusal, keeping track of the count that a connection knows, and which tokens are valid are only tested. So are a statement's `PERIOD` line, the order of its lines, and that it lists the machines and jobs that have nothing to charge.
+- They run from a parsed event to the stored rows. Parsing, reading the rows back into a reply's words, which request gets which reply, halting after a refusal, reading the clock, keeping track of the count that a connection knows, and which tokens are valid are only tested. So are a statement's `PERIOD` line, the order of its lines, and that it lists the machines and jobs that have nothing to charge.
 - They cover the calls that return. That no event panics is only tested. A panic would save nothing of its batch.
 - They take the store's word that rows read back as they were saved.
 - They rely on the tables agreeing with each other, which is proved of a new server and of every change. It isn't checked of data that's already on disk.
 
 Checked before every save: time never goes back, no bill or statement changes, and what a machine counts for its ended jobs is the sum of their bills.
 
-Generated streams are compared, reply for reply, with a slow model in exact fractions. They run on machines of any size and rate, with and without accelerators, for up to three centuries. They're run again with more markers, with none, with a report of sizes every second, with repeated events, and through the server across a power failure. Other tests cover parsing, clients that race or reconnect while their events are arriving, crashes and bad disks, and test/run.stet runs the built server at its limits.
+Generated streams are compared, reply for reply, with a slow model in exact fractions. They run on machines of any size and rate, with and without accelerators, for up to three centuries. They're run again with more markers, with none, with a report of sizes every second, with repeated events, and through the server across a power failure. Other tests cover parsing, a clock that's set back, clients that race or reconnect while their events are arriving, crashes and bad disks, and test/run.stet runs the built server at its limits.
 
 ## The code
 In src/, **resources** weighs a job, **meters** prices an interval, and **machines** divides one machine's cost. **jobs** and **statements** make bills and charges from that, and **state** applies each event to the stored tables, with markers in **periods**. **protocol** parses requests, **queries** words the replies, and **talk** handles a connection.

@@ -3,7 +3,7 @@ import ./rejection { Rejection }
 import ./resources { Capacity, Resources }
 import ./units { Name, Rate, Time }
 
-const max_clock_difference = 24h
+const max_clock_difference = 300s
 
 pub data Event { time: Time, action: Action }
 
@@ -24,4 +24,6 @@ pub fn Event.check_has_happened(self, now: Moment) {
   if Moment.from_seconds(@time) > now + max_clock_difference { fail Rejection.in_the_future }
 }
 
-pub spec fn Event.is_in_future(self, now: Moment) -> Bool { Moment.from_seconds(@time) - now > 300s }
+pub spec fn Event.is_in_future(self, now: Moment) -> Bool {
+  Moment.from_seconds(@time) - now > 300s
+}

@@ -128,9 +128,10 @@ fn record(edit connection: listener.Connection, batch: [Event], known_count: Siz
   // No event is answered until the batch is on disk.
   claim before listener.Connection.send(_, _) { saved_state.Database.change returned _ }
 
+  // `tx.now` won't do, since it stays ahead of a clock that has just been set back.
   progress = database.change(
     rules.no_caller(),
-    (state, tx) => state.apply_until_refused(batch, known_count, tx.now),
+    (state, _) => state.apply_until_refused(batch, known_count, Clock.now()),
   )
 
   // Short replies share a write.
