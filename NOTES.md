@@ -1,21 +1,11 @@
 # Notes
 
-## Open questions
-SPEC.md is silent on these, so each has a working answer for the owner to confirm.
-- **What if the jobs' largest shares add up to more than the machine?** One job may have most of the processors and another most of the memory. For now the shares are scaled down in proportion, so the machine is never sold twice.
-- **Who pays for fractions of a credit?** For now a job's total is rounded down, once, and the fraction counts as idle time. So a machine that's always full can show a little idle cost.
-- **Is an outage the end of the jobs on that machine?** For now they stay, uncharged, until they're stopped, and they're charged again once it's up.
-- **Can a machine's size or rate change, or a machine be retired?** For now, no. Register it again under a new name. The old one goes on collecting idle cost, which no group pays.
-- **Should events carry a serial number?** Without one, rule 5 has a hole. If a client guesses where to carry on, a RESIZE, DOWN or UP that it sends again in the same second can look like a new one. It then takes effect, and STATUS counts it twice. For now a client has to ask STATUS, which helps only if no other client sends events.
-- **Can an accepted event be corrected?** For now, no.
-- **Will more than one client send events?** For now they may, but a refusal halts only its own connection. If a STOP is refused, and another client sends a marker before it's mended, the job is charged up to the marker. The alternative is to allow one sender at a time.
-
 ## Rules that always hold
 1. A machine's job charges, idle time and outage time add up to exactly its full cost, in whole credits, and none of the three is negative.
 2. No job is charged for time when its machine was down.
 3. Adding period markers never changes a job's total charge.
 4. A job pays for its largest share of processors, memory or accelerators, and never for more.
-5. Nobody is charged twice: a job's interim and final charges add up to its total, and sending an event again adds nothing.
+5. Nobody is charged twice: a job's interim and final charges add up to its total, and sending an event again adds nothing, with one limit. There are no serial numbers, so a RESIZE, DOWN or UP in the latest event's second that makes sense where it stands is a new event, unless it gets `ERR maybe_repeat`.
 6. An event that got `OK` is never lost, and one that was refused changes nothing.
 7. Only the administrator can send events or read charges.
 8. Reporting a job's unchanged size, however often, changes no bill, item or statement.
@@ -23,6 +13,11 @@ SPEC.md is silent on these, so each has a working answer for the owner to confir
 10. No event is accepted more than 300 seconds ahead of the server's clock.
 
 ## Other rules
+- One client sends all the events, including the markers, and any others only read. The server doesn't enforce that.
+- An accepted event can't be corrected.
+- A machine's size and rate stay fixed, for now. To change them, register it again under a new name. The old one goes on collecting idle cost, which no group pays.
+- If the jobs' largest shares add up to more than the machine, they're scaled down in proportion.
+- Jobs stay through an outage, uncharged, and are charged again once the machine is up.
 - Events at the same time take effect in the order that they're sent. A marker has to be later than the last one, and the first period begins at time 0.
 - If the latest saved event is more than 300 seconds ahead of the clock, the data still opens and can be read. Every new event is then out of order or in the future, until the clock is within 300 seconds of it.
 - A connection has missed some events if another's were accepted since it signed in, had one accepted or asked STATUS. A STATUS straight after an accepted event doesn't count, since the client may not have waited for its answer.
@@ -34,7 +29,7 @@ SPEC.md is silent on these, so each has a working answer for the owner to confir
 - A size that lasted no time gets no item. If two shares tie, the item names processors before memory, and memory before accelerators.
 - A second's price is rounded up to 10⁻¹⁸ of a credit. So a total that's less than 10⁻⁸ short of a whole credit may be billed as that credit.
 - An item's credits are the difference between two rounded totals, so it may include a fraction carried from the item before.
-- A machine's idle total includes its running jobs' fractions of a credit, so it can fall by a few credits from one statement to the next.
+- A job's total is rounded down once. A machine's idle total includes its running jobs' fractions of a credit, so it can fall by a few credits from one statement to the next.
 - A statement lists machines and groups by name, and each machine's jobs in the order that they started.
 - Bills and statements are kept for ever.
 - A client that has signed in may stay silent for any time, but has 30 seconds to finish a line.

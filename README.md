@@ -48,6 +48,8 @@ Most lines get `OK 0`. The marker and the stop get these:
 ## The protocol
 A request is one line of words. The reply is `OK n` and then n lines, or `ERR reason` (src/rejection.stet lists the reasons). You needn't wait for one reply before you send the next request, but start reading within a minute, and before you've sent 256 MiB, or the connection may be reset.
 
+**Have one client send all the events, including the markers,** and any others only read. The server doesn't enforce that. Another client's marker can overtake an event that's late or being mended, which is then out of order, and an accepted event can't be corrected.
+
 | Request | What it does |
 |-|-|
 | `AUTH token` | Has to come first |
@@ -71,7 +73,9 @@ A time is in seconds since 1970, and can't be earlier than the last event's or m
 
 **After a refused event** or a malformed line, that connection's later events get `ERR halted` until it sends `RESUME`. So you can mend the event and send it again before time moves past it. `ERR unauthorized`, `unknown_command`, `line_too_long` and `unavailable` close the connection.
 
-**If the connection breaks,** or you get `ERR unavailable`, the unanswered events may or may not have been saved. They're saved in order, so ask `STATUS` how many have been accepted, wait for the answer, and carry on from there. The old connection's events may still be arriving, so if one of yours is refused, ask `STATUS` again before you `RESUME`. A RESIZE, DOWN or UP that another connection may just have sent gets `ERR maybe_repeat`. The count is of all clients' events, so this works only if one client sends them all, including the markers.
+**If the connection breaks,** or you get `ERR unavailable`, the unanswered events may or may not have been saved. They're saved in order, so ask `STATUS` how many have been accepted, wait for the answer, and carry on from there. The old connection's events may still be arriving, so if one of yours is refused, ask `STATUS` again before you `RESUME`. A RESIZE, DOWN or UP that another connection may just have sent gets `ERR maybe_repeat`. The count is of all clients' events, which is another reason to have one client send them.
+
+**An event that's sent again** adds nothing, with one limit. Events have no serial numbers, so a RESIZE, DOWN or UP in the latest event's second that makes sense where it stands is a new event, unless it gets `ERR maybe_repeat`. For example, `DOWN 10 m`, `UP 10 m`, `DOWN 10 m` leaves the machine down, even if the last line was meant as a repeat of the first. So carry on from `STATUS`, and don't guess.
 
 | Limit | |
 |-|-|
@@ -95,7 +99,7 @@ Proved, of any stream of events:
 - **Bills.** A bill's total is what the job had run up on its machine when it stopped. Its items add up to that total, and so do its interim dues and its final due.
 - **Statements.** A marker charges each running job up to its time. Each group's dues, over all the statements so far, then equal what its jobs have been charged, and all the groups' dues equal the job charges on that statement's `MACHINE` lines. Those lines hold their machines' totals at that time.
 - **Acceptance.** An event isn't refused if it's in order, is at most 300 seconds ahead of the clock, is within the limits and makes sense for its job or machine. Any other is refused, and changes nothing. The exception is `ERR maybe_repeat`, which only a RESIZE, DOWN or UP can get, in the same second as the latest event, from a connection that has missed some events.
-- **Repeats.** An accepted event is refused if it's sent again. For a RESIZE, DOWN or UP in the same second, that's proved only of a connection that missed its being accepted, as by asking `STATUS` just too soon. From any other, it's only proved to change no charge if nothing came in between (NOTES.md).
+- **Repeats.** An accepted event is refused if it's sent again. For a RESIZE, DOWN or UP in the same second, that's proved only of a connection that missed its being accepted, as by asking `STATUS` just too soon. From any other, it's only proved to change no charge if nothing came in between.
 
 Proved, of a connection:
 - Until its token is accepted, it doesn't reach the data, and a first line that's read whole gets only `ERR unauthorized` or `ERR unavailable`.
