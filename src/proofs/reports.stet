@@ -52,12 +52,8 @@ proof fn machines_ignore_a_report(
 
   if before.running.row(name) is some(job) and before.machines.row(job.machine) is some(stored) {
     if stored.at(time) returns was and after.machines.row(job.machine) is some(resized) {
-      prove was.meter(name)?.weight == resized.meter(name)?.weight
-      prove was.meter(name) == resized.meter(name)
       same_meter_changes_nothing(was, resized, name, size)
-      prove identical(was, resized)
       pause_changes_nothing(stored, time, later)
-      prove after.machine_by(job.machine, later) == before.machine_by(job.machine, later)
     }
   }
 }
