@@ -94,7 +94,7 @@ Proved, of one machine:
 
 Proved, of any stream of events:
 - **Markers.** With and without its markers, a stream gives the same bills and items, apart from `due`. The same events are accepted, unless they're out of order.
-- **Reports.** A report that's in order isn't refused for any limit. It adds no item, uses no resize and changes no bill, statement or group's account, and every machine and meter is the same at any later time as it would have been without it. That's proved of each report. That a whole stream then gets the same replies is only tested.
+- **Reports.** The limit on resizes never refuses a report. A report adds no item, uses no resize and changes no saved bill or statement, nor any group's account, and every machine and meter is the same at any later time as it would have been without it. That's proved of each report. That a whole stream then gets the same replies is only tested.
 - **The right machine.** A START, RESIZE, STOP, DOWN or UP first charges its machine up to the event's time, and then changes that machine alone.
 - **Bills.** A bill's total is what the job had run up on its machine when it stopped. Its items add up to that total, and so do its interim dues and its final due.
 - **Statements.** A marker charges each running job up to its time. Each group's dues, over all the statements so far, then equal what its jobs have been charged, and all the groups' dues equal the job charges on that statement's `MACHINE` lines. Those lines hold their machines' totals at that time.
