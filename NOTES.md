@@ -1,27 +1,34 @@
 # Notes
 
+## Open questions
+- Which `rate` does a JOB line give, if a CHANGE follows the job's START in the same second? For now it's the rate at the START, since events in one second take effect in order. The job pays the new rate from its first second, and its items say so.
+
 ## Rules that always hold
-1. A machine's job charges, idle time and outage time add up to exactly its full cost, in whole credits, and none of the three is negative.
+1. A machine's job charges, idle time and outage time add up to exactly its full cost, in whole credits, and none of the three is negative. Its cost is each rate in its history times the seconds that it was in force, and nothing once it's retired.
 2. No job is charged for time when its machine was down.
 3. Adding period markers never changes a job's total charge.
 4. A job pays for its largest share of processors, memory or accelerators, and never for more.
-5. Nobody is charged twice: a job's interim and final charges add up to its total, and sending an event again adds nothing, with one limit. There are no serial numbers, so a RESIZE, DOWN or UP in the latest event's second that makes sense where it stands is a new event, unless it gets `ERR maybe_repeat`.
+5. Nobody is charged twice: a job's interim and final charges add up to its total, and sending an event again adds nothing, with one limit. There are no serial numbers, so a RESIZE, CHANGE, DOWN or UP in the latest event's second that makes sense where it stands is a new event, unless it gets `ERR maybe_repeat`.
 6. An event that got `OK` is never lost, and one that was refused changes nothing.
 7. Only the administrator can send events or read charges.
 8. Reporting a job's unchanged size, however often, changes no bill, item or statement.
-9. A client that carries on from STATUS after a broken connection, as README.md says, has each event counted once, including those reports.
+9. A client that carries on from STATUS after a broken connection, as README.md says, has each event counted once, including reports of a job or a machine.
 10. No event is accepted more than 300 seconds ahead of the server's clock.
+11. Each second is charged at the machine's size and rate in that second. No CHANGE or RETIRE alters a charge for earlier time.
+12. Reporting a machine's unchanged size and rate, however often, changes no bill, statement or history.
 
 ## Other rules
 - One client sends all the events, including the markers, and any others only read. The server doesn't enforce that.
 - An accepted event can't be corrected.
-- A machine's size and rate stay fixed, for now. To change them, register it again under a new name. The old one goes on collecting idle cost, which no group pays.
+- A CHANGE that's both too small for a job and past the machine's 10,000 gets `ERR job_too_large`, as a RESIZE does.
+- `ERR machine_retired` comes where `ERR no_such_machine` would. So an event that's out of order, or a START whose job's name is taken, is told that instead.
+- A machine that was registered again under a new name, to change its rate, is still two machines. Retiring the old name stops its cost from then on, and takes back none.
 - If the jobs' largest shares add up to more than the machine, they're scaled down in proportion.
 - Jobs stay through an outage, uncharged, and are charged again once the machine is up.
 - Events at the same time take effect in the order that they're sent. A marker has to be later than the last one, and the first period begins at time 0.
 - If the latest saved event is more than 300 seconds ahead of the clock, the data still opens and can be read. Every new event is then out of order or in the future, until the clock is within 300 seconds of it.
 - A connection has missed some events if another's were accepted since it signed in, had one accepted or asked STATUS. A STATUS straight after an accepted event doesn't count, since the client may not have waited for its answer.
-- Such a connection's RESIZE gets `ERR maybe_repeat` if it's in the latest event's second, and its job has already had a RESIZE in that second, even a report.
+- Such a connection's RESIZE gets `ERR maybe_repeat` if it's in the latest event's second, and its job has already had a RESIZE in that second, even a report. So does its CHANGE, if the machine has already had a CHANGE in that second. An event for a retired machine never gets it.
 - A RESIZE that changes any of the three numbers begins an item and counts toward the job's 10,000, even if the largest share stays the same.
 - A report that an older version saved as a resize keeps its item, and still counts. If that has used up a job's resizes, stop the job and start it again under a new name.
 - A job runs on one machine. It's refused if it alone is larger than the machine, but jobs may together ask for more than there is, which counts as crowding.
@@ -31,5 +38,5 @@
 - An item's credits are the difference between two rounded totals, so it may include a fraction carried from the item before.
 - A job's total is rounded down once. A machine's idle total includes its running jobs' fractions of a credit, so it can fall by a few credits from one statement to the next.
 - A statement lists machines and groups by name, and each machine's jobs in the order that they started.
-- Bills and statements are kept for ever.
+- Bills, statements and machines' histories are kept for ever.
 - A client that has signed in may stay silent for any time, but has 30 seconds to finish a line.
