@@ -10,11 +10,16 @@ with scenarios
 const token = "0123456789abcdef0123456789abcdef"
 
 // Starts the server, signs in on the connection "admin", and runs `scenario`.
-fn with_server(scenario: fn()) {
-  scenarios.run(main, settings: ["--listen", "127.0.0.1:8090", "ADMIN_TOKENS=ann:{token}"], () => {
-    sign_in("admin")
-    scenario()
-  })
+fn with_server(files: [(Str, [u8])] = [], scenario: fn()) {
+  scenarios.run(
+    main,
+    settings: ["--listen", "127.0.0.1:8090", "ADMIN_TOKENS=ann:{token}"],
+    files: files,
+    () => {
+      sign_in("admin")
+      scenario()
+    },
+  )
 }
 
 fn sign_in(connection: Str) { expect send(connection, "AUTH {token}") == "OK 0" }
@@ -591,5 +596,49 @@ test "data whose latest event is hours ahead still opens, and goes on once the c
 
     move_clock(7h)
     expect send("again", "RESUME\nSTOP {now} b").contains(" total={now} due=0\n")
+  })
+}
+
+// ## Data from before machines could change
+
+// That version saved these files after the stream below. The log's padding has been cut off.
+//
+//     MACHINE 10 m 10 1000 0 10     DOWN 20 m              STOP 50 b
+//     MACHINE 10 n 2 1 0 3          UP 30 m                DOWN 50 n
+//     START 10 a bio m 5 100 0      RESIZE 40 a 4 100 0    PERIOD 60
+//     START 10 b chem m 1 200 0
+const old_files: [(Str, [u8])] = embed "old_data/"
+
+fn with_old_data(scenario: fn()) {
+  paths = old_files.map(((name, _)) => "data/{name}")
+  with_server(List.filled_by(paths.size, i => (paths[i][..], old_files[i].1)), scenario)
+}
+
+fn expect_old_bill_and_statement(connection: Str) {
+  expect send(connection, "BILL b\nSTATEMENT 60") == """
+    OK 2
+    JOB b group=chem machine=m rate=10 from=10 to=50 total=60 due=60
+    ITEM from=10 to=50 memory=200/1000 down=10 crowded=0 credits=60
+    OK 6
+    PERIOD from=0 to=60
+    MACHINE m cost=500 jobs=240 idle=160 outage=100
+    INTERIM a group=bio machine=m total=180 due=180
+    MACHINE n cost=150 jobs=0 idle=120 outage=30
+    GROUP bio total=180 due=180
+    GROUP chem total=60 due=60
+    """
+}
+
+test "old data opens with its bills and statements, and its machines go on costing the same" {
+  with_old_data(() => {
+    expect_old_bill_and_statement("admin")
+    expect send("admin", "PERIOD 70") == """
+      OK 5
+      PERIOD from=60 to=70
+      MACHINE m cost=600 jobs=280 idle=220 outage=100
+      INTERIM a group=bio machine=m total=220 due=40
+      MACHINE n cost=180 jobs=0 idle=120 outage=60
+      GROUP bio total=220 due=40
+      """
   })
 }
