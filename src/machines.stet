@@ -6,7 +6,7 @@ import json { Json }
 import ./meters { Meter, charge, is_charged, load, parts_per_credit }
 import ./rejection { Rejection }
 import ./resources { Capacity, Resources, Weight, full_weight, largest_share }
-import ./units { Credits, Name, Rate, Seconds, Time }
+import ./units { Credits, Name, Rate, Seconds, Time, max_rate }
 
 pub const max_jobs = 1_000  // On one machine, at one time.
 
@@ -19,17 +19,57 @@ pub type Machine {
   pub readonly down_seconds: Seconds = 0,
   // When it was up, and its jobs' shares came to more than all of it.
   pub readonly crowded_seconds: Seconds = 0,
+  pub readonly cost: Credits = 0,     // Since it was registered.
+  pub readonly outage: Credits = 0,   // The part of that for when it was down.
   pub readonly settled: Credits = 0,  // The total charges of the jobs that have ended.
   pub readonly meters: List<Meter> = [],
 }
   claim @meters.size <= max_jobs
   claim @down_seconds + @crowded_seconds <= @now - @since
+  claim @outage <= @cost <= max_rate * (@now - @since)
 
   // Jobs never owe more than the time that the machine was up, apart from the rounding of prices.
   claim @settled * parts_per_credit + @meters.sum(meter => meter.parts)
+    <= (@cost - @outage) * parts_per_credit + max_jobs * (@now - @since - @down_seconds)
+
+pub Machine is Json, Bytes {
+  version = 2
+
+  fn upgrade(take old: MachineV1) -> Machine {
+    Machine {
+      capacity: old.capacity,
+      rate: old.rate,
+      since: old.since,
+      now: old.now,
+      is_down: old.is_down,
+      down_seconds: old.down_seconds,
+      crowded_seconds: old.crowded_seconds,
+      cost: old.rate * (old.now - old.since),
+      outage: old.rate * old.down_seconds,
+      settled: old.settled,
+      meters: old.meters,
+    }
+  }
+}
+
+// A machine as it was saved when its size and rate couldn't change.
+type MachineV1 {
+  capacity: Capacity,
+  rate: Rate,
+  since: Time,
+  now: Time,
+  is_down: Bool = false,
+  down_seconds: Seconds = 0,
+  crowded_seconds: Seconds = 0,
+  settled: Credits = 0,
+  meters: List<Meter> = [],
+}
+  claim @meters.size <= max_jobs
+  claim @down_seconds + @crowded_seconds <= @now - @since
+  claim @settled * parts_per_credit + @meters.sum(meter => meter.parts)
     <= (@rate * parts_per_credit + max_jobs) * (@now - @since - @down_seconds)
 
-pub Machine is Json, Bytes
+pub MachineV1 is Json, Bytes
 
 pub fn Machine.new(capacity: Capacity, rate: Rate, since: Time) -> Machine {
   claim result.capacity == capacity and result.rate == rate and not result.is_down
@@ -48,6 +88,10 @@ pub fn Machine.advance(edit self, time: Time) {
   claim if succeeds {
     @now == time and @is_down == old @is_down and @settled == old @settled
   }
+
+  // **Cost.** Each second costs the rate, which is outage if the machine is down.
+  claim @cost == old @cost + @rate * (@now - old @now)
+  claim @outage == old @outage + if @is_down { @cost - old @cost } else { 0 }
 
   // **Outages.** While the machine is down, no job's charge moves, and it's all outage time.
   claim if succeeds and @is_down {
@@ -85,12 +129,14 @@ pub fn Machine.advance(edit self, time: Time) {
   seconds = time - @now
   if @is_down {
     @down_seconds += seconds
+    @outage += @rate * seconds
   } else {
     whole = full_weight(@capacity)
     if load(@meters) > whole { @crowded_seconds += seconds }
     charge(edit @meters, @rate, whole, seconds)
   }
 
+  @cost += @rate * seconds
   @now = time
 }
 
@@ -209,8 +255,7 @@ pub fn Machine.totals(self) -> Totals {
   // **Full cost.** The three always add up to it, and by their type none is negative.
   claim never panics
   claim result.jobs + result.idle + result.outage == result.cost
-  claim result.cost == @rate * (@now - @since)
-  claim result.outage == @rate * @down_seconds
+  claim result.cost == @cost and result.outage == @outage
   claim result.jobs == @settled + @meters.sum(meter => meter.credits())
 
   proof sum_scaled(
@@ -222,12 +267,10 @@ pub fn Machine.totals(self) -> Totals {
   proof sum_le(@meters, meter => meter.credits() * parts_per_credit, meter => meter.parts)
 
   // Rounding the prices up adds less than one credit in all, so it's gone from whole credits.
-  prove @settled + @meters.sum(meter => meter.credits()) <= @rate * (@now - @since - @down_seconds)
+  prove @settled + @meters.sum(meter => meter.credits()) <= @cost - @outage
 
-  cost = @rate * (@now - @since)
-  outage = @rate * @down_seconds
   jobs = @settled + @meters.sum(meter => meter.credits())
-  Totals { cost, jobs, idle: cost - outage - jobs, outage }
+  Totals { cost: @cost, jobs, idle: @cost - @outage - jobs, outage: @outage }
 }
 
 // ## Terms for claims
@@ -291,6 +334,7 @@ pub spec fn Machine.differs_only_in(self, before: Machine, job: Name) -> Bool {
 spec fn Machine.has_same_history(self, before: Machine) -> Bool {
   (@capacity, @rate, @since, @now) == (before.capacity, before.rate, before.since, before.now)
     and (@down_seconds, @crowded_seconds) == (before.down_seconds, before.crowded_seconds)
+    and (@cost, @outage) == (before.cost, before.outage)
 }
 
 pub spec fn Machine.has_switched(self, before: Machine) -> Bool {
