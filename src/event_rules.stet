@@ -5,6 +5,13 @@ part of state
 spec fn State.is_acceptable(self, event: Event) -> Bool {
   event.time >= @now and match event.action {
     :add_machine(name, _, _) => @machines.row(name) is none and @machines.size() < 10_000
+    :change(name, terms) => @machines.row(name) is some(machine)
+      and (terms == machine.terms() or machine.changes < 10_000)
+      and every job_name: Name {
+        if @running.row(job_name) is some(job) and job.machine == name {
+          job.size.fits(terms.capacity)
+        }
+      }
     :start(job, group, machine_name, size) => @running.row(job) is none
       and @bills.row(job) is none
       and @running.size() < 100_000
@@ -26,7 +33,8 @@ spec fn State.is_acceptable(self, event: Event) -> Bool {
 // The machine that an action is about.
 spec fn State.machine_of(self, action: Action) -> Name? {
   match action {
-    :add_machine(name, _, _) | :start(_, _, name, _) | :down(name) | :up(name) => name
+    :add_machine(name, _, _) | :change(name, _) | :start(_, _, name, _) | :down(name) | :up(name) =>
+      name
     :resize(job, _) | :stop(job) => @running.row(job)?.machine
     :period => none
   }
@@ -36,17 +44,18 @@ spec fn State.has_changed_machine(self, before: State, event: Event) -> Bool {
   before.machine_of(event.action) is some(name)
     and @machines.differs_only_at(before.machines, name)
     and @machines.row(name) is some(machine)
-    and takes_effect(event, before.machines.row(name), machine)
+    and before.takes_effect(event, before.machines.row(name), machine)
 }
 
 // Whether a machine that was `before` is `after` once the event has happened. It's first charged up
 // to the event's time as it was, and only then changed.
-spec fn takes_effect(event: Event, before: Machine?, after: Machine) -> Bool {
+spec fn State.takes_effect(self, event: Event, before: Machine?, after: Machine) -> Bool {
   if event.action is :add_machine(_, capacity, rate) {
     return before is none and after == Machine(capacity, rate, event.time)
   }
 
   before is some(stored) and stored.at(event.time) returns was and match event.action {
+    :change(_, terms) => after.has_changed(was, terms, @sizes_on(was))
     :start(job, _, _, size) => after.has_started(was, job, size)
     :resize(job, size) => after.has_resized(was, job, size)
     :stop(job) => after.has_stopped(was, job)
@@ -56,11 +65,17 @@ spec fn takes_effect(event: Event, before: Machine?, after: Machine) -> Bool {
   }
 }
 
-// Whether the event's job, and no other, has had its row, its items and its bill brought up to
-// date.
+spec fn State.sizes_on(self, machine: Machine) -> [Resources] {
+  machine.meters.map(meter => @running.row(meter.job)?.size
+    else Resources { processors: 0, memory: 0, accelerators: 0 })
+}
+
+// Whether the event's jobs, and no others, have had their rows, their items and their bills brought
+// up to date.
 spec fn State.has_recorded(self, before: State, event: Event) -> Bool {
   opaque
   match event.action {
+    :change(name, terms) => @has_recorded_change(before, event.time, name, terms)
     :start(name, group, machine, size) =>
       @has_recorded_start(before, event.time, name, group, machine, size)
     :resize(name, size) => @has_recorded_resize(before, event.time, name, size)
@@ -69,6 +84,48 @@ spec fn State.has_recorded(self, before: State, event: Event) -> Bool {
       identical(self, State { ..before, machines: @machines, now: @now, event_count: @event_count })
     :period => true
   }
+}
+
+spec fn State.has_recorded_change(
+  self,
+  before: State,
+  time: Time,
+  name: Name,
+  terms: Terms,
+) -> Bool {
+  before.machines.row(name) is some(stored)
+    and stored.at(time) returns was
+    and identical(@bills, before.bills)
+    and identical(@groups, before.groups)
+    and if terms == was.terms() {
+      identical(@running, before.running) and identical(@items, before.items)
+    } else {
+      @has_ended_items(before, was, was.terms())
+    }
+}
+
+// Whether each job on the machine has begun a new item, and has one more for its time on the old
+// terms, unless that was no time at all.
+spec fn State.has_ended_items(self, before: State, machine: Machine, old_terms: Terms) -> Bool {
+  @running.size() == before.running.size()
+    and (every name: Name {
+      match machine.reading_of(name) {
+        some(end) => before.running.row(name) is some(was)
+          and @running.row(name) is some(job)
+          and job.has_followed(was, end, old_terms)
+        none => @running.row(name) == before.running.row(name)
+      }
+    })
+    and every key: (Name, Int) {
+      if machine.reading_of(key.0) is some(end)
+          and before.running.row(key.0) is some(was)
+          and key.1 == was.item_start.time
+          and key.1 != end.time {
+        @items.row(key) is some(item) and item.covers(was, end, old_terms)
+      } else {
+        @items.row(key) == before.items.row(key)
+      }
+    }
 }
 
 spec fn State.has_recorded_start(
@@ -85,6 +142,7 @@ spec fn State.has_recorded_start(
     and (job.group, job.machine, job.size, job.started) == (group, machine, size, time)
     and (job.billed, job.resizes) == (0, 0)
     and job.last_resize is none
+    and job.first_terms is none
     and @machines.row(machine)?.reading_of(name) == job.item_start
     and @groups.differs_only_at(before.groups, group)
     and @groups.row(group) == (before.groups.row(group) else Account {})
@@ -100,11 +158,12 @@ spec fn State.has_recorded_resize(
   size: Resources,
 ) -> Bool {
   before.running.row(name) is some(was)
+    and before.machines.row(was.machine) is some(machine)
     and before.reading_at(name, time) is some(reading)
     and @running.differs_only_at(before.running, name)
     and @running.row(name) is some(job)
-    and (job.group, job.machine, job.started, job.billed)
-      == (was.group, was.machine, was.started, was.billed)
+    and (job.group, job.machine, job.started, job.billed, job.first_terms)
+      == (was.group, was.machine, was.started, was.billed, was.first_terms)
     and job.size == size
     and job.last_resize == time
     and identical(@bills, before.bills)
@@ -114,7 +173,7 @@ spec fn State.has_recorded_resize(
         and identical(@items, before.items)
     } else {
       (job.item_start, job.resizes) == (reading, was.resizes + 1)
-        and has_ended_item(@items, before.items, name, was, reading)
+        and has_ended_item(@items, before.items, name, was, reading, machine.terms())
     }
 }
 
@@ -128,10 +187,10 @@ spec fn State.has_recorded_stop(self, before: State, time: Time, name: Name) -> 
     and @bills.row(name) is some(bill)
     and (bill.group, bill.machine, bill.started, bill.stopped)
       == (job.group, job.machine, job.started, time)
-    and (bill.capacity, bill.rate) == (machine.capacity, machine.rate)
+    and Terms { capacity: bill.capacity, rate: bill.rate } == (job.first_terms else machine.terms())
     and bill.charge.total == reading.credits
     and bill.charge.due == reading.credits - job.billed
-    and has_ended_item(@items, before.items, name, job, reading)
+    and has_ended_item(@items, before.items, name, job, reading, machine.terms())
     and @groups.differs_only_at(before.groups, job.group)
     and before.groups.row(job.group) is some(was)
     and @groups.row(job.group) is some(account)
@@ -146,16 +205,14 @@ spec fn has_ended_item(
   name: Name,
   job: RunningJob,
   end: Reading,
+  terms: Terms,
 ) -> Bool {
   start = job.item_start
   if end.time == start.time { return identical(items, before) }
 
   items.differs_only_at(before, (name, start.time))
     and items.row((name, start.time)) is some(item)
-    and (item.from, item.to, item.size) == (start.time, end.time, job.size)
-    and item.credits == end.credits - start.credits
-    and item.down_seconds == end.down_seconds - start.down_seconds
-    and item.crowded_seconds == end.crowded_seconds - start.crowded_seconds
+    and item.covers(job, end, terms)
 }
 
 // What a running job's meter will read at `time`, if nothing happens before then.

@@ -1,4 +1,5 @@
 // What the administrator reports.
+import ./machines { Terms }
 import ./rejection { Rejection }
 import ./resources { Capacity, Resources }
 import ./units { Name, Rate, Time }
@@ -9,6 +10,7 @@ pub data Event { time: Time, action: Action }
 
 pub type Action =
   | add_machine(machine: Name, capacity: Capacity, rate: Rate)
+  | change(machine: Name, terms: Terms)
   | start(job: Name, group: Name, machine: Name, size: Resources)
   | resize(job: Name, size: Resources)
   | stop(job: Name)

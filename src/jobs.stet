@@ -1,7 +1,7 @@
 // A job's bill, which is made from readings of its machine.
 import bytes { Bytes }
 import json { Json }
-import ./machines { Machine, Reading }
+import ./machines { Machine, Reading, Terms }
 import ./meters { Meter }
 import ./rejection { Rejection }
 import ./resources { Capacity, Resources, largest_share }
@@ -10,7 +10,8 @@ import ./units { Credits, Name, Rate, Seconds, Time }
 
 const max_resizes = 10_000  // This bounds the size of a bill.
 
-// One line of a bill, for a stretch in which the job kept one size.
+// One line of a bill, for a stretch in which the job kept one size, and its machine one size and
+// rate.
 pub data Item {
   from: Time,
   to: Time,
@@ -18,9 +19,12 @@ pub data Item {
   down_seconds: Seconds,
   crowded_seconds: Seconds,
   credits: Credits,
+  // An item from before machines could change has none, and takes its bill's.
+  terms: Terms? = none,
 }
 
-// What's kept of a job that has ended, apart from its items.
+// What's kept of a job that has ended, apart from its items. The capacity and the rate are its
+// machine's when it started.
 pub data Bill {
   group: Name,
   machine: Name,
@@ -44,6 +48,8 @@ pub type RunningJob {
   pub readonly resizes: Size = 0,          // Only those that changed its size.
   pub readonly billed: Credits = 0,        // The sum of its interim charges.
   pub readonly last_resize: Time? = none,  // Even one that changed nothing, which may be repeated.
+  // Its machine's when it started, if they've changed since.
+  pub readonly first_terms: Terms? = none,
 }
 
 pub RunningJob is Json, Bytes
@@ -69,8 +75,28 @@ pub spec fn RunningJob.without_last_resize(self) -> RunningJob {
   RunningJob { ..self, last_resize: none }
 }
 
+// Whether the job has begun a new item, and remembers the terms that it started on.
+pub spec fn RunningJob.has_followed(
+  self,
+  before: RunningJob,
+  end: Reading,
+  old_terms: Terms,
+) -> Bool {
+  self == RunningJob { ..before, item_start: end, first_terms: before.first_terms else old_terms }
+}
+
+// Whether this is the job's current item, ended at this reading.
+pub spec fn Item.covers(self, job: RunningJob, end: Reading, terms: Terms) -> Bool {
+  start = job.item_start
+  (@from, @to, @size) == (start.time, end.time, job.size)
+    and @terms == terms
+    and @credits == end.credits - start.credits
+    and @down_seconds == end.down_seconds - start.down_seconds
+    and @crowded_seconds == end.crowded_seconds - start.crowded_seconds
+}
+
 // Ends the current item at this reading, and begins the next. An item that took no time is dropped.
-pub fn RunningJob.end_item(edit self, reading: Reading) -> Item? {
+pub fn RunningJob.end_item(edit self, reading: Reading, terms: Terms) -> Item? {
   start = replace(edit @item_start, reading)
   if reading.time == start.time { return none }
 
@@ -82,11 +108,18 @@ pub fn RunningJob.end_item(edit self, reading: Reading) -> Item? {
     down_seconds: reading.down_seconds - start.down_seconds,
     crowded_seconds: reading.crowded_seconds - start.crowded_seconds,
     credits: reading.credits - start.credits,
+    terms,
   }
 }
 
+// Returns the item for the terms that the job's machine has just left.
+pub fn RunningJob.follow_change(edit self, reading: Reading, old_terms: Terms) -> Item? {
+  if @first_terms is none { @first_terms = old_terms }
+  @end_item(reading, old_terms)
+}
+
 // Returns the item for the old size. If the size is the same, that item goes on.
-pub fn RunningJob.resize(edit self, size: Resources, reading: Reading) -> Item? {
+pub fn RunningJob.resize(edit self, size: Resources, reading: Reading, terms: Terms) -> Item? {
   claim if succeeds { @size == size and @last_resize == reading.time }
   claim if succeeds {
     @resizes == old @resizes + if size == old @size { 0 } else { 1 }
@@ -95,7 +128,7 @@ pub fn RunningJob.resize(edit self, size: Resources, reading: Reading) -> Item? 
   @last_resize = reading.time
   if size == @size { return none }
   if @resizes >= max_resizes { fail Rejection.too_many_resizes }
-  item = @end_item(reading)
+  item = @end_item(reading, terms)
   @size = size
   @resizes += 1
   item
@@ -118,11 +151,12 @@ pub fn RunningJob.final_bill(edit self, machine: Machine, reading: Reading) -> B
   claim old @billed + result.charge.due == result.charge.total
 
   charge = @charge(reading)
+  Terms { capacity, rate } = (@first_terms else machine.terms())
   Bill {
     group: @group,
     machine: @machine,
-    capacity: machine.capacity,
-    rate: machine.rate,
+    capacity,
+    rate,
     started: @started,
     stopped: reading.time,
     charge,

@@ -9,6 +9,9 @@ import ./resources { Capacity, Resources, Weight, full_weight, largest_share }
 import ./units { Credits, Name, Rate, Seconds, Time, max_rate }
 
 pub const max_jobs = 1_000  // On one machine, at one time.
+const max_changes = 10_000  // With a job's own limit on resizes, this bounds the size of a bill.
+
+pub data Terms { capacity: Capacity, rate: Rate }
 
 pub type Machine {
   pub readonly capacity: Capacity,
@@ -23,6 +26,7 @@ pub type Machine {
   pub readonly outage: Credits = 0,   // The part of that for when it was down.
   pub readonly settled: Credits = 0,  // The total charges of the jobs that have ended.
   pub readonly meters: List<Meter> = [],
+  pub readonly changes: Size = 0,  // Only those that changed its size or rate.
 }
   claim @meters.size <= max_jobs
   claim @down_seconds + @crowded_seconds <= @now - @since
@@ -156,11 +160,34 @@ pub fn Machine.come_up(edit self) {
   @is_down = false
 }
 
+// ## Size and rate
+
+pub fn Machine.terms(self) -> Terms { Terms { capacity: @capacity, rate: @rate } }
+
+// `sizes` are the running jobs', in the order of their meters.
+pub fn Machine.change(edit self, terms: Terms, sizes: [Resources]) {
+  require sizes.size == @meters.size
+
+  claim succeeds
+    == (terms == (old self).terms()
+      or (old @changes < 10_000 and every size in sizes { size.fits(terms.capacity) }))
+  claim if succeeds { @has_changed(old self, terms, sizes) }
+
+  if terms == @terms() { return }
+  weights = sizes.map(size => weigh(size, terms.capacity))
+  if @changes >= max_changes { fail Rejection.too_many_changes }
+
+  for i, weight in weights { @meters[i].weight = weight }
+  @capacity = terms.capacity
+  @rate = terms.rate
+  @changes += 1
+}
+
 // ## Jobs
 
-fn Machine.weigh(self, size: Resources) -> Weight {
-  if not size.fits(@capacity) { fail Rejection.job_too_large }
-  largest_share(size, @capacity).weight
+fn weigh(size: Resources, capacity: Capacity) -> Weight {
+  if not size.fits(capacity) { fail Rejection.job_too_large }
+  largest_share(size, capacity).weight
 }
 
 fn Machine.position_of(self, job: Name) -> Size {
@@ -177,7 +204,7 @@ pub fn Machine.start(edit self, job: Name, size: Resources) {
 
   claim if succeeds and (old self).meter(job) is none { @has_started(old self, job, size) }
 
-  weight = @weigh(size)
+  weight = weigh(size, @capacity)
   if @meters.size >= max_jobs { fail Rejection.too_many_jobs }
   @meters.push(Meter { job, weight })
 }
@@ -199,7 +226,7 @@ pub fn Machine.resize(edit self, job: Name, size: Resources) {
 
   claim if succeeds { @has_resized(old self, job, size) }
 
-  weight = @weigh(size)
+  weight = weigh(size, @capacity)
   at = @position_of(job)
   @meters[at].weight = weight
 }
@@ -334,7 +361,23 @@ pub spec fn Machine.differs_only_in(self, before: Machine, job: Name) -> Bool {
 spec fn Machine.has_same_history(self, before: Machine) -> Bool {
   (@capacity, @rate, @since, @now) == (before.capacity, before.rate, before.since, before.now)
     and (@down_seconds, @crowded_seconds) == (before.down_seconds, before.crowded_seconds)
-    and (@cost, @outage) == (before.cost, before.outage)
+    and (@cost, @outage, @changes) == (before.cost, before.outage, before.changes)
+}
+
+// Whether the machine has these terms, and its jobs are weighed by them. No charge so far moves.
+pub spec fn Machine.has_changed(self, before: Machine, terms: Terms, sizes: [Resources]) -> Bool {
+  if terms == before.terms() { return identical(self, before) }
+
+  (@terms(), @changes) == (terms, before.changes + 1)
+    and (@since, @now, @is_down) == (before.since, before.now, before.is_down)
+    and (@down_seconds, @crowded_seconds) == (before.down_seconds, before.crowded_seconds)
+    and (@cost, @outage, @settled) == (before.cost, before.outage, before.settled)
+    and @meters.size == before.meters.size == sizes.size
+    and every i, size in sizes {
+      size.fits(@capacity)
+        and @meters[i]
+          == Meter { ..before.meters[i], weight: largest_share(size, @capacity).weight }
+    }
 }
 
 pub spec fn Machine.has_switched(self, before: Machine) -> Bool {

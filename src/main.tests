@@ -554,6 +554,8 @@ test "a marker that's sent hours early is refused, and the job pays only for wha
 test "any event may be 300 seconds ahead and no more, even just after the clock is set" {
   (command, rest) = each(
     ("MACHINE", "new 1 1 0 1"),
+    ("CHANGE", "m 2 1 0 2"),
+    ("CHANGE", "m 2 1 0 1"),
     ("START", "new g m 1 0 0"),
     ("RESIZE", "j 2 0 0"),
     ("RESIZE", "j 1 0 0"),
@@ -599,6 +601,95 @@ test "data whose latest event is hours ahead still opens, and goes on once the c
   })
 }
 
+// ## Changing and retiring a machine
+
+fn expect_refused(connection: Str, event: Str, reason: Str) {
+  expect send(connection, "{event}\nRESUME") == "ERR {reason}\nOK 0"
+}
+
+fn raise_the_rate(connection: Str) {
+  expect_accepted(connection, [
+    "MACHINE 0 m 10 1000 0 10",
+    "START 0 a bio m 5 100 0",
+    "CHANGE 100 m 10 1000 0 20",
+  ])
+  expect send(connection, "PERIOD 150\nSTOP 200 a") == """
+    OK 4
+    PERIOD from=0 to=150
+    MACHINE m cost=2000 jobs=1000 idle=1000 outage=0
+    INTERIM a group=bio machine=m total=1000 due=1000
+    GROUP bio total=1000 due=1000
+    OK 3
+    JOB a group=bio machine=m rate=10 from=0 to=200 total=1500 due=500
+    ITEM from=0 to=100 processors=5/10 down=0 crowded=0 credits=500
+    ITEM from=100 to=200 processors=5/10 down=0 crowded=0 credits=1000 rate=20
+    """
+}
+
+fn shrink_under_two_jobs(connection: Str) {
+  expect_accepted(connection, ["START 200 b bio m 6 100 0", "START 200 c chem m 2 400 0"])
+  expect_refused(connection, "CHANGE 210 m 5 1000 0 20", "job_too_large")
+  expect_accepted(connection, ["CHANGE 210 m 8 2000 0 20", "CHANGE 220 m 6 2000 0 20"])
+  expect send(connection, "STOP 230 c\nSTOP 230 b") == """
+    OK 4
+    JOB c group=chem machine=m rate=20 from=200 to=230 total=180 due=180
+    ITEM from=200 to=210 memory=400/1000 down=0 crowded=0 credits=80
+    ITEM from=210 to=220 processors=2/8 down=0 crowded=0 credits=50
+    ITEM from=220 to=230 processors=2/6 down=0 crowded=10 credits=50
+    OK 4
+    JOB b group=bio machine=m rate=20 from=200 to=230 total=420 due=420
+    ITEM from=200 to=210 processors=6/10 down=0 crowded=0 credits=120
+    ITEM from=210 to=220 processors=6/8 down=0 crowded=0 credits=150
+    ITEM from=220 to=230 processors=6/6 down=0 crowded=10 credits=150
+    """
+}
+
+fn change_in_an_outage(connection: Str, after_restart: Str) {
+  expect_accepted(connection, ["START 230 d bio m 2 0 0", "DOWN 231 m", "CHANGE 235 m 6 2000 0 1"])
+  start([])
+  sign_in(after_restart)
+  expect_accepted(after_restart, [
+    "UP 240 m",
+    "CHANGE 241 m 6 2000 0 1",
+    "CHANGE 242 m 6 2000 0 99",
+    "CHANGE 242 m 6 2000 0 20",
+  ])
+  expect send(after_restart, "STOP 243 d") == """
+    OK 4
+    JOB d group=bio machine=m rate=20 from=230 to=243 total=14 due=14
+    ITEM from=230 to=235 processors=2/6 down=4 crowded=0 credits=6
+    ITEM from=235 to=242 processors=2/6 down=5 crowded=0 credits=1 rate=1
+    ITEM from=242 to=243 processors=2/6 down=0 crowded=0 credits=7
+    """
+}
+
+test "jobs and statements follow a machine through its life" {
+  with_server(() => {
+    raise_the_rate("admin")
+    shrink_under_two_jobs("admin")
+    change_in_an_outage("admin", "again")
+  })
+}
+
+test "a machine that has used up its changes can still be reported" {
+  with_server(() => {
+    expect_accepted("admin", ["MACHINE 400 n 2 1 0 2", "START 400 g bio n 1 0 0"])
+    expect_accepted(
+      "admin",
+      List.filled_by(10_000, i => "CHANGE {401 + i} n 2 1 0 {4 - i % 2 * 2}"),
+    )
+    expect send("admin", "CHANGE 10401 n 2 1 0 2") == "OK 0"
+    expect_refused("admin", "CHANGE 10401 n 2 1 0 4", "too_many_changes")
+    expect send("admin", "RESIZE 10401 g 2 0 0") == "OK 0"
+    expect_refused("admin", "CHANGE 10401 n 1 1 0 2", "job_too_large")
+
+    bill = send("admin", "STOP 10402 g")
+    expect bill.count("\nITEM ") == 10_002 and bill.contains(" total=15003 ")
+    expect bill.lines()[3]
+      == "ITEM from=401 to=402 processors=1/2 down=0 crowded=0 credits=2 rate=4"
+  })
+}
+
 // ## Data from before machines could change
 
 // That version saved these files after the stream below. The log's padding has been cut off.
@@ -640,5 +731,22 @@ test "old data opens with its bills and statements, and its machines go on costi
       MACHINE n cost=180 jobs=0 idle=120 outage=60
       GROUP bio total=220 due=40
       """
+  })
+}
+
+test "a job that was running in old data follows its machine, and its old items keep their terms" {
+  with_old_data(() => {
+    expect_accepted("admin", ["CHANGE 70 m 4 200 0 12"])
+    power_loss()
+    start([])
+    sign_in("again")
+    expect send("again", "STOP 80 a") == """
+      OK 4
+      JOB a group=bio machine=m rate=10 from=10 to=80 total=340 due=160
+      ITEM from=10 to=40 processors=5/10 down=10 crowded=0 credits=100
+      ITEM from=40 to=70 processors=4/10 down=0 crowded=0 credits=120
+      ITEM from=70 to=80 processors=4/4 down=0 crowded=0 credits=120 rate=12
+      """
+    expect_old_bill_and_statement("again")
   })
 }

@@ -1,5 +1,6 @@
 // Parses a line into a request. README.md lists the commands.
 import ./events { Action, Event }
+import ./machines { Terms }
 import ./rejection { Rejection }
 import ./resources { Accelerators, Capacity, Memory, Processors, Resources }
 import ./units { Name, Rate, Time }
@@ -13,7 +14,12 @@ pub fn query_after(event: Event) -> Query? {
   match event.action {
     :stop(job) => :bill(job)
     :period => :statement(event.time)
-    :add_machine(_, _, _) | :start(_, _, _, _) | :resize(_, _) | :down(_) | :up(_) => none
+    :add_machine(_, _, _)
+      | :change(_, _)
+      | :start(_, _, _, _)
+      | :resize(_, _)
+      | :down(_)
+      | :up(_) => none
   }
 }
 
@@ -21,9 +27,12 @@ pub fn parse(line: [u8]) -> Request {
   text = line.utf8() else fail Rejection.unknown_command
   match text.words().list()[..] {
     ["MACHINE", time, machine, processors, memory, accelerators, rate] => {
-      size = parse_resources(processors, memory, accelerators)
-      capacity = Capacity.of(size) else fail Rejection.bad_number
+      capacity = parse_capacity(processors, memory, accelerators)
       event_at(time, :add_machine(parse_name(machine), capacity, parse_rate(rate)))
+    }
+    ["CHANGE", time, machine, processors, memory, accelerators, rate] => {
+      capacity = parse_capacity(processors, memory, accelerators)
+      event_at(time, :change(parse_name(machine), Terms { capacity, rate: parse_rate(rate) }))
     }
     ["START", time, job, group, machine, processors, memory, accelerators] => {
       size = parse_resources(processors, memory, accelerators)
@@ -46,7 +55,7 @@ pub fn parse(line: [u8]) -> Request {
 
 fn is_command(word: Str) -> Bool {
   word is "MACHINE" | "START" | "RESIZE" | "STOP" | "DOWN" | "UP" | "PERIOD" | "STATEMENT" | "BILL"
-    | "STATUS" | "RESUME"
+    | "STATUS" | "RESUME" | "CHANGE"
 }
 
 fn event_at(time: Str, take action: Action) -> Request {
@@ -61,6 +70,10 @@ fn parse_resources(processors: Str, memory: Str, accelerators: Str) -> Resources
     memory: Memory.of(parse_number(memory)) else fail Rejection.bad_number,
     accelerators: Accelerators.of(parse_number(accelerators)) else fail Rejection.bad_number,
   }
+}
+
+fn parse_capacity(processors: Str, memory: Str, accelerators: Str) -> Capacity {
+  Capacity.of(parse_resources(processors, memory, accelerators)) else fail Rejection.bad_number
 }
 
 fn parse_rate(word: Str) -> Rate { Rate.of(parse_number(word)) else fail Rejection.bad_number }

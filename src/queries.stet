@@ -1,5 +1,6 @@
 // The requests that only read, and the words of their replies.
 import ./jobs { Bill, Item }
+import ./machines { Terms }
 import ./protocol { Query }
 import ./rejection { Rejection }
 import ./resources { largest_share }
@@ -33,11 +34,13 @@ fn bill_lines(state: State, job: Name) -> List<Text> {
 }
 
 fn item_line(bill: Bill, item: Item) -> Text {
-  if not item.size.fits(bill.capacity) { panic("a job fits its machine") }
-  largest = largest_share(item.size, bill.capacity).resource
+  Terms { capacity, rate } = (item.terms else Terms { capacity: bill.capacity, rate: bill.rate })
+  if not item.size.fits(capacity) { panic("a job fits its machine") }
+  largest = largest_share(item.size, capacity).resource
   "ITEM from={item.from} to={item.to}"
-    + " {largest.name}={item.size.amount(largest)}/{bill.capacity.amount(largest)}"
+    + " {largest.name}={item.size.amount(largest)}/{capacity.amount(largest)}"
     + " down={item.down_seconds} crowded={item.crowded_seconds} credits={item.credits}"
+    + if rate == bill.rate { "" } else { " rate={rate}" }
 }
 
 fn statement_lines(state: State, time: Time) -> List<Text> {

@@ -146,6 +146,8 @@ test "a refused request is told why, and changes nothing" {
     ("RESIZE 20 new 1 1 0", "no_such_job"),
     ("STOP 20 ended", "job_ended"),
     ("STOP 20 new", "no_such_job"),
+    ("CHANGE 9 m 8 100 0 20", "out_of_order"),
+    ("CHANGE 20 nowhere 1 1 0 1", "no_such_machine"),
     ("DOWN 20 nowhere", "no_such_machine"),
     ("DOWN 20 broken", "already_down"),
     ("UP 20 m", "already_up"),
@@ -172,4 +174,44 @@ test "a DOWN that's sent again after its UP is refused, unless it's still the sa
   expect send(edit state, "DOWN 10 m") == "OK 0"
   expect send(edit state, "UP 11 m") == "OK 0"
   expect send(edit state, "DOWN 10 m") == "ERR out_of_order"
+}
+
+// ## Changing a machine
+
+test "a START or a RESIZE has to fit the machine's new size" {
+  var state =
+    state_after(["MACHINE 0 m 8 100 2 20", "START 0 a g m 4 1 0", "CHANGE 5 m 4 200 0 20"])
+  expect send(edit state, "START 5 b g m 0 0 1") == "ERR job_too_large"
+  expect send(edit state, "RESIZE 5 a 5 1 0") == "ERR job_too_large"
+  expect send(edit state, "RESIZE 5 a 4 200 0") == "OK 0"
+  expect send(edit state, "CHANGE 6 m 4 199 0 20") == "ERR job_too_large"
+}
+
+test "a JOB line has the rate at its START, even if that changes in the same second" {
+  var state = state_after([
+    "MACHINE 0 m 2 1 0 10",
+    "START 5 a g m 1 0 0",
+    "CHANGE 5 m 2 1 0 12",
+    "START 5 b g m 1 0 0",
+  ])
+  expect send(edit state, "STOP 6 a") + "\n" + send(edit state, "STOP 6 b") == """
+    OK 2
+    JOB a group=g machine=m rate=10 from=5 to=6 total=6 due=6
+    ITEM from=5 to=6 processors=1/2 down=0 crowded=0 credits=6 rate=12
+    OK 2
+    JOB b group=g machine=m rate=12 from=5 to=6 total=6 due=6
+    ITEM from=5 to=6 processors=1/2 down=0 crowded=0 credits=6
+    """
+}
+
+test "a change uses none of a job's resizes, and isn't held up when they're all used" {
+  var state = state_after(["MACHINE 0 m 2 2 0 4", "START 0 a g m 1 0 0", "CHANGE 1 m 2 2 0 2"])
+  for time in 2..=10_001 {
+    expect send(edit state, "RESIZE {time} a 1 {1 - time % 2} 0") == "OK 0"
+  }
+
+  expect send(edit state, "CHANGE 10002 m 2 2 0 4") == "OK 0"
+  expect send(edit state, "RESIZE 10002 a 2 0 0") == "ERR too_many_resizes"
+  expect send(edit state, "STOP 10003 a").lines().first_items(2)
+    == ["OK 10004", "JOB a group=g machine=m rate=4 from=0 to=10003 total=10005 due=10005"]
 }

@@ -13,7 +13,8 @@ pub type Rejection =
   | too_many_groups
   | too_many_jobs
   | too_many_resizes
-  | job_too_large  // It asks for more of something than its machine has.
+  | too_many_changes
+  | job_too_large  // It asks for more of something than its machine has, or would have.
   | already_down
   | already_up
   | no_such_machine

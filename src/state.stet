@@ -7,7 +7,7 @@ import server/saved_state
 import server/store
 import ./events { Action, Event }
 import ./jobs { Bill, Item, RunningJob }
-import ./machines { Machine, Reading, charges_never_fall, pause_changes_nothing }
+import ./machines { Machine, Reading, Terms, charges_never_fall, pause_changes_nothing }
 import ./rejection { Rejection }
 import ./resources { Resources }
 import ./statements { Account, Charge, Line }
@@ -134,7 +134,7 @@ fn State.may_have_had(self, event: Event) -> Bool {
     :down(name) =>
       @machines.get(name) is some(machine) and machine.now == @now and not machine.is_down
     :up(name) => @machines.get(name) is some(machine) and machine.now == @now and machine.is_down
-    :add_machine(_, _, _) | :start(_, _, _, _) | :stop(_) | :period => false
+    :add_machine(_, _, _) | :change(_, _) | :start(_, _, _, _) | :stop(_) | :period => false
   }
 }
 
@@ -174,6 +174,7 @@ pub fn State.apply(edit self, event: Event) {
 
   match action {
     :add_machine(name, capacity, rate) => @add_machine(name, Machine(capacity, rate, time))
+    :change(name, terms) => @change_terms(time, name, terms)
     :start(job, group, machine, size) => @start(time, job, group, machine, size)
     :resize(job, size) => @resize(time, job, size)
     :stop(job) => @stop(time, job)
@@ -219,6 +220,30 @@ fn State.change_machine(
   var machine = @machine_at(name, time)
   change(edit machine)
   @machines.put(name, machine)
+}
+
+fn State.change_terms(edit self, time: Time, name: Name, terms: Terms) {
+  var machine = @machine_at(name, time)
+  old_terms = machine.terms()
+  sizes = machine.meters.map(
+    meter => @running.get(meter.job)?.size else panic("each job on a machine is running")
+  )
+  machine.change(terms, sizes)
+
+  if terms != old_terms { @end_items_on(machine, old_terms) }
+  @machines.put(name, machine)
+}
+
+// Ends the item of each job on a machine that has just changed, and begins the next.
+fn State.end_items_on(edit self, machine: Machine, old_terms: Terms) {
+  for (name, reading) in machine.readings() {
+    var job = @running.get(name) else panic("each job on a machine is running")
+    if job.follow_change(reading, old_terms) is some(item) {
+      @items.insert((name, item.from), item)
+    }
+
+    @running.put(name, job)
+  }
 }
 
 // ## Jobs
@@ -276,7 +301,7 @@ fn State.resize(edit self, time: Time, name: Name, size: Resources) {
   var job = @running_job(name)
   var machine = @machine_at(job.machine, time)
   machine.resize(name, size)
-  ended_item = job.resize(size, machine.reading(name))
+  ended_item = job.resize(size, machine.reading(name), machine.terms())
 
   if ended_item is some(item) { @items.insert((name, item.from), item) }
   @machines.put(job.machine, machine)
@@ -298,7 +323,7 @@ fn State.stop(edit self, time: Time, name: Name) {
   reading = machine.reading(name)
   machine.stop(name)
 
-  if job.end_item(reading) is some(item) { @items.insert((name, item.from), item) }
+  if job.end_item(reading, machine.terms()) is some(item) { @items.insert((name, item.from), item) }
   bill = job.final_bill(machine, reading)
   @charge_group(job.group, bill.charge)
   @bills.insert(name, bill)

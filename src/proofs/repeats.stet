@@ -69,7 +69,7 @@ pub fn State.ignores_an_echo(edit self, event: Event) -> ProofOnly<Bool> fails n
 
 spec fn State.remembers(self, event: Event) -> Bool {
   @now >= event.time and match event.action {
-    :add_machine(name, _, _) => @machines.row(name) is not none
+    :add_machine(name, _, _) | :change(name, _) => @machines.row(name) is not none
     :start(job, _, _, _) => @running.row(job) is not none or @bills.row(job) is not none
     :stop(job) => @bills.row(job) is not none
     :period => @last_marker >= event.time
