@@ -36,6 +36,7 @@ const horizon = 9_999_000_000
 
 pub type Pause = Int where 1 <= it <= 9
 pub type LongPause = Int where 10 <= it <= horizon
+pub type Price = Int where 0 <= it <= 100_000_000
 pub type Headcount = Int where 2 <= it <= 8
 
 pub type Step =
@@ -46,6 +47,10 @@ pub type Step =
   | report(Slot)                              // Sends the job's present size again.
   | stop(Slot)
   | switch_power(Host)
+  | change(Host, Hardware)
+  | refit(Host, Shape)  // Changes only the size, to no more than it was at first.
+  | reprice(Host, Price)
+  | report_machine(Host)  // Sends the machine's present size and rate again.
   | marker
 
 pub data Exchange { request: Text, reply: Text }
@@ -78,7 +83,14 @@ fn Shape.largest_share(self, machine: Shape) -> Share {
   largest
 }
 
-data Stretch { from: Int, share: Share, down: Int = 0, crowded: Int = 0, credits_before: Int = 0 }
+data Stretch {
+  from: Int,
+  share: Share,
+  rate: Int,
+  down: Int = 0,
+  crowded: Int = 0,
+  credits_before: Int = 0,
+}
 
 data Job {
   name: Text,
@@ -86,6 +98,7 @@ data Job {
   team: Team,
   host: Host,
   started: Int,
+  first_rate: Int,
   size: Shape,
   stretch: Stretch,
   items: List<Text> = [],
@@ -102,19 +115,38 @@ fn Job.credits(self) -> Int {
 }
 
 fn Job.end_stretch(edit self, now: Int) {
-  Stretch { from, share, down, crowded, credits_before } = @stretch
+  Stretch { from, share, rate, down, crowded, credits_before } = @stretch
   credits = @credits() - credits_before
   if now > from {
     @items.push(
       "ITEM from={from} to={now} {share.words} down={down} crowded={crowded} credits={credits}"
+        + if rate == @first_rate { "" } else { " rate={rate}" }
     )
   }
 }
 
-data Usage { since: Int = 0, is_down: Bool = false, billed: Int = 0, outage: Int = 0 }
+fn Job.next_stretch(edit self, now: Int, machine: Hardware) {
+  @end_stretch(now)
+  share = @size.largest_share(machine.size)
+  @stretch = Stretch { from: now, share, rate: machine.rate, credits_before: @credits() }
+}
+
+data Era { from: Int, hardware: Hardware }
+
+data Usage { eras: List<Era> = [], is_down: Bool = false, billed: Int = 0, outage: Int = 0 }
+
+// Each rate in the machine's history, times the seconds that it was in force.
+fn Usage.cost(self, now: Int) -> Int {
+  var cost = 0
+  for i, era in @eras {
+    cost += era.hardware.rate * ((@eras.get(i + 1)?.from else now) - era.from)
+  }
+
+  cost
+}
 
 type Model {
-  fleet: Fleet,
+  fleet: Fleet,  // As it is now.
   now: Int = 0,
   last_marker: Int = 0,
   job_count: Int = 0,
@@ -129,10 +161,32 @@ fn Model.say(edit self, request: Str, lines: List<Text> = []) {
   @exchanges.push(Exchange { request, reply: (["OK {lines.size}"] + lines).join("\n") })
 }
 
+fn Model.refuse(edit self, request: Str, reason: Str) {
+  @exchanges.push(Exchange { request, reply: "ERR {reason}" })
+  @say("RESUME")
+}
+
 fn Model.register(edit self, host: Host) {
   Hardware { size, rate } = @fleet[Int(host)]
-  @hosts[Int(host)] = Usage { since: @now }
+  @hosts[Int(host)] = Usage { eras: [Era { from: @now, hardware: @fleet[Int(host)] }] }
   @say("MACHINE {@now} {host.name} {size.words()} {rate}")
+}
+
+fn Model.change(edit self, host: Host, hardware: Hardware) {
+  request = "CHANGE {@now} {host.name} {hardware.size.words()} {hardware.rate}"
+  if @jobs.any(job => job.host == host and job.size.within(hardware.size) != job.size) {
+    return @refuse(request, "job_too_large")
+  }
+
+  if hardware != @fleet[Int(host)] {
+    @fleet[Int(host)] = hardware
+    @hosts[Int(host)].eras.push(Era { from: @now, hardware })
+    for edit job in @jobs {
+      if job.host == host { job.next_stretch(@now, hardware) }
+    }
+  }
+
+  @say(request)
 }
 
 fn Model.pass(edit self, seconds: Int) {
@@ -179,31 +233,24 @@ fn Model.bill(edit self, at: Int) -> Text {
 }
 
 fn Model.start(edit self, slot: Slot?, team: Team, host: Host, shape: Shape) {
-  machine = @fleet[Int(host)].size
+  Hardware { size: machine, rate } = @fleet[Int(host)]
   size = shape.within(machine)
   @job_count += 1
   name = "j{@job_count}"
   request = "START {@now} {name} {team.name} {host.name} {size.words()}"
-  if @jobs.count(job => job.host == host) == 1_000 {
-    return @exchanges.push(Exchange { request, reply: "ERR too_many_jobs" })
-  }
+  if @jobs.count(job => job.host == host) == 1_000 { return @refuse(request, "too_many_jobs") }
 
-  stretch = Stretch { from: @now, share: size.largest_share(machine) }
-  @jobs.push(Job { name, slot, team, host, started: @now, size, stretch })
+  stretch = Stretch { from: @now, share: size.largest_share(machine), rate }
+  @jobs.push(Job { name, slot, team, host, started: @now, first_rate: rate, size, stretch })
   @say(request)
 }
 
 fn Model.resize(edit self, at: Int, shape: Shape) {
-  machine = @fleet[Int(@jobs[at].host)].size
-  size = shape.within(machine)
+  machine = @fleet[Int(@jobs[at].host)]
+  size = shape.within(machine.size)
   if size != @jobs[at].size {
-    @jobs[at].end_stretch(@now)
     @jobs[at].size = size
-    @jobs[at].stretch = Stretch {
-      from: @now,
-      share: size.largest_share(machine),
-      credits_before: @jobs[at].credits(),
-    }
+    @jobs[at].next_stretch(@now, machine)
   }
 
   @say("RESIZE {@now} {@jobs[at].name} {size.words()}")
@@ -215,8 +262,7 @@ fn Model.stop(edit self, at: Int) {
   @jobs[at].end_stretch(@now)
   charge = @bill(at)
   job = @jobs.remove(at)
-  rate = @fleet[Int(job.host)].rate
-  heading = "JOB {job.name} group={job.team.name} machine={job.host.name} rate={rate}"
+  heading = "JOB {job.name} group={job.team.name} machine={job.host.name} rate={job.first_rate}"
     + " from={job.started} to={@now} {charge}"
   @say("STOP {@now} {job.name}", [heading] + job.items)
 }
@@ -235,8 +281,8 @@ fn Model.mark(edit self) {
       )
     }
 
-    Usage { since, billed, outage, .. } = @hosts[Int(host)]
-    cost = @fleet[Int(host)].rate * (@now - since)
+    Usage { billed, outage, .. } = @hosts[Int(host)]
+    cost = @hosts[Int(host)].cost(@now)
     lines.push(
       "MACHINE {host.name} cost={cost} jobs={billed} idle={cost - billed - outage} outage={outage}"
     )
@@ -278,6 +324,15 @@ pub fn exchanges(fleet: Fleet, steps: [Step]) -> List<Exchange> {
         model.hosts[Int(host)].is_down = is_down
         model.say("{if is_down { "DOWN" } else { "UP" }} {model.now} {host.name}")
       }
+      :change(host, hardware) => model.change(host, hardware)
+      :refit(host, shape) => {
+        less = shape.within(fleet[Int(host)].size)
+        size = Shape { ..less, processors: max(less.processors, 1), memory: max(less.memory, 1) }
+        model.change(host, Hardware { size, rate: model.fleet[Int(host)].rate })
+      }
+      :reprice(host, rate) =>
+        model.change(host, Hardware { size: model.fleet[Int(host)].size, rate })
+      :report_machine(host) => model.change(host, model.fleet[Int(host)])
       :marker => model.mark()
     }
   }

@@ -78,7 +78,8 @@ test "bills and statements are the same with no reports, and with one every seco
   steps: List<Step>,
 ) {
   fleet = each(small_fleet, awkward_fleet)
-  reports = Slot.all.map(slot => Step.report(slot))
+  reports =
+    Slot.all.map(slot => Step.report(slot)) + Host.all.map(host => Step.report_machine(host))
   var dense = List<Step>()
   for step in steps {
     if step is :wait(seconds) {
@@ -88,8 +89,10 @@ test "bills and statements are the same with no reports, and with one every seco
     }
   }
 
-  expect bills_and_statements(fleet, dense)
-    == bills_and_statements(fleet, steps.filter(step => step is not :report(_)))
+  expect bills_and_statements(fleet, dense) == bills_and_statements(
+    fleet,
+    steps.filter(step => not (step is :report(_) | :report_machine(_))),
+  )
 }
 
 test "sending events again adds nothing" (steps: List<Step>, break_at: u8, resend: u8) {
