@@ -26,7 +26,8 @@ pub type Machine {
   pub readonly outage: Credits = 0,   // The part of that for when it was down.
   pub readonly settled: Credits = 0,  // The total charges of the jobs that have ended.
   pub readonly meters: List<Meter> = [],
-  pub readonly changes: Size = 0,  // Only those that changed its size or rate.
+  pub readonly changes: Size = 0,          // Only those that changed its size or rate.
+  pub readonly last_change: Time? = none,  // Even one that changed nothing, which may be repeated.
 }
   claim @meters.size <= max_jobs
   claim @down_seconds + @crowded_seconds <= @now - @since
@@ -173,6 +174,7 @@ pub fn Machine.change(edit self, terms: Terms, sizes: [Resources]) {
       or (old @changes < 10_000 and every size in sizes { size.fits(terms.capacity) }))
   claim if succeeds { @has_changed(old self, terms, sizes) }
 
+  @last_change = @now
   if terms == @terms() { return }
   weights = sizes.map(size => weigh(size, terms.capacity))
   if @changes >= max_changes { fail Rejection.too_many_changes }
@@ -361,14 +363,18 @@ pub spec fn Machine.differs_only_in(self, before: Machine, job: Name) -> Bool {
 spec fn Machine.has_same_history(self, before: Machine) -> Bool {
   (@capacity, @rate, @since, @now) == (before.capacity, before.rate, before.since, before.now)
     and (@down_seconds, @crowded_seconds) == (before.down_seconds, before.crowded_seconds)
-    and (@cost, @outage, @changes) == (before.cost, before.outage, before.changes)
+    and (@cost, @outage) == (before.cost, before.outage)
+    and (@changes, @last_change) == (before.changes, before.last_change)
 }
 
 // Whether the machine has these terms, and its jobs are weighed by them. No charge so far moves.
 pub spec fn Machine.has_changed(self, before: Machine, terms: Terms, sizes: [Resources]) -> Bool {
-  if terms == before.terms() { return identical(self, before) }
+  if terms == before.terms() {
+    return identical(self, Machine { ..before, last_change: before.now })
+  }
 
   (@terms(), @changes) == (terms, before.changes + 1)
+    and @last_change == @now
     and (@since, @now, @is_down) == (before.since, before.now, before.is_down)
     and (@down_seconds, @crowded_seconds) == (before.down_seconds, before.crowded_seconds)
     and (@cost, @outage, @settled) == (before.cost, before.outage, before.settled)

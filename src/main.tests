@@ -361,7 +361,17 @@ fn expect_replies(connection: Str, expected: [Exchange]) {
 }
 
 // These keep to one machine, so that its events often share a second.
-type BusyStep = grow | shrink | report | stop | switch_power | marker | tick
+type BusyStep =
+  | grow
+  | shrink
+  | report
+  | stop
+  | switch_power
+  | marker
+  | tick
+  | raise_rate
+  | lower_rate
+
 type BusyStream = List<BusyStep> where it.size <= 12
 
 fn BusyStep.step(self) -> Step {
@@ -375,6 +385,8 @@ fn BusyStep.step(self) -> Step {
     :switch_power => :switch_power(:fast)
     :marker => :marker
     :tick => :wait(1)
+    :raise_rate => :reprice(:fast, 9)  // These are reports, if it already has that rate.
+    :lower_rate => :reprice(:fast, 7)
   }
 }
 
@@ -687,6 +699,59 @@ test "a machine that has used up its changes can still be reported" {
     expect bill.count("\nITEM ") == 10_002 and bill.contains(" total=15003 ")
     expect bill.lines()[3]
       == "ITEM from=401 to=402 processors=1/2 down=0 crowded=0 credits=2 rate=4"
+  })
+}
+
+test "a connection that has missed events is refused a CHANGE only if that machine has just had one" {
+  with_server(() => {
+    expect_accepted("admin", ["MACHINE 10402 p 2 1 0 2", "MACHINE 10402 q 2 1 0 2"])
+    sign_in("other")
+    expect saved_event_count("other") == 2
+    expect_accepted("admin", ["CHANGE 10403 p 2 1 0 {each(2, 3)}", "START 10403 j g q 1 0 0"])
+
+    (line, reply) = each(
+      ("CHANGE 10403 p 2 1 0 2", "ERR maybe_repeat"),
+      ("CHANGE 10403 p 4 1 0 2", "ERR maybe_repeat"),
+      ("CHANGE 10403 q 2 1 0 2", "OK 0"),
+      ("CHANGE 10404 p 2 1 0 2", "OK 0"),
+    )
+    expect send("other", line) == reply
+  })
+}
+
+test "when clients send the same change at once, it counts once" {
+  with_server(() => {
+    expect_accepted("admin", ["MACHINE 0 m 2 1 0 10", "START 0 j g m 1 0 0"])
+    for name in ["a", "b"] { sign_in(name) }
+    replies =
+      simulate(only: [], () => tasks.map(["a", "b"], name => send(name, "CHANGE 10 m 2 1 0 20")))
+    expect replies.sorted() == ["ERR maybe_repeat", "OK 0"]
+    expect saved_event_count("admin") == 3
+  })
+}
+
+test "whatever fails, a change reaches every job or none, and one that was confirmed is kept" {
+  events = [
+    "MACHINE 0 m 2 1 0 10",
+    "START 0 a g m 1 0 0",
+    "START 0 b g m 1 0 0",
+    "CHANGE 10 m 4 1 0 8",
+  ]
+  with_server(() => {
+    _ = send("admin", events[..3].join("\n"))
+    reply = simulate(() => send("admin", events[3]))
+
+    sign_in("again")
+    expect reply != "OK 0" or saved_event_count("again") == 4
+    carry_on("again", events)
+    for job in ["a", "b"] {
+      expect send("again", "STOP 20 {job}") == """
+        OK 3
+        JOB {job} group=g machine=m rate=10 from=0 to=20 total=70 due=70
+        ITEM from=0 to=10 processors=1/2 down=0 crowded=0 credits=50
+        ITEM from=10 to=20 processors=1/4 down=0 crowded=0 credits=20 rate=8
+        """
+    }
   })
 }
 

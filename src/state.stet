@@ -126,15 +126,16 @@ pub fn State.apply_until_refused(
 // Whether this could be a repeat that `apply` would take for a new event.
 fn State.may_have_had(self, event: Event) -> Bool {
   claim if result {
-    event.time == @now and event.action is :resize(_, _) | :down(_) | :up(_)
+    event.time == @now and event.action is :resize(_, _) | :change(_, _) | :down(_) | :up(_)
   }
 
   event.time == @now and match event.action {
     :resize(name, _) => @running.get(name) is some(job) and job.last_resize == @now
+    :change(name, _) => @machines.get(name) is some(machine) and machine.last_change == @now
     :down(name) =>
       @machines.get(name) is some(machine) and machine.now == @now and not machine.is_down
     :up(name) => @machines.get(name) is some(machine) and machine.now == @now and machine.is_down
-    :add_machine(_, _, _) | :change(_, _) | :start(_, _, _, _) | :stop(_) | :period => false
+    :add_machine(_, _, _) | :start(_, _, _, _) | :stop(_) | :period => false
   }
 }
 

@@ -2,13 +2,14 @@
 part of state
 
 // An event that was accepted is refused if it's sent again, whatever came in between. The exception
-// is a RESIZE, a DOWN or an UP in the same second, which can't be told from a new one.
+// is a RESIZE, a CHANGE, a DOWN or an UP in the same second, which can't be told from a new one.
 pub fn State.refuses_a_repeat(edit self, event: Event, between: [Event]) -> Bool fails nothing {
   proved require @is_consistent()
   claim result
 
   if not @accepts_before(event, between) { return true }
-  may_be_new = @now == event.time and event.action is :resize(_, _) | :down(_) | :up(_)
+  may_be_new =
+    @now == event.time and event.action is :resize(_, _) | :change(_, _) | :down(_) | :up(_)
   may_be_new or not accepts(edit self, event)
 }
 
@@ -57,7 +58,7 @@ pub fn State.ignores_an_echo(edit self, event: Event) -> ProofOnly<Bool> fails n
   prove if event.action is :down(_) | :up(_) { not @is_acceptable(event) }
   if not accepts(edit self, event) { return proof_only(identical(self, once)) }
 
-  prove event.action is :resize(_, _)
+  prove event.action is :resize(_, _) | :change(_, _)
   prove have_same_machines(self, once)
   proof_only(
     have_same_machines(self, once)
@@ -69,12 +70,14 @@ pub fn State.ignores_an_echo(edit self, event: Event) -> ProofOnly<Bool> fails n
 
 spec fn State.remembers(self, event: Event) -> Bool {
   @now >= event.time and match event.action {
-    :add_machine(name, _, _) | :change(name, _) => @machines.row(name) is not none
+    :add_machine(name, _, _) => @machines.row(name) is not none
     :start(job, _, _, _) => @running.row(job) is not none or @bills.row(job) is not none
     :stop(job) => @bills.row(job) is not none
     :period => @last_marker >= event.time
     :resize(name, _) => @bills.row(name) is not none
       or (@running.row(name)?.last_resize is some(time) and event.time <= time <= @now)
+    :change(name, _) =>
+      @machines.row(name)?.last_change is some(time) and event.time <= time <= @now
     :down(name) | :up(name) => @machines.row(name) is some(machine) and machine.now >= event.time
   }
 }
