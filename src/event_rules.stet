@@ -6,17 +6,22 @@ spec fn State.is_acceptable(self, event: Event) -> Bool {
   event.time >= @now and match event.action {
     :add_machine(name, _, _) => @machines.row(name) is none and @machines.size() < 10_000
     :change(name, terms) => @machines.row(name) is some(machine)
+      and machine.retired is none
       and (terms == machine.terms() or machine.changes < 10_000)
       and every job_name: Name {
         if @running.row(job_name) is some(job) and job.machine == name {
           job.size.fits(terms.capacity)
         }
       }
+    :retire(name) => @machines.row(name) is some(machine)
+      and machine.retired is none
+      and every job: Name { @running.row(job)?.machine != name }
     :start(job, group, machine_name, size) => @running.row(job) is none
       and @bills.row(job) is none
       and @running.size() < 100_000
       and (@groups.row(group) is not none or @groups.size() < 100_000)
       and @machines.row(machine_name) is some(machine)
+      and machine.retired is none
       and size.fits(machine.capacity)
       and machine.meters.size < 1_000
     :resize(name, size) => @running.row(name) is some(job)
@@ -24,8 +29,10 @@ spec fn State.is_acceptable(self, event: Event) -> Bool {
       and @machines.row(job.machine) is some(machine)
       and size.fits(machine.capacity)
     :stop(job) => @running.row(job) is not none
-    :down(name) => @machines.row(name)?.is_down == false
-    :up(name) => @machines.row(name)?.is_down == true
+    :down(name) =>
+      @machines.row(name) is some(machine) and machine.retired is none and not machine.is_down
+    :up(name) =>
+      @machines.row(name) is some(machine) and machine.retired is none and machine.is_down
     :period => event.time > @last_marker
   }
 }
@@ -33,8 +40,12 @@ spec fn State.is_acceptable(self, event: Event) -> Bool {
 // The machine that an action is about.
 spec fn State.machine_of(self, action: Action) -> Name? {
   match action {
-    :add_machine(name, _, _) | :change(name, _) | :start(_, _, name, _) | :down(name) | :up(name) =>
-      name
+    :add_machine(name, _, _)
+      | :change(name, _)
+      | :retire(name)
+      | :start(_, _, name, _)
+      | :down(name)
+      | :up(name) => name
     :resize(job, _) | :stop(job) => @running.row(job)?.machine
     :period => none
   }
@@ -56,6 +67,7 @@ spec fn State.takes_effect(self, event: Event, before: Machine?, after: Machine)
 
   before is some(stored) and stored.at(event.time) returns was and match event.action {
     :change(_, terms) => after.has_changed(was, terms, @sizes_on(was))
+    :retire(_) => after.has_retired(was)
     :start(job, _, _, size) => after.has_started(was, job, size)
     :resize(job, size) => after.has_resized(was, job, size)
     :stop(job) => after.has_stopped(was, job)
@@ -80,7 +92,7 @@ spec fn State.has_recorded(self, before: State, event: Event) -> Bool {
       @has_recorded_start(before, event.time, name, group, machine, size)
     :resize(name, size) => @has_recorded_resize(before, event.time, name, size)
     :stop(name) => @has_recorded_stop(before, event.time, name)
-    :add_machine(_, _, _) | :down(_) | :up(_) =>
+    :add_machine(_, _, _) | :retire(_) | :down(_) | :up(_) =>
       identical(self, State { ..before, machines: @machines, now: @now, event_count: @event_count })
     :period => true
   }

@@ -11,6 +11,7 @@ pub data Event { time: Time, action: Action }
 pub type Action =
   | add_machine(machine: Name, capacity: Capacity, rate: Rate)
   | change(machine: Name, terms: Terms)
+  | retire(machine: Name)
   | start(job: Name, group: Name, machine: Name, size: Resources)
   | resize(job: Name, size: Resources)
   | stop(job: Name)

@@ -28,9 +28,11 @@ pub type Machine {
   pub readonly meters: List<Meter> = [],
   pub readonly changes: Size = 0,          // Only those that changed its size or rate.
   pub readonly last_change: Time? = none,  // Even one that changed nothing, which may be repeated.
+  pub readonly retired: Time? = none,
 }
   claim @meters.size <= max_jobs
   claim @down_seconds + @crowded_seconds <= @now - @since
+  claim @retired is none or @meters.is_empty()
   claim @outage <= @cost <= max_rate * (@now - @since)
 
   // Jobs never owe more than the time that the machine was up, apart from the rounding of prices.
@@ -94,8 +96,8 @@ pub fn Machine.advance(edit self, time: Time) {
     @now == time and @is_down == old @is_down and @settled == old @settled
   }
 
-  // **Cost.** Each second costs the rate, which is outage if the machine is down.
-  claim @cost == old @cost + @rate * (@now - old @now)
+  // **Cost.** Each second costs the rate, until the machine is retired. That's outage if it's down.
+  claim @cost == old @cost + if @retired is none { @rate * (@now - old @now) } else { 0 }
   claim @outage == old @outage + if @is_down { @cost - old @cost } else { 0 }
 
   // **Outages.** While the machine is down, no job's charge moves, and it's all outage time.
@@ -132,36 +134,43 @@ pub fn Machine.advance(edit self, time: Time) {
   if time == @now { return }  // Jobs often start in bursts, and pricing them all again is slow.
 
   seconds = time - @now
+  cost = if @retired is none { @rate * seconds } else { 0 }
   if @is_down {
     @down_seconds += seconds
-    @outage += @rate * seconds
+    @outage += cost
   } else {
     whole = full_weight(@capacity)
     if load(@meters) > whole { @crowded_seconds += seconds }
     charge(edit @meters, @rate, whole, seconds)
   }
 
-  @cost += @rate * seconds
+  @cost += cost
   @now = time
 }
 
 pub fn Machine.go_down(edit self) {
-  claim succeeds == not old @is_down
-  claim identical(self, Machine { ..old self, is_down: true })
+  claim succeeds == (@retired is none and not old @is_down)
+  claim identical(self, Machine { ..old self, is_down: succeeds or old @is_down })
 
+  @check_in_service()
   if @is_down { fail Rejection.already_down }
   @is_down = true
 }
 
 pub fn Machine.come_up(edit self) {
-  claim succeeds == old @is_down
-  claim identical(self, Machine { ..old self, is_down: false })
+  claim succeeds == (@retired is none and old @is_down)
+  claim identical(self, Machine { ..old self, is_down: fails and old @is_down })
 
+  @check_in_service()
   if not @is_down { fail Rejection.already_up }
   @is_down = false
 }
 
-// ## Size and rate
+// ## Size, rate and retirement
+
+fn Machine.check_in_service(self) {
+  if @retired is not none { fail Rejection.machine_retired }
+}
 
 pub fn Machine.terms(self) -> Terms { Terms { capacity: @capacity, rate: @rate } }
 
@@ -169,11 +178,11 @@ pub fn Machine.terms(self) -> Terms { Terms { capacity: @capacity, rate: @rate }
 pub fn Machine.change(edit self, terms: Terms, sizes: [Resources]) {
   require sizes.size == @meters.size
 
-  claim succeeds
-    == (terms == (old self).terms()
-      or (old @changes < 10_000 and every size in sizes { size.fits(terms.capacity) }))
+  spec may_change = old @changes < 10_000 and every size in sizes { size.fits(terms.capacity) }
+  claim succeeds == (@retired is none and (terms == (old self).terms() or may_change))
   claim if succeeds { @has_changed(old self, terms, sizes) }
 
+  @check_in_service()
   @last_change = @now
   if terms == @terms() { return }
   weights = sizes.map(size => weigh(size, terms.capacity))
@@ -183,6 +192,15 @@ pub fn Machine.change(edit self, terms: Terms, sizes: [Resources]) {
   @capacity = terms.capacity
   @rate = terms.rate
   @changes += 1
+}
+
+pub fn Machine.retire(edit self) {
+  claim succeeds == (old @retired is none and @meters.is_empty())
+  claim if succeeds { @has_retired(old self) }
+
+  @check_in_service()
+  if not @meters.is_empty() { fail Rejection.machine_busy }
+  @retired = @now
 }
 
 // ## Jobs
@@ -198,7 +216,7 @@ fn Machine.position_of(self, job: Name) -> Size {
 
 pub fn Machine.start(edit self, job: Name, size: Resources) {
   claim identical(self, Machine { ..old self, meters: @meters })
-  claim succeeds == (size.fits(@capacity) and old @meters.size < max_jobs)
+  claim succeeds == (@retired is none and size.fits(@capacity) and old @meters.size < max_jobs)
   claim if succeeds {
     @meters
       == old @meters + [Meter { job, weight: largest_share(size, @capacity).weight, parts: 0 }]
@@ -206,6 +224,7 @@ pub fn Machine.start(edit self, job: Name, size: Resources) {
 
   claim if succeeds and (old self).meter(job) is none { @has_started(old self, job, size) }
 
+  @check_in_service()
   weight = weigh(size, @capacity)
   if @meters.size >= max_jobs { fail Rejection.too_many_jobs }
   @meters.push(Meter { job, weight })
@@ -278,13 +297,19 @@ fn Machine.read_meter(self, meter: Meter) -> Reading {
 }
 
 // How the machine's cost divides, from when it was registered.
-pub data Totals { cost: Credits, jobs: Credits, idle: Credits, outage: Credits }
+pub data Totals {
+  cost: Credits,
+  jobs: Credits,
+  idle: Credits,
+  outage: Credits,
+  retired: Time? = none,
+}
 
 pub fn Machine.totals(self) -> Totals {
   // **Full cost.** The three always add up to it, and by their type none is negative.
   claim never panics
   claim result.jobs + result.idle + result.outage == result.cost
-  claim result.cost == @cost and result.outage == @outage
+  claim result.cost == @cost and result.outage == @outage and result.retired == @retired
   claim result.jobs == @settled + @meters.sum(meter => meter.credits())
 
   proof sum_scaled(
@@ -299,7 +324,7 @@ pub fn Machine.totals(self) -> Totals {
   prove @settled + @meters.sum(meter => meter.credits()) <= @cost - @outage
 
   jobs = @settled + @meters.sum(meter => meter.credits())
-  Totals { cost: @cost, jobs, idle: @cost - @outage - jobs, outage: @outage }
+  Totals { cost: @cost, jobs, idle: @cost - @outage - jobs, outage: @outage, retired: @retired }
 }
 
 // ## Terms for claims
@@ -364,7 +389,7 @@ spec fn Machine.has_same_history(self, before: Machine) -> Bool {
   (@capacity, @rate, @since, @now) == (before.capacity, before.rate, before.since, before.now)
     and (@down_seconds, @crowded_seconds) == (before.down_seconds, before.crowded_seconds)
     and (@cost, @outage) == (before.cost, before.outage)
-    and (@changes, @last_change) == (before.changes, before.last_change)
+    and (@changes, @last_change, @retired) == (before.changes, before.last_change, before.retired)
 }
 
 // Whether the machine has these terms, and its jobs are weighed by them. No charge so far moves.
@@ -375,7 +400,8 @@ pub spec fn Machine.has_changed(self, before: Machine, terms: Terms, sizes: [Res
 
   (@terms(), @changes) == (terms, before.changes + 1)
     and @last_change == @now
-    and (@since, @now, @is_down) == (before.since, before.now, before.is_down)
+    and (@since, @now, @is_down, @retired)
+      == (before.since, before.now, before.is_down, before.retired)
     and (@down_seconds, @crowded_seconds) == (before.down_seconds, before.crowded_seconds)
     and (@cost, @outage, @settled) == (before.cost, before.outage, before.settled)
     and @meters.size == before.meters.size == sizes.size
@@ -384,6 +410,10 @@ pub spec fn Machine.has_changed(self, before: Machine, terms: Terms, sizes: [Res
         and @meters[i]
           == Meter { ..before.meters[i], weight: largest_share(size, @capacity).weight }
     }
+}
+
+pub spec fn Machine.has_retired(self, before: Machine) -> Bool {
+  before.meters.is_empty() and identical(self, Machine { ..before, retired: before.now })
 }
 
 pub spec fn Machine.has_switched(self, before: Machine) -> Bool {

@@ -568,6 +568,7 @@ test "any event may be 300 seconds ahead and no more, even just after the clock 
     ("MACHINE", "new 1 1 0 1"),
     ("CHANGE", "m 2 1 0 2"),
     ("CHANGE", "m 2 1 0 1"),
+    ("RETIRE", "broken"),
     ("START", "new g m 1 0 0"),
     ("RESIZE", "j 2 0 0"),
     ("RESIZE", "j 1 0 0"),
@@ -675,15 +676,44 @@ fn change_in_an_outage(connection: Str, after_restart: Str) {
     """
 }
 
+fn retire_in_an_outage(connection: Str) {
+  expect_accepted(connection, ["START 243 e chem m 3 0 0"])
+  expect_refused(connection, "RETIRE 250 m", "machine_busy")
+  expect send(connection, "STOP 250 e").contains(" total=70 due=70\n")
+  expect_accepted(connection, ["DOWN 250 m", "RETIRE 260 m"])
+  expect send(connection, "PERIOD 300\nPERIOD 400") == """
+    OK 4
+    PERIOD from=150 to=300
+    MACHINE m cost=4067 jobs=2184 idle=1598 outage=285 retired=260
+    GROUP bio total=1934 due=934
+    GROUP chem total=250 due=250
+    OK 2
+    PERIOD from=300 to=400
+    MACHINE m cost=4067 jobs=2184 idle=1598 outage=285 retired=260
+    """
+}
+
 test "jobs and statements follow a machine through its life" {
   with_server(() => {
     raise_the_rate("admin")
     shrink_under_two_jobs("admin")
     change_in_an_outage("admin", "again")
+    retire_in_an_outage("again")
+
+    for event in [
+      "START 400 f bio m 1 0 0",
+      "UP 400 m",
+      "CHANGE 400 m 6 2000 0 20",
+      "RETIRE 400 m",
+    ] {
+      expect_refused("again", event, "machine_retired")
+    }
+
+    expect_refused("again", "MACHINE 400 m 1 1 0 1", "machine_exists")
   })
 }
 
-test "a machine that has used up its changes can still be reported" {
+test "a machine that has used up its changes can still be reported and retired" {
   with_server(() => {
     expect_accepted("admin", ["MACHINE 400 n 2 1 0 2", "START 400 g bio n 1 0 0"])
     expect_accepted(
@@ -699,6 +729,7 @@ test "a machine that has used up its changes can still be reported" {
     expect bill.count("\nITEM ") == 10_002 and bill.contains(" total=15003 ")
     expect bill.lines()[3]
       == "ITEM from=401 to=402 processors=1/2 down=0 crowded=0 credits=2 rate=4"
+    expect send("admin", "RETIRE 10402 n") == "OK 0"
   })
 }
 
@@ -755,6 +786,28 @@ test "whatever fails, a change reaches every job or none, and one that was confi
   })
 }
 
+test "a connection that has missed a machine's retirement is told so, even in that second" {
+  with_server(() => {
+    sign_in("other")
+    expect_accepted("admin", ["MACHINE 0 m 2 1 0 2", "CHANGE 5 m 2 1 0 3"])
+    if each(false, true) { expect_accepted("admin", ["DOWN 5 m"]) }
+    expect_accepted("admin", ["RETIRE 5 m"])
+    for event in ["CHANGE 5 m 2 1 0 3", "DOWN 5 m", "UP 5 m", "RETIRE 5 m"] {
+      expect_refused("other", event, "machine_retired")
+    }
+  })
+}
+
+test "when a start and a retirement race, just one of them happens" {
+  with_server(() => {
+    expect_accepted("admin", ["MACHINE 0 m 2 1 0 2"])
+    events = ["START 5 j g m 1 0 0", "RETIRE 5 m"]
+    for name in events { sign_in(name) }
+    replies = simulate(only: [], () => tasks.map(events, line => send(line, line)))
+    expect replies == ["OK 0", "ERR machine_busy"] or replies == ["ERR machine_retired", "OK 0"]
+  })
+}
+
 // ## Data from before machines could change
 
 // That version saved these files after the stream below. The log's padding has been cut off.
@@ -799,7 +852,7 @@ test "old data opens with its bills and statements, and its machines go on costi
   })
 }
 
-test "a job that was running in old data follows its machine, and its old items keep their terms" {
+test "old data's machines can change and retire, and a running job's old items keep their terms" {
   with_old_data(() => {
     expect_accepted("admin", ["CHANGE 70 m 4 200 0 12"])
     power_loss()
@@ -811,6 +864,14 @@ test "a job that was running in old data follows its machine, and its old items 
       ITEM from=10 to=40 processors=5/10 down=10 crowded=0 credits=100
       ITEM from=40 to=70 processors=4/10 down=0 crowded=0 credits=120
       ITEM from=70 to=80 processors=4/4 down=0 crowded=0 credits=120 rate=12
+      """
+    expect_accepted("again", ["RETIRE 80 n"])
+    expect send("again", "PERIOD 90") == """
+      OK 4
+      PERIOD from=60 to=90
+      MACHINE m cost=840 jobs=400 idle=340 outage=100
+      MACHINE n cost=210 jobs=0 idle=120 outage=90 retired=80
+      GROUP bio total=340 due=160
       """
     expect_old_bill_and_statement("again")
   })

@@ -51,6 +51,7 @@ pub type Step =
   | refit(Host, Shape)  // Changes only the size, to no more than it was at first.
   | reprice(Host, Price)
   | report_machine(Host)  // Sends the machine's present size and rate again.
+  | retire(Host)
   | marker
 
 pub data Exchange { request: Text, reply: Text }
@@ -133,13 +134,19 @@ fn Job.next_stretch(edit self, now: Int, machine: Hardware) {
 
 data Era { from: Int, hardware: Hardware }
 
-data Usage { eras: List<Era> = [], is_down: Bool = false, billed: Int = 0, outage: Int = 0 }
+data Usage {
+  eras: List<Era> = [],
+  retired: Int? = none,
+  is_down: Bool = false,
+  billed: Int = 0,
+  outage: Int = 0,
+}
 
 // Each rate in the machine's history, times the seconds that it was in force.
 fn Usage.cost(self, now: Int) -> Int {
   var cost = 0
   for i, era in @eras {
-    cost += era.hardware.rate * ((@eras.get(i + 1)?.from else now) - era.from)
+    cost += era.hardware.rate * ((@eras.get(i + 1)?.from else @retired else now) - era.from)
   }
 
   cost
@@ -166,6 +173,8 @@ fn Model.refuse(edit self, request: Str, reason: Str) {
   @say("RESUME")
 }
 
+fn Model.is_retired(self, host: Host) -> Bool { @hosts[Int(host)].retired is not none }
+
 fn Model.register(edit self, host: Host) {
   Hardware { size, rate } = @fleet[Int(host)]
   @hosts[Int(host)] = Usage { eras: [Era { from: @now, hardware: @fleet[Int(host)] }] }
@@ -174,6 +183,7 @@ fn Model.register(edit self, host: Host) {
 
 fn Model.change(edit self, host: Host, hardware: Hardware) {
   request = "CHANGE {@now} {host.name} {hardware.size.words()} {hardware.rate}"
+  if @is_retired(host) { return @refuse(request, "machine_retired") }
   if @jobs.any(job => job.host == host and job.size.within(hardware.size) != job.size) {
     return @refuse(request, "job_too_large")
   }
@@ -189,9 +199,26 @@ fn Model.change(edit self, host: Host, hardware: Hardware) {
   @say(request)
 }
 
+fn Model.retire(edit self, host: Host) {
+  request = "RETIRE {@now} {host.name}"
+  if @is_retired(host) { return @refuse(request, "machine_retired") }
+  if @jobs.any(job => job.host == host) { return @refuse(request, "machine_busy") }
+  @hosts[Int(host)].retired = @now
+  @say(request)
+}
+
+fn Model.switch_power(edit self, host: Host) {
+  is_down = not @hosts[Int(host)].is_down
+  request = "{if is_down { "DOWN" } else { "UP" }} {@now} {host.name}"
+  if @is_retired(host) { return @refuse(request, "machine_retired") }
+  @hosts[Int(host)].is_down = is_down
+  @say(request)
+}
+
 fn Model.pass(edit self, seconds: Int) {
   @now += seconds
   for host in Host.all {
+    if @is_retired(host) { continue }
     rate = @fleet[Int(host)].rate
     is_down = @hosts[Int(host)].is_down
     if is_down { @hosts[Int(host)].outage += rate * seconds }
@@ -238,6 +265,7 @@ fn Model.start(edit self, slot: Slot?, team: Team, host: Host, shape: Shape) {
   @job_count += 1
   name = "j{@job_count}"
   request = "START {@now} {name} {team.name} {host.name} {size.words()}"
+  if @is_retired(host) { return @refuse(request, "machine_retired") }
   if @jobs.count(job => job.host == host) == 1_000 { return @refuse(request, "too_many_jobs") }
 
   stretch = Stretch { from: @now, share: size.largest_share(machine), rate }
@@ -281,10 +309,11 @@ fn Model.mark(edit self) {
       )
     }
 
-    Usage { billed, outage, .. } = @hosts[Int(host)]
+    Usage { billed, outage, retired, .. } = @hosts[Int(host)]
     cost = @hosts[Int(host)].cost(@now)
     lines.push(
       "MACHINE {host.name} cost={cost} jobs={billed} idle={cost - billed - outage} outage={outage}"
+        + if retired is some(time) { " retired={time}" } else { "" }
     )
     lines.append(interims)
   }
@@ -319,11 +348,7 @@ pub fn exchanges(fleet: Fleet, steps: [Step]) -> List<Exchange> {
       }
       :report(slot) => if model.find(slot) is some(at) { model.resize(at, model.jobs[at].size) }
       :stop(slot) => if model.find(slot) is some(at) { model.stop(at) }
-      :switch_power(host) => {
-        is_down = not model.hosts[Int(host)].is_down
-        model.hosts[Int(host)].is_down = is_down
-        model.say("{if is_down { "DOWN" } else { "UP" }} {model.now} {host.name}")
-      }
+      :switch_power(host) => model.switch_power(host)
       :change(host, hardware) => model.change(host, hardware)
       :refit(host, shape) => {
         less = shape.within(fleet[Int(host)].size)
@@ -333,6 +358,8 @@ pub fn exchanges(fleet: Fleet, steps: [Step]) -> List<Exchange> {
       :reprice(host, rate) =>
         model.change(host, Hardware { size: model.fleet[Int(host)].size, rate })
       :report_machine(host) => model.change(host, model.fleet[Int(host)])
+      // Little can happen to a retired machine, so this waits until both have had time to be used.
+      :retire(host) => if model.job_count >= 2 { model.retire(host) }
       :marker => model.mark()
     }
   }

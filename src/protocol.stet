@@ -16,6 +16,7 @@ pub fn query_after(event: Event) -> Query? {
     :period => :statement(event.time)
     :add_machine(_, _, _)
       | :change(_, _)
+      | :retire(_)
       | :start(_, _, _, _)
       | :resize(_, _)
       | :down(_)
@@ -34,6 +35,7 @@ pub fn parse(line: [u8]) -> Request {
       capacity = parse_capacity(processors, memory, accelerators)
       event_at(time, :change(parse_name(machine), Terms { capacity, rate: parse_rate(rate) }))
     }
+    ["RETIRE", time, machine] => event_at(time, :retire(parse_name(machine)))
     ["START", time, job, group, machine, processors, memory, accelerators] => {
       size = parse_resources(processors, memory, accelerators)
       event_at(time, :start(parse_name(job), parse_name(group), parse_name(machine), size))
@@ -55,7 +57,7 @@ pub fn parse(line: [u8]) -> Request {
 
 fn is_command(word: Str) -> Bool {
   word is "MACHINE" | "START" | "RESIZE" | "STOP" | "DOWN" | "UP" | "PERIOD" | "STATEMENT" | "BILL"
-    | "STATUS" | "RESUME" | "CHANGE"
+    | "STATUS" | "RESUME" | "CHANGE" | "RETIRE"
 }
 
 fn event_at(time: Str, take action: Action) -> Request {

@@ -52,7 +52,9 @@ fn statement_lines(state: State, time: Time) -> List<Text> {
 fn statement_line(line: Line) -> Text {
   match line {
     :period(from, to) => "PERIOD from={from} to={to}"
-    :machine(name, totals) => "MACHINE {name} cost={totals.cost} jobs={totals.jobs} idle={totals.idle} outage={totals.outage}"
+    :machine(name, totals) => "MACHINE {name} cost={totals.cost} jobs={totals.jobs}"
+      + " idle={totals.idle} outage={totals.outage}"
+      + if totals.retired is some(time) { " retired={time}" } else { "" }
     :interim(job, group, machine, charge) =>
       "INTERIM {job} group={group} machine={machine} total={charge.total} due={charge.due}"
     :group(name, account) => "GROUP {name} total={account.total} due={account.due}"

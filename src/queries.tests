@@ -127,6 +127,9 @@ test "a refused request is told why, and changes nothing" {
     "MACHINE 0 m 8 100 0 20",
     "MACHINE 0 broken 1 1 0 1",
     "DOWN 0 broken",
+    "MACHINE 0 gone 1 1 0 1",
+    "DOWN 0 gone",
+    "RETIRE 0 gone",
     "START 0 running g m 1 1 0",
     "START 0 ended g m 1 1 0",
     "STOP 10 ended",
@@ -148,6 +151,12 @@ test "a refused request is told why, and changes nothing" {
     ("STOP 20 new", "no_such_job"),
     ("CHANGE 9 m 8 100 0 20", "out_of_order"),
     ("CHANGE 20 nowhere 1 1 0 1", "no_such_machine"),
+    ("RETIRE 9 broken", "out_of_order"),
+    ("RETIRE 20 nowhere", "no_such_machine"),
+    ("RETIRE 20 m", "machine_busy"),
+    ("START 20 new g gone 2 1 0", "machine_retired"),
+    ("CHANGE 20 gone 2 1 0 1", "machine_retired"),
+    ("DOWN 20 gone", "machine_retired"),
     ("DOWN 20 nowhere", "no_such_machine"),
     ("DOWN 20 broken", "already_down"),
     ("UP 20 m", "already_up"),
@@ -214,4 +223,10 @@ test "a change uses none of a job's resizes, and isn't held up when they're all 
   expect send(edit state, "RESIZE 10002 a 2 0 0") == "ERR too_many_resizes"
   expect send(edit state, "STOP 10003 a").lines().first_items(2)
     == ["OK 10004", "JOB a group=g machine=m rate=4 from=0 to=10003 total=10005 due=10005"]
+}
+
+test "a retired machine still counts toward the 10,000" {
+  var state = state_after(["MACHINE 0 gone 1 1 0 1", "RETIRE 0 gone"])
+  for i in 1..10_000 { expect send(edit state, "MACHINE 0 m{i} 1 1 0 1") == "OK 0" }
+  expect send(edit state, "MACHINE 0 another 1 1 0 1") == "ERR too_many_machines"
 }

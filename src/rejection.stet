@@ -9,6 +9,8 @@ pub type Rejection =
   | maybe_repeat  // Another connection may just have sent the same event. Ask STATUS.
   | in_the_future
   | machine_exists
+  | machine_busy  // It can't be retired while a job runs on it.
+  | machine_retired
   | too_many_machines
   | too_many_groups
   | too_many_jobs

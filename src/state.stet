@@ -131,12 +131,17 @@ fn State.may_have_had(self, event: Event) -> Bool {
 
   event.time == @now and match event.action {
     :resize(name, _) => @running.get(name) is some(job) and job.last_resize == @now
-    :change(name, _) => @machines.get(name) is some(machine) and machine.last_change == @now
+    :change(name, _) => @in_service(name) is some(machine) and machine.last_change == @now
     :down(name) =>
-      @machines.get(name) is some(machine) and machine.now == @now and not machine.is_down
-    :up(name) => @machines.get(name) is some(machine) and machine.now == @now and machine.is_down
-    :add_machine(_, _, _) | :start(_, _, _, _) | :stop(_) | :period => false
+      @in_service(name) is some(machine) and machine.now == @now and not machine.is_down
+    :up(name) => @in_service(name) is some(machine) and machine.now == @now and machine.is_down
+    :add_machine(_, _, _) | :retire(_) | :start(_, _, _, _) | :stop(_) | :period => false
   }
+}
+
+fn State.in_service(self, name: Name) -> Machine? {
+  machine = try @machines.get(name)
+  if machine.retired is none { machine } else { none }
 }
 
 pub fn State.apply(edit self, event: Event) {
@@ -176,6 +181,7 @@ pub fn State.apply(edit self, event: Event) {
   match action {
     :add_machine(name, capacity, rate) => @add_machine(name, Machine(capacity, rate, time))
     :change(name, terms) => @change_terms(time, name, terms)
+    :retire(name) => @change_machine(name, time, machine => machine.retire())
     :start(job, group, machine, size) => @start(time, job, group, machine, size)
     :resize(job, size) => @resize(time, job, size)
     :stop(job) => @stop(time, job)

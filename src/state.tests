@@ -71,7 +71,9 @@ test "bills are the same with no markers, and with one every second" (steps: Lis
 fn bills_and_statements(fleet: Fleet, steps: [Step]) -> List<Text> {
   var state = State.new()
   replies = exchanges(fleet, steps).map(exchange => send(edit state, exchange.request))
-  replies.filter(reply => reply != "OK 0")
+
+  // A report of a retired machine is refused.
+  replies.filter(reply => reply != "OK 0" and reply != "ERR machine_retired")
 }
 
 test "bills and statements are the same with no reports, and with one every second" (

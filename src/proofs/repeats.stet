@@ -55,7 +55,7 @@ pub fn State.ignores_an_echo(edit self, event: Event) -> ProofOnly<Bool> fails n
 
   if not accepts(edit self, event) { return proof_only(true) }
   spec once = self
-  prove if event.action is :down(_) | :up(_) { not @is_acceptable(event) }
+  prove if event.action is :retire(_) | :down(_) | :up(_) { not @is_acceptable(event) }
   if not accepts(edit self, event) { return proof_only(identical(self, once)) }
 
   prove event.action is :resize(_, _) | :change(_, _)
@@ -71,6 +71,7 @@ pub fn State.ignores_an_echo(edit self, event: Event) -> ProofOnly<Bool> fails n
 spec fn State.remembers(self, event: Event) -> Bool {
   @now >= event.time and match event.action {
     :add_machine(name, _, _) => @machines.row(name) is not none
+    :retire(name) => @machines.row(name)?.retired is not none
     :start(job, _, _, _) => @running.row(job) is not none or @bills.row(job) is not none
     :stop(job) => @bills.row(job) is not none
     :period => @last_marker >= event.time
