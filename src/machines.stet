@@ -13,10 +13,14 @@ const max_changes = 10_000  // With a job's own limit on resizes, this bounds th
 
 pub data Terms { capacity: Capacity, rate: Rate }
 
+// Terms that a machine had until a change.
+pub data PastTerms { from: Time, to: Time, terms: Terms }
+
 pub type Machine {
   pub readonly capacity: Capacity,
   pub readonly rate: Rate,
   pub readonly since: Time,
+  pub readonly terms_since: Time,  // When it got that capacity and rate.
   pub readonly now: Time,
   pub readonly is_down: Bool = false,
   pub readonly down_seconds: Seconds = 0,
@@ -47,6 +51,7 @@ pub Machine is Json, Bytes {
       capacity: old.capacity,
       rate: old.rate,
       since: old.since,
+      terms_since: old.since,
       now: old.now,
       is_down: old.is_down,
       down_seconds: old.down_seconds,
@@ -82,7 +87,7 @@ pub fn Machine.new(capacity: Capacity, rate: Rate, since: Time) -> Machine {
   claim result.capacity == capacity and result.rate == rate and not result.is_down
   claim result.since == since and result.now == since and result.meters.is_empty()
 
-  Machine { capacity, rate, since, now: since }
+  Machine { capacity, rate, since, terms_since: since, now: since }
 }
 
 // ## Time
@@ -174,24 +179,29 @@ fn Machine.check_in_service(self) {
 
 pub fn Machine.terms(self) -> Terms { Terms { capacity: @capacity, rate: @rate } }
 
-// `sizes` are the running jobs', in the order of their meters.
-pub fn Machine.change(edit self, terms: Terms, sizes: [Resources]) {
+// Returns the terms that have ended, or none for a report. `sizes` are the running jobs', in the
+// order of their meters.
+pub fn Machine.change(edit self, terms: Terms, sizes: [Resources]) -> PastTerms? {
   require sizes.size == @meters.size
 
   spec may_change = old @changes < 10_000 and every size in sizes { size.fits(terms.capacity) }
   claim succeeds == (@retired is none and (terms == (old self).terms() or may_change))
   claim if succeeds { @has_changed(old self, terms, sizes) }
+  claim if succeeds { result == (old self).terms_ended_by(terms) }
 
   @check_in_service()
   @last_change = @now
-  if terms == @terms() { return }
+  if terms == @terms() { return none }
   weights = sizes.map(size => weigh(size, terms.capacity))
   if @changes >= max_changes { fail Rejection.too_many_changes }
 
+  past = PastTerms { from: @terms_since, to: @now, terms: @terms() }
   for i, weight in weights { @meters[i].weight = weight }
   @capacity = terms.capacity
   @rate = terms.rate
+  @terms_since = @now
   @changes += 1
+  past
 }
 
 pub fn Machine.retire(edit self) {
@@ -388,7 +398,7 @@ pub spec fn Machine.differs_only_in(self, before: Machine, job: Name) -> Bool {
 spec fn Machine.has_same_history(self, before: Machine) -> Bool {
   (@capacity, @rate, @since, @now) == (before.capacity, before.rate, before.since, before.now)
     and (@down_seconds, @crowded_seconds) == (before.down_seconds, before.crowded_seconds)
-    and (@cost, @outage) == (before.cost, before.outage)
+    and (@cost, @outage, @terms_since) == (before.cost, before.outage, before.terms_since)
     and (@changes, @last_change, @retired) == (before.changes, before.last_change, before.retired)
 }
 
@@ -399,6 +409,7 @@ pub spec fn Machine.has_changed(self, before: Machine, terms: Terms, sizes: [Res
   }
 
   (@terms(), @changes) == (terms, before.changes + 1)
+    and @terms_since == @now
     and @last_change == @now
     and (@since, @now, @is_down, @retired)
       == (before.since, before.now, before.is_down, before.retired)
@@ -410,6 +421,10 @@ pub spec fn Machine.has_changed(self, before: Machine, terms: Terms, sizes: [Res
         and @meters[i]
           == Meter { ..before.meters[i], weight: largest_share(size, @capacity).weight }
     }
+}
+
+pub spec fn Machine.terms_ended_by(self, terms: Terms) -> PastTerms? {
+  if terms == @terms() { none } else { PastTerms { from: @terms_since, to: @now, terms: @terms() } }
 }
 
 pub spec fn Machine.has_retired(self, before: Machine) -> Bool {

@@ -710,6 +710,18 @@ test "jobs and statements follow a machine through its life" {
     }
 
     expect_refused("again", "MACHINE 400 m 1 1 0 1", "machine_exists")
+    expect send("again", "HISTORY x\nHISTORY m") == """
+      ERR no_such_machine
+      OK 8
+      TERMS from=0 processors=10 memory=1000 accelerators=0 rate=10
+      TERMS from=100 processors=10 memory=1000 accelerators=0 rate=20
+      TERMS from=210 processors=8 memory=2000 accelerators=0 rate=20
+      TERMS from=220 processors=6 memory=2000 accelerators=0 rate=20
+      TERMS from=235 processors=6 memory=2000 accelerators=0 rate=1
+      TERMS from=242 processors=6 memory=2000 accelerators=0 rate=99
+      TERMS from=242 processors=6 memory=2000 accelerators=0 rate=20
+      RETIRED from=260
+      """
   })
 }
 
@@ -730,6 +742,12 @@ test "a machine that has used up its changes can still be reported and retired" 
     expect bill.lines()[3]
       == "ITEM from=401 to=402 processors=1/2 down=0 crowded=0 credits=2 rate=4"
     expect send("admin", "RETIRE 10402 n") == "OK 0"
+
+    terms = List.filled_by(
+      10_001,
+      i => "TERMS from={400 + i} processors=2 memory=1 accelerators=0 rate={2 + i % 2 * 2}\n",
+    )
+    expect send("admin", "HISTORY n") == "OK 10002\n{terms.join("")}RETIRED from=10402"
   })
 }
 
@@ -872,6 +890,14 @@ test "old data's machines can change and retire, and a running job's old items k
       MACHINE m cost=840 jobs=400 idle=340 outage=100
       MACHINE n cost=210 jobs=0 idle=120 outage=90 retired=80
       GROUP bio total=340 due=160
+      """
+    expect send("again", "HISTORY m\nHISTORY n") == """
+      OK 2
+      TERMS from=10 processors=10 memory=1000 accelerators=0 rate=10
+      TERMS from=70 processors=4 memory=200 accelerators=0 rate=12
+      OK 2
+      TERMS from=10 processors=2 memory=1 accelerators=0 rate=3
+      RETIRED from=80
       """
     expect_old_bill_and_statement("again")
   })

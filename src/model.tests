@@ -52,6 +52,7 @@ pub type Step =
   | reprice(Host, Price)
   | report_machine(Host)  // Sends the machine's present size and rate again.
   | retire(Host)
+  | history(Host)
   | marker
 
 pub data Exchange { request: Text, reply: Text }
@@ -207,6 +208,18 @@ fn Model.retire(edit self, host: Host) {
   @say(request)
 }
 
+fn Model.history(edit self, host: Host) {
+  Usage { eras, retired, .. } = @hosts[Int(host)]
+  var lines = eras.map(era => {
+    Hardware { size, rate } = era.hardware
+    "TERMS from={era.from} processors={size.processors} memory={size.memory}"
+      + " accelerators={size.accelerators} rate={rate}"
+  })
+
+  if retired is some(time) { lines.push("RETIRED from={time}") }
+  @say("HISTORY {host.name}", lines)
+}
+
 fn Model.switch_power(edit self, host: Host) {
   is_down = not @hosts[Int(host)].is_down
   request = "{if is_down { "DOWN" } else { "UP" }} {@now} {host.name}"
@@ -360,6 +373,7 @@ pub fn exchanges(fleet: Fleet, steps: [Step]) -> List<Exchange> {
       :report_machine(host) => model.change(host, model.fleet[Int(host)])
       // Little can happen to a retired machine, so this waits until both have had time to be used.
       :retire(host) => if model.job_count >= 2 { model.retire(host) }
+      :history(host) => model.history(host)
       :marker => model.mark()
     }
   }

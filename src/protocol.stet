@@ -7,7 +7,7 @@ import ./units { Name, Rate, Time }
 
 pub type Request = event(Event) | query(Query) | resume
 
-pub type Query = status | bill(job: Name) | statement(time: Time)
+pub type Query = status | bill(job: Name) | statement(time: Time) | history(machine: Name)
 
 // The query whose answer is the reply to this event, if it has more to say than OK.
 pub fn query_after(event: Event) -> Query? {
@@ -48,6 +48,7 @@ pub fn parse(line: [u8]) -> Request {
     ["PERIOD", time] => event_at(time, :period)
     ["STATEMENT", time] => :query(:statement(parse_time(time)))
     ["BILL", job] => :query(:bill(parse_name(job)))
+    ["HISTORY", machine] => :query(:history(parse_name(machine)))
     ["RESUME"] => :resume
     ["STATUS"] => :query(:status)
     [word, ..] if is_command(word) => fail Rejection.wrong_arguments
@@ -57,7 +58,7 @@ pub fn parse(line: [u8]) -> Request {
 
 fn is_command(word: Str) -> Bool {
   word is "MACHINE" | "START" | "RESIZE" | "STOP" | "DOWN" | "UP" | "PERIOD" | "STATEMENT" | "BILL"
-    | "STATUS" | "RESUME" | "CHANGE" | "RETIRE"
+    | "STATUS" | "RESUME" | "CHANGE" | "RETIRE" | "HISTORY"
 }
 
 fn event_at(time: Str, take action: Action) -> Request {

@@ -14,6 +14,7 @@ pub fn answer(state: State, query: Query) -> Text {
     :status => ["STATUS time={state.now} events={state.event_count} marker={state.last_marker}"]
     :bill(job) => bill_lines(state, job)
     :statement(time) => statement_lines(state, time)
+    :history(machine) => history_lines(state, machine)
   }
 
   var reply = "OK {lines.size}\n"
@@ -59,4 +60,19 @@ fn statement_line(line: Line) -> Text {
       "INTERIM {job} group={group} machine={machine} total={charge.total} due={charge.due}"
     :group(name, account) => "GROUP {name} total={account.total} due={account.due}"
   }
+}
+
+fn history_lines(state: State, name: Name) -> List<Text> {
+  machine = state.machines.get(name) else fail Rejection.no_such_machine
+  var lines =
+    state.history.all().under(name).values().map(past => terms_line(past.from, past.terms))
+  lines.push(terms_line(machine.terms_since, machine.terms()))
+  if machine.retired is some(time) { lines.push("RETIRED from={time}") }
+  lines
+}
+
+fn terms_line(from: Time, terms: Terms) -> Text {
+  Terms { capacity, rate } = terms
+  "TERMS from={from} processors={capacity.processors} memory={capacity.memory}"
+    + " accelerators={capacity.accelerators} rate={rate}"
 }

@@ -164,6 +164,7 @@ test "a refused request is told why, and changes nothing" {
     ("PERIOD 10", "empty_period"),
     ("STATEMENT 5", "no_such_period"),
     ("BILL new", "no_such_job"),
+    ("HISTORY nowhere", "no_such_machine"),
   ] {
     expect send(edit state, line) == "ERR {reason}"
     expect state.now == 10 and state.event_count == before.event_count
@@ -229,4 +230,15 @@ test "a retired machine still counts toward the 10,000" {
   var state = state_after(["MACHINE 0 gone 1 1 0 1", "RETIRE 0 gone"])
   for i in 1..10_000 { expect send(edit state, "MACHINE 0 m{i} 1 1 0 1") == "OK 0" }
   expect send(edit state, "MACHINE 0 another 1 1 0 1") == "ERR too_many_machines"
+}
+
+test "a history has only that machine's terms, even if its name begins another's" {
+  var state = state_after([
+    "MACHINE 3 m 1 2 3 4",
+    "MACHINE 3 m1 1 1 0 1",
+    "CHANGE 5 m1 1 1 0 2",
+    "CHANGE 5 m 1 2 3 4",
+  ])
+  expect send(edit state, "HISTORY m")
+    == "OK 1\nTERMS from=3 processors=1 memory=2 accelerators=3 rate=4"
 }

@@ -7,7 +7,7 @@ import server/saved_state
 import server/store
 import ./events { Action, Event }
 import ./jobs { Bill, Item, RunningJob }
-import ./machines { Machine, Reading, Terms, charges_never_fall, pause_changes_nothing }
+import ./machines { Machine, PastTerms, Reading, Terms, charges_never_fall, pause_changes_nothing }
 import ./rejection { Rejection }
 import ./resources { Resources }
 import ./statements { Account, Charge, Line }
@@ -21,6 +21,8 @@ pub type Groups = store.Table<Name, Account>
 pub type Items = store.Table<(Name, Int), Item, store.OnDisk>
 pub type Statements = store.Table<(Int, Int), Line, store.OnDisk>
 
+pub type History = store.Table<(Name, Int), PastTerms, store.OnDisk>
+
 pub type State {
   pub readonly now: Time = 0,  // The time of the latest event.
   pub readonly last_marker: Time = 0,
@@ -30,10 +32,12 @@ pub type State {
   groups: Groups = store.Table(),
 
   // These keep growing, so they're on disk. An item's key is its job and the time that it began,
-  // and a statement line's is its marker's time and its position.
+  // and a statement line's is its marker's time and its position. A machine's past terms are
+  // numbered from 0, and its present ones are in its own row.
   pub readonly bills: store.Table<Name, Bill, store.OnDisk> = store.Table(),
   pub readonly items: Items = store.Table(),
   pub readonly statements: Statements = store.Table(),
+  pub readonly history: History = store.Table(),
 }
 
 pub State is store.Tables
@@ -50,7 +54,11 @@ pub State is saved_state.Stored {
     history_is_fixed = after.bills.all_old_rows(before.bills, _ => false)
       and after.items.all_old_rows(before.items, _ => false)
       and after.statements.all_old_rows(before.statements, _ => false)
-    tx.guard_rule("a bill or a statement is never changed or removed", history_is_fixed)
+      and after.history.all_old_rows(before.history, _ => false)
+    tx.guard_rule(
+      "a bill, a statement or a machine's past is never changed or removed",
+      history_is_fixed,
+    )
 
     bills_add_up = after.bills.totals_match(
       before.bills,
@@ -231,13 +239,14 @@ fn State.change_machine(
 
 fn State.change_terms(edit self, time: Time, name: Name, terms: Terms) {
   var machine = @machine_at(name, time)
-  old_terms = machine.terms()
   sizes = machine.meters.map(
     meter => @running.get(meter.job)?.size else panic("each job on a machine is running")
   )
-  machine.change(terms, sizes)
+  if machine.change(terms, sizes) is some(past) {
+    @history.insert((name, machine.changes - 1), past)
+    @end_items_on(machine, past.terms)
+  }
 
-  if terms != old_terms { @end_items_on(machine, old_terms) }
   @machines.put(name, machine)
 }
 

@@ -68,15 +68,16 @@ test "bills are the same with no markers, and with one every second" (steps: Lis
   expect bills(fleet, dense) == bills(fleet, steps.filter(step => step is not :marker))
 }
 
-fn bills_and_statements(fleet: Fleet, steps: [Step]) -> List<Text> {
+fn bills_statements_and_histories(fleet: Fleet, steps: [Step]) -> List<Text> {
   var state = State.new()
-  replies = exchanges(fleet, steps).map(exchange => send(edit state, exchange.request))
+  stream = exchanges(fleet, steps + Host.all.map(host => Step.history(host)))
+  replies = stream.map(exchange => send(edit state, exchange.request))
 
   // A report of a retired machine is refused.
   replies.filter(reply => reply != "OK 0" and reply != "ERR machine_retired")
 }
 
-test "bills and statements are the same with no reports, and with one every second" (
+test "bills, statements and histories are the same with no reports, and with one every second" (
   steps: List<Step>,
 ) {
   fleet = each(small_fleet, awkward_fleet)
@@ -91,14 +92,15 @@ test "bills and statements are the same with no reports, and with one every seco
     }
   }
 
-  expect bills_and_statements(fleet, dense) == bills_and_statements(
+  expect bills_statements_and_histories(fleet, dense) == bills_statements_and_histories(
     fleet,
     steps.filter(step => not (step is :report(_) | :report_machine(_))),
   )
 }
 
 test "sending events again adds nothing" (steps: List<Step>, break_at: u8, resend: u8) {
-  stream = exchanges(small_fleet, steps)
+  // Changes in the latest second are new events if they're sent again, so a history may show them.
+  stream = exchanges(small_fleet, steps.filter(step => step is not :history(_)))
   end = break_at % stream.size
   var state = State.new()
   for exchange in stream[..end] { _ = send(edit state, exchange.request) }
@@ -115,6 +117,7 @@ fn is_allowed(make_edit: fn(edit State)) -> Bool {
     "START 0 ended g m 1 1 0",
     "STOP 5 ended",
     "START 5 running g m 1 1 0",
+    "CHANGE 7 m 1 1 0 2",
     "PERIOD 10",
   ])
   var after = copy before, tx = saved_state.fake_tx("", Moment.epoch())
@@ -131,6 +134,7 @@ test "time can't go back, and history can't be changed" {
 
   expect not is_allowed(state => state.items.remove(("ended", 0)))
   expect not is_allowed(state => state.statements.remove((10, 0)))
+  expect not is_allowed(state => state.history.remove(("m", 0)))
 }
 
 test "a job can't leave its machine without a bill" {
