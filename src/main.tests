@@ -826,6 +826,20 @@ test "when a start and a retirement race, just one of them happens" {
   })
 }
 
+test "a burst of changes is saved fifty at a time" {
+  events = List.filled_by(120, i => "CHANGE {i} m 1 1 0 {i}")
+  with_server(() => {
+    expect_accepted("admin", ["MACHINE 0 m 1 1 0 1"])
+    set_disk_fault(:slow(700ms))
+    expect send("admin", events.join("\n")).count("OK ") == 50
+    set_disk_fault(:ok)
+
+    wait(10s)
+    sign_in("again")
+    expect send("again", "HISTORY m").count("TERMS") == 121
+  })
+}
+
 // ## Data from before machines could change
 
 // That version saved these files after the stream below. The log's padding has been cut off.

@@ -16,6 +16,7 @@ import ./state { Progress, database }
 
 const max_line_size = 1_024
 const max_batch_size = 1_000
+const max_changes_in_batch = 50   // Each may end an item for 1,000 jobs.
 const max_read_ahead = 256 << 20  // How much a client may send before it reads a reply.
 const write_size = 64 << 10
 const ok = "OK 0\n"
@@ -107,15 +108,19 @@ fn serve_requests(edit connection: listener.Connection) {
 }
 
 // Returns `first` and the events that have already arrived behind it, so that they can share one
-// write to the disk. A marker ends a batch, since its statement may be large.
+// write to the disk. A marker ends a batch, since its statement may be large, and so do many
+// changes, which could otherwise run out of memory.
 fn read_batch(edit connection: listener.Connection, first: Event) -> List<Event> {
   var batch: List<Event> = [first]
+  var changes = if first.action is :change(_, _) { 1 } else { 0 }
   while batch.size < max_batch_size and batch[batch.size - 1].action is not :period {
     size = connection.buffered().first_items(max_line_size).find('\n') else break
 
     // Any other line stays where it is, and is answered in its turn.
     request = protocol.parse(connection.buffered()[..size]) catch _ { break }
     :event(event) = request else break
+    if event.action is :change(_, _) { changes += 1 }
+    if changes > max_changes_in_batch { break }
     batch.push(event)
     connection.skip(size + 1)
   }
