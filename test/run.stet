@@ -1,5 +1,6 @@
 // Runs the built server at all of its limits at once: 10,000 machines, 100,000 running jobs in as
-// many groups, 1,000 jobs on a machine, a bill with 10,001 items, and the longest names.
+// many groups, 1,000 jobs on a machine, a bill with 20,000 items, a machine with 10,000 changes,
+// and the longest names.
 import exec
 import net
 import settings
@@ -75,6 +76,42 @@ fn check_refusal(edit client: listener.Connection, request: Str, reason: Str) {
   _ = ask(edit client, "RESUME")
 }
 
+// Each second has a resize or a change. The machine has had one change already.
+fn make_longest_bill(edit client: listener.Connection) {
+  machine = name("m", 0)
+  _ = ask(edit client, "START 30000 longest {name("g", 0)} {machine} {largest}")
+  _ = stream(
+    edit client,
+    10_000,
+    i => "RESIZE {30_001 + i} longest {if i % 2 == 0 { less_memory } else { largest }}",
+  )
+  _ = stream(edit client, 9_999, i => "CHANGE {40_001 + i} {machine} {largest} {rate - i % 2}")
+  check_refusal(edit client, "CHANGE 50000 {machine} {largest} 1", "too_many_changes")
+
+  bill = stream(edit client, 1, _ => "STOP 50000 longest")
+  check(bill.size == 1 + 20_000, "the longest bill's size")
+  check(
+    sum(bill, "JOB", "total") == rate / 2 * 10_001 + rate * 9_999 - 4_999,
+    "the longest bill's total",
+  )
+  check(stream(edit client, 1, _ => "HISTORY {machine}").size == 10_001, "the longest history")
+}
+
+fn retire_all(edit client: listener.Connection) {
+  _ = stream(edit client, machine_count, i => "RETIRE 50000 {name("m", i)}")
+  statement = stream(edit client, 1, _ => "PERIOD 60000")
+  check(
+    statement.count(line => line.ends_with(" retired=50000")) == machine_count,
+    "the retired machines",
+  )
+
+  extra = rate / 2 * 9_999 - 4_999  // What the longest bill's changes added.
+  check(
+    sum(statement, "MACHINE", "cost") == machine_count * rate * 37_500 + extra,
+    "the final cost",
+  )
+}
+
 fn start_server(port: net.Port) -> exec.Child {
   program = Env.get("PROGRAM") else panic("PROGRAM isn't set")
   command = exec.any_program(program, ["--listen", "127.0.0.1:{port}"])
@@ -108,11 +145,18 @@ fn main() {
   check(sum(statement, "INTERIM", "due") == 100 * rate * 20_000, "interim charges")
   check(sum(statement, "GROUP", "due") == 100 * rate * 20_000, "the groups' charges")
 
+  // Every machine's rate is halved, and is then reported.
+  for time in [25_000, 26_000] {
+    _ = stream(edit client, machine_count, i => "CHANGE {time} {name("m", i)} {largest} {rate / 2}")
+  }
+
   bills = stream(edit client, job_count, i => "STOP 30000 {name("j", i)}")
-  check(bills.size == 2 * job_count + 10_000, "the bills' size")
-  check(sum(bills, "JOB", "due") == 100 * rate * 10_000, "final charges")
-  check(sum(bills, "ITEM", "credits") == 100 * rate * 30_000, "the items")
+  check(bills.size == 3 * job_count + 10_000, "the bills' size")
+  check(sum(bills, "JOB", "due") == 100 * rate * 7_500, "final charges")
+  check(sum(bills, "ITEM", "credits") == 100 * rate * 27_500, "the items")
   check_refusal(edit client, "START 30000 another g {name("m", 0)} 1 1 0", "too_many_groups")
+  make_longest_bill(edit client)
+  retire_all(edit client)
   check(stream(edit client, 1, _ => "STATEMENT 20000") == statement, "the saved statement")
 
   check(exec.stop(server, :term, 30s) is :exited(0), "the server's exit")
