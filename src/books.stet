@@ -29,12 +29,23 @@ spec fn itemized(items: Items, job: Name) -> Int {
   items.entries().sum(((key, item)) => if key.0 == job { item.credits } else { 0 })
 }
 
-// A bill's items add up to its total. A running job's add up to its charge at its last resize.
+// A bill's items add up to its total. A running job's add up to its charge when its current item
+// began.
 spec fn State.items_add_up(self) -> Bool {
   every job: Name {
     itemized(@items, job)
       == (@bills.row(job)?.charge.total else @running.row(job)?.item_start.credits else 0)
   }
+}
+
+// Whether the items that have ended since `before` add up to what their jobs ran up in them, and
+// nobody has been charged.
+spec fn State.has_itemized(self, before: State) -> Bool {
+  (every job: Name {
+    itemized(@items, job) - itemized(before.items, job)
+      == (@running.row(job)?.item_start.credits else 0)
+        - (before.running.row(job)?.item_start.credits else 0)
+  }) and every whose: Name? { @charged(whose) == before.charged(whose) }
 }
 
 // A job's interim dues, and then the due on its bill, add up to its total.
@@ -52,6 +63,23 @@ spec fn State.billed(self, job: Name) -> Int { @running.row(job)?.billed else 0 
 // What the machines count for their ended jobs is the sum of the bills.
 spec fn State.settled_adds_up(self) -> Bool {
   @machines.sum(machine => machine.settled) == @bills.sum(bill => bill.charge.total)
+}
+
+// ## Machines
+
+// Each rate that a machine has left, times the seconds that it was in force.
+spec fn past_cost(history: History, machine: Name) -> Int {
+  history.entries().sum(((key, past)) => if key.0 == machine {
+    past.terms.rate * (past.to - past.from)
+  } else {
+    0
+  })
+}
+
+spec fn State.costs_add_up(self) -> Bool {
+  every name: Name {
+    past_cost(@history, name) == (@machines.row(name)?.earlier_cost() else 0)
+  }
 }
 
 // ## Groups

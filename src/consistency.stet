@@ -5,6 +5,8 @@ part of state
 spec fn State.is_consistent(self) -> Bool {
   @nothing_is_ahead()
     and @tables_agree()
+    and @histories_are_whole()
+    and @costs_add_up()
     and @is_never_overbilled(@now)
     and @items_add_up()
     and @interims_add_up()
@@ -69,6 +71,34 @@ spec fn State.items_have_jobs(self) -> Bool {
       @bills.row(key.0) is not none
         or (@running.row(key.0) is some(job) and key.1 < job.item_start.time)
     }
+  }
+}
+
+// A machine has past terms for each change, and no others. They run from its registration to its
+// present terms, with no gap or overlap.
+spec fn State.histories_are_whole(self) -> Bool {
+  (every key: (Name, Int) {
+    match @history.row(key) {
+      some(past) => @machines.row(key.0) is some(machine)
+        and 0 <= key.1 < machine.changes
+        and @terms_began(key.0, key.1) == past.from
+        and past.from <= past.to
+      none => not (@machines.row(key.0) is some(machine) and 0 <= key.1 < machine.changes)
+    }
+  })
+    and every name: Name {
+      if @machines.row(name) is some(machine) {
+        @terms_began(name, machine.changes) == machine.terms_since
+      }
+    }
+}
+
+// When the terms before these ended, or the machine was registered.
+spec fn State.terms_began(self, name: Name, number: Int) -> Time? {
+  if number <= 0 or number > 1 << 56 {
+    @machines.row(name)?.since
+  } else {
+    @history.row((name, number - 1))?.to
   }
 }
 

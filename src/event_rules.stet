@@ -86,7 +86,7 @@ spec fn State.sizes_on(self, machine: Machine) -> [Resources] {
 // up to date.
 spec fn State.has_recorded(self, before: State, event: Event) -> Bool {
   opaque
-  match event.action {
+  (event.action is :change(_, _) or identical(@history, before.history)) and match event.action {
     :change(name, terms) => @has_recorded_change(before, event.time, name, terms)
     :start(name, group, machine, size) =>
       @has_recorded_start(before, event.time, name, group, machine, size)
@@ -109,33 +109,44 @@ spec fn State.has_recorded_change(
     and stored.at(time) returns was
     and identical(@bills, before.bills)
     and identical(@groups, before.groups)
-    and if terms == was.terms() {
-      identical(@running, before.running) and identical(@items, before.items)
-    } else {
-      @has_ended_items(before, was, was.terms())
+    and match was.terms_ended_by(terms) {
+      none => identical(@running, before.running)
+        and identical(@items, before.items)
+        and identical(@history, before.history)
+      some(past) => @history.differs_only_at(before.history, (name, was.changes))
+        and @history.row((name, was.changes)) == past
+        and @has_ended_items(before, was, past.terms)
+        and @has_itemized(before)
     }
 }
 
-// Whether each job on the machine has begun a new item, and has one more for its time on the old
-// terms, unless that was no time at all.
 spec fn State.has_ended_items(self, before: State, machine: Machine, old_terms: Terms) -> Bool {
-  @running.size() == before.running.size()
-    and (every name: Name {
-      match machine.reading_of(name) {
-        some(end) => before.running.row(name) is some(was)
-          and @running.row(name) is some(job)
-          and job.has_followed(was, end, old_terms)
-        none => @running.row(name) == before.running.row(name)
-      }
-    })
-    and every key: (Name, Int) {
-      if machine.reading_of(key.0) is some(end)
-          and before.running.row(key.0) is some(was)
-          and key.1 == was.item_start.time
-          and key.1 != end.time {
-        @items.row(key) is some(item) and item.covers(was, end, old_terms)
+  @running.size() == before.running.size() and every name: Name {
+    @has_ended_item_of(before, name, machine.reading_of(name), old_terms)
+  }
+}
+
+// Whether the job has begun a new item at `reading`, and has one more for its time on the old
+// terms, unless that was no time at all. With no reading, it's left alone.
+spec fn State.has_ended_item_of(
+  self,
+  before: State,
+  name: Name,
+  reading: Reading?,
+  old_terms: Terms,
+) -> Bool {
+  end = reading
+    else return @running.row(name) == before.running.row(name)
+      and every from: Int { @items.row((name, from)) == before.items.row((name, from)) }
+
+  before.running.row(name) is some(was)
+    and @running.row(name) is some(job)
+    and job.has_followed(was, end, old_terms)
+    and every from: Int {
+      if from == was.item_start.time and from != end.time {
+        @items.row((name, from)) is some(item) and item.covers(was, end, old_terms)
       } else {
-        @items.row(key) == before.items.row(key)
+        @items.row((name, from)) == before.items.row((name, from))
       }
     }
 }

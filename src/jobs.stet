@@ -59,11 +59,12 @@ pub fn RunningJob.new(group: Name, machine: Name, size: Resources, reading: Read
 }
 
 // Whether the meter weighs the job's present size, and isn't behind anything that was read from it.
+// The machine has had its present terms for all of the job's current item.
 pub spec fn RunningJob.matches(self, machine: Machine, meter: Meter) -> Bool {
   @size.fits(machine.capacity)
     and meter.weight == largest_share(@size, machine.capacity).weight
     and @item_start.credits <= meter.credits()
-    and @item_start.time <= machine.now
+    and machine.terms_since <= @item_start.time <= machine.now
     and (@item_start.time < machine.now or @item_start.credits == meter.credits())
     and @item_start.down_seconds <= machine.down_seconds
     and @item_start.crowded_seconds <= machine.crowded_seconds

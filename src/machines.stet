@@ -36,6 +36,7 @@ pub type Machine {
 }
   claim @meters.size <= max_jobs
   claim @down_seconds + @crowded_seconds <= @now - @since
+  claim @since <= @terms_since <= (@retired else @now) <= @now
   claim @retired is none or @meters.is_empty()
   claim @outage <= @cost <= max_rate * (@now - @since)
 
@@ -86,6 +87,8 @@ pub MachineV1 is Json, Bytes
 pub fn Machine.new(capacity: Capacity, rate: Rate, since: Time) -> Machine {
   claim result.capacity == capacity and result.rate == rate and not result.is_down
   claim result.since == since and result.now == since and result.meters.is_empty()
+  claim result.terms_since == since and result.changes == 0 and result.retired is none
+  claim result.cost == 0
 
   Machine { capacity, rate, since, terms_since: since, now: since }
 }
@@ -97,6 +100,7 @@ pub fn Machine.advance(edit self, time: Time) {
   claim never panics
   claim succeeds == (time >= old @now)
   claim @capacity == old @capacity and @rate == old @rate and @since == old @since
+  claim @terms_since == old @terms_since and @changes == old @changes and @retired == old @retired
   claim if succeeds {
     @now == time and @is_down == old @is_down and @settled == old @settled
   }
@@ -104,6 +108,8 @@ pub fn Machine.advance(edit self, time: Time) {
   // **Cost.** Each second costs the rate, until the machine is retired. That's outage if it's down.
   claim @cost == old @cost + if @retired is none { @rate * (@now - old @now) } else { 0 }
   claim @outage == old @outage + if @is_down { @cost - old @cost } else { 0 }
+
+  claim @earlier_cost() == (old self).earlier_cost()
 
   // **Outages.** While the machine is down, no job's charge moves, and it's all outage time.
   claim if succeeds and @is_down {
@@ -177,7 +183,11 @@ fn Machine.check_in_service(self) {
   if @retired is not none { fail Rejection.machine_retired }
 }
 
-pub fn Machine.terms(self) -> Terms { Terms { capacity: @capacity, rate: @rate } }
+pub fn Machine.terms(self) -> Terms {
+  claim result.capacity == @capacity and result.rate == @rate
+
+  Terms { capacity: @capacity, rate: @rate }
+}
 
 // Returns the terms that have ended, or none for a report. `sizes` are the running jobs', in the
 // order of their meters.
@@ -372,6 +382,13 @@ pub proof fn pause_changes_nothing(machine: Machine, early: Time, late: Time) {
     and resumed == direct
 }
 
+// What it cost before it got its present terms.
+pub spec fn Machine.earlier_cost(self) -> Int {
+  @cost - @rate * ((@retired else @now) - @terms_since)
+}
+
+pub spec fn Machine.without_last_change(self) -> Machine { Machine { ..self, last_change: none } }
+
 pub spec fn Machine.meter(self, job: Name) -> Meter? {
   opaque
 
@@ -416,11 +433,13 @@ pub spec fn Machine.has_changed(self, before: Machine, terms: Terms, sizes: [Res
     and (@down_seconds, @crowded_seconds) == (before.down_seconds, before.crowded_seconds)
     and (@cost, @outage, @settled) == (before.cost, before.outage, before.settled)
     and @meters.size == before.meters.size == sizes.size
-    and every i, size in sizes {
+    and @has_distinct_jobs() == before.has_distinct_jobs()
+    and (every job: Name { @meter(job)?.parts == before.meter(job)?.parts })
+    and (every i, size in sizes {
       size.fits(@capacity)
         and @meters[i]
           == Meter { ..before.meters[i], weight: largest_share(size, @capacity).weight }
-    }
+    })
 }
 
 pub spec fn Machine.terms_ended_by(self, terms: Terms) -> PastTerms? {

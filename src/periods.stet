@@ -3,6 +3,16 @@ part of state
 
 // Charges each running job up to `time`, and saves the period's statement.
 fn State.end_period(edit self, time: Time) {
+  claim succeeds == (time != old @last_marker)
+  claim if fails { identical(self, old self) } else { @last_marker == time }
+  claim identical(self, State {
+    ..old self,
+    last_marker: @last_marker,
+    running: @running,
+    groups: @groups,
+    statements: @statements,
+  })
+
   claim differ_only_by_markers(self, old self)
   claim if succeeds and (old self).is_consistent() { @has_closed_period(old self, time) }
   claim if succeeds and (old self).is_consistent() and time >= @now { @has_true_statement(time) }

@@ -1,7 +1,12 @@
 // The stored data, and what each event does to it.
 part periods
 part books, consistency, event_rules
-part proofs/markers, proofs/repeats, proofs/reports, proofs/stays_consistent, proofs/sums
+part proofs/changes
+part proofs/markers
+part proofs/repeats
+part proofs/reports
+part proofs/stays_consistent
+part proofs/sums
 
 import server/saved_state
 import server/store
@@ -189,7 +194,7 @@ pub fn State.apply(edit self, event: Event) {
   match action {
     :add_machine(name, capacity, rate) => @add_machine(name, Machine(capacity, rate, time))
     :change(name, terms) => @change_terms(time, name, terms)
-    :retire(name) => @change_machine(name, time, machine => machine.retire())
+    :retire(name) => @retire(time, name)
     :start(job, group, machine, size) => @start(time, job, group, machine, size)
     :resize(job, size) => @resize(time, job, size)
     :stop(job) => @stop(time, job)
@@ -238,11 +243,32 @@ fn State.change_machine(
 }
 
 fn State.change_terms(edit self, time: Time, name: Name, terms: Terms) {
+  spec event = Event { time, action: :change(name, terms) }
+  claim if (old self).is_consistent() and time >= @now {
+    succeeds == (old self).is_acceptable(event)
+  }
+
+  claim if fails { identical(self, old self) }
+  claim if succeeds and (old self).tables_agree() { @has_changed_machine(old self, event) }
+  claim if succeeds and (old self).tables_agree() {
+    @has_recorded_change(old self, time, name, terms)
+  }
+
+  claim identical(self, State {
+    ..old self,
+    machines: @machines,
+    running: @running,
+    items: @items,
+    history: @history,
+  })
+
   var machine = @machine_at(name, time)
-  sizes = machine.meters.map(
-    meter => @running.get(meter.job)?.size else panic("each job on a machine is running")
-  )
-  if machine.change(terms, sizes) is some(past) {
+  prove if @tables_agree() { @runs_just(name, machine) }
+  proof {
+    if @tables_agree() { sizes_fit(self, name, machine, terms) }
+  }
+
+  if machine.change(terms, @sizes_of_jobs(machine)) is some(past) {
     @history.insert((name, machine.changes - 1), past)
     @end_items_on(machine, past.terms)
   }
@@ -250,9 +276,47 @@ fn State.change_terms(edit self, time: Time, name: Name, terms: Terms) {
   @machines.put(name, machine)
 }
 
+fn State.sizes_of_jobs(self, machine: Machine) -> List<Resources> {
+  claim result == @sizes_on(machine)
+
+  machine.meters.map(
+    meter => @running.get(meter.job)?.size else panic("each job on a machine is running")
+  )
+}
+
 // Ends the item of each job on a machine that has just changed, and begins the next.
 fn State.end_items_on(edit self, machine: Machine, old_terms: Terms) {
-  for (name, reading) in machine.readings() {
+  claim identical(self, State { ..old self, running: @running, items: @items })
+  claim if machine.has_distinct_jobs() { @has_ended_items(old self, machine, old_terms) }
+
+  // An item that's dropped for taking no time has no credits.
+  spec is_in_step = machine.has_distinct_jobs() and every name: Name {
+    if machine.reading_of(name) is some(end) and (old @running).row(name) is some(job) {
+      job.item_start.time != end.time or job.item_start.credits == end.credits
+    }
+  }
+
+  claim if is_in_step { @has_itemized(old self) }
+
+  for done, (name, reading) in machine.readings() {
+    invariant identical(self, State { ..old self, running: @running, items: @items })
+    invariant if is_in_step { @has_itemized(old self) }
+    invariant @running.size() == old @running.size()
+    invariant if machine.has_distinct_jobs() {
+      every other: Name {
+        @has_ended_item_of(
+          old self,
+          other,
+          if machine.meters[..done].any(meter => meter.job == other) {
+            machine.reading_of(other)
+          } else {
+            none
+          },
+          old_terms,
+        )
+      }
+    }
+
     var job = @running.get(name) else panic("each job on a machine is running")
     if job.follow_change(reading, old_terms) is some(item) {
       @items.insert((name, item.from), item)
@@ -260,6 +324,23 @@ fn State.end_items_on(edit self, machine: Machine, old_terms: Terms) {
 
     @running.put(name, job)
   }
+}
+
+fn State.retire(edit self, time: Time, name: Name) {
+  spec event = Event { time, action: :retire(name) }
+  claim if (old self).is_consistent() and time >= @now {
+    succeeds == (old self).is_acceptable(event)
+  }
+
+  claim if fails { identical(self, old self) }
+  claim if succeeds { @has_changed_machine(old self, event) }
+  claim identical(self, State { ..old self, machines: @machines })
+
+  proof {
+    if @tables_agree() and @machines.row(name) is some(stored) { is_busy(self, name, stored) }
+  }
+
+  @change_machine(name, time, machine => machine.retire())
 }
 
 // ## Jobs

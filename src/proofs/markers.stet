@@ -62,7 +62,9 @@ proof fn accept_alike(a: State, b: State, event: Event) {
 proof fn machines_stay_alike(a: State, b: State, next_a: State, next_b: State, event: Event) {
   require differ_only_by_markers(a, b)
   require next_a.has_changed_machine(a, event) and next_b.has_changed_machine(b, event)
-  claim have_same_machines(next_a, next_b)
+  claim have_same_machines(next_a, next_b) by { cases event.action }
+
+  prove every machine: Machine { a.sizes_on(machine) == b.sizes_on(machine) }
 }
 
 proof fn jobs_stay_alike(a: State, b: State, next_a: State, next_b: State, event: Event) {

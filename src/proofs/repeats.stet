@@ -38,11 +38,21 @@ fn State.accepts_before(edit self, event: Event, others: [Event]) -> Bool {
     @is_consistent() and @remembers(event) and @event_count > old @event_count
   }
 
+  spec before = self
   if not accepts(edit self, event) { return false }
+  proof {
+    if event.action is not :period { remembers_what_it_did(before, self, event) }
+  }
+
   for other in others {
     invariant @is_consistent() and @remembers(event) and @event_count > old @event_count
 
-    _ = accepts(edit self, other)
+    spec earlier = self
+    if accepts(edit self, other) {
+      proof {
+        if other.action is not :period { still_remembers(earlier, self, event, other) }
+      }
+    }
   }
 
   true
@@ -65,7 +75,22 @@ pub fn State.ignores_an_echo(edit self, event: Event) -> ProofOnly<Bool> fails n
       and identical(@items, once.items)
       and identical(@bills, once.bills)
       and identical(@groups, once.groups)
+      and identical(@history, once.history)
   )
+}
+
+proof fn remembers_what_it_did(before: State, after: State, event: Event) {
+  require after.has_changed_machine(before, event),
+    after.has_recorded(before, event),
+    after.now == event.time
+  claim after.remembers(event) by { cases event.action }
+}
+
+proof fn still_remembers(before: State, after: State, event: Event, other: Event) {
+  require before.remembers(event), before.is_acceptable(other), before.nothing_is_ahead()
+  require after.has_changed_machine(before, other), after.has_recorded(before, other)
+  require after.now == other.time, after.last_marker == before.last_marker
+  claim after.remembers(event) by { cases event.action }
 }
 
 spec fn State.remembers(self, event: Event) -> Bool {

@@ -1,4 +1,5 @@
-// The proof that reporting a job's unchanged size costs nothing. Nothing calls these functions.
+// The proof that reporting a job's unchanged size, or a machine's unchanged terms, costs nothing.
+// Nothing calls these functions.
 part of state
 
 // A report that's in order is accepted, however many resizes the job has had. It leaves alone all
@@ -61,6 +62,54 @@ proof fn machines_ignore_a_report(
 proof fn same_meter_changes_nothing(was: Machine, resized: Machine, job: Name, size: Resources) {
   require resized.has_resized(was, job, size), resized.meter(job) == was.meter(job)
   claim identical(resized, was)
+}
+
+// The same holds for a report of a machine that isn't retired, however many changes it has had. Its
+// history is left alone too.
+pub fn State.ignores_a_machine_report(
+  edit self,
+  time: Time,
+  name: Name,
+  terms: Terms,
+  later: Time,
+) -> ProofOnly<Bool> fails nothing {
+  proved require @is_consistent() and @now <= time <= later
+  proved require @machines.row(name) is some(stored)
+    and stored.terms() == terms
+    and stored.retired is none
+  claim result
+
+  spec before = self
+  if not accepts(edit self, Event { time, action: :change(name, terms) }) {
+    return proof_only(false)
+  }
+
+  proof machines_ignore_their_report(before, self, time, name, terms, later)
+  proof_only(
+    identical(self, State { ..before, machines: @machines, now: @now, event_count: @event_count })
+      and every machine: Name {
+        @machine_by(machine, later)?.without_last_change()
+          == before.machine_by(machine, later)?.without_last_change()
+      }
+  )
+}
+
+proof fn machines_ignore_their_report(
+  before: State,
+  after: State,
+  time: Time,
+  name: Name,
+  terms: Terms,
+  later: Time,
+) {
+  require before.machines.row(name)?.terms() == terms, time <= later
+  require after.has_changed_machine(before, Event { time, action: :change(name, terms) })
+  claim every machine: Name {
+    after.machine_by(machine, later)?.without_last_change()
+      == before.machine_by(machine, later)?.without_last_change()
+  }
+
+  if before.machines.row(name) is some(stored) { pause_changes_nothing(stored, time, later) }
 }
 
 // The machine as it will be at `time`, if nothing happens before then.

@@ -23,8 +23,8 @@ proof fn stays_consistent(before: State, after: State, event: Event) {
 proof fn tables_still_agree(before: State, after: State, event: Event) {
   require before.is_consistent(), after.follows(before, event)
   claim after.nothing_is_ahead()
-  claim after.meters_have_jobs()
-  claim after.jobs_have_meters()
+  claim after.meters_have_jobs() by { cases event.action }
+  claim after.jobs_have_meters() by { cases event.action }
   claim after.items_have_jobs()
 }
 
@@ -45,9 +45,36 @@ proof fn not_overbilled_later(state: State, time: Time) {
 
 proof fn still_not_overbilled(before: State, after: State, event: Event) {
   require before.is_consistent(), after.follows(before, event), after.tables_agree()
-  claim after.is_never_overbilled(event.time) by { cases event.action }
+  claim after.is_never_overbilled(event.time)
 
   not_overbilled_later(before, event.time)
+  meters_read_the_same(before, after, event)
+  prove every name: Name {
+    if after.running.row(name) is some(job) { job.billed == before.billed(name) }
+  } by {
+    cases event.action
+  }
+}
+
+// No event moves a running job's charge up to its own time. A new job's is 0.
+proof fn meters_read_the_same(before: State, after: State, event: Event) {
+  require before.nothing_is_ahead(),
+    before.now <= event.time,
+    before.tables_agree(),
+    after.tables_agree()
+  require after.has_changed_machine(before, event), after.has_recorded(before, event)
+  claim every name: Name {
+    after.running.row(name) is none
+      or after.credits_at(name, event.time) == (before.credits_at(name, event.time) else 0)
+  }
+
+  prove every name: Name {
+    if after.running.row(name) is some(job) and before.running.row(name) is some(was) {
+      job.machine == was.machine
+    }
+  } by {
+    cases event.action
+  }
 }
 
 proof fn bills_still_add_up(before: State, after: State, event: Event) {
