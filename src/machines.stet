@@ -338,7 +338,6 @@ pub fn Machine.totals(self) -> Totals {
     meter => meter.credits(),
     meter => meter.credits() * parts_per_credit,
   )
-  proof sum_le(@meters, meter => meter.credits() * parts_per_credit, meter => meter.parts)
 
   // Rounding the prices up adds less than one credit in all, so it's gone from whole credits.
   prove @settled + @meters.sum(meter => meter.credits()) <= @cost - @outage

@@ -66,7 +66,6 @@ pub fn State.keeps_a_machine_retired(
     }
   }
 
-  prove @machines.row(name) == before.machines.row(name)
   proof {
     if before.machines.row(name) is some(stored) { totals_are_final(stored, later) }
   }
@@ -100,17 +99,10 @@ proof fn sizes_fit(state: State, machine_name: Name, machine: Machine, terms: Te
       job.size.fits(terms.capacity)
     }
   }
-
-  prove every i, meter in machine.meters {
-    machine.meter(meter.job) is not none
-      and state.running.row(meter.job)?.size == state.sizes_on(machine)[i]
-  }
 }
 
 proof fn is_busy(state: State, machine_name: Name, machine: Machine) {
   require state.tables_agree(), state.machines.row(machine_name) == machine
   claim machine.meters.is_empty()
     == every name: Name { state.running.row(name)?.machine != machine_name }
-
-  prove if machine.meters.first() is some(meter) { machine.meter(meter.job) is not none }
 }

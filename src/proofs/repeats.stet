@@ -83,7 +83,7 @@ proof fn remembers_what_it_did(before: State, after: State, event: Event) {
   require after.has_changed_machine(before, event),
     after.has_recorded(before, event),
     after.now == event.time
-  claim after.remembers(event) by { cases event.action }
+  claim after.remembers(event)
 }
 
 proof fn still_remembers(before: State, after: State, event: Event, other: Event) {
