@@ -6,16 +6,16 @@ import net
 import settings
 import server/listener
 
-const token: Literal = "0123456789abcdef0123456789abcdef"
+pub const token: Literal = "0123456789abcdef0123456789abcdef"
 const machine_count = 10_000
 const job_count = 100_000
-const rate = 100_000_000
-const largest = "100000 1000000000 10000"
-const less_memory = "100000 1 10000"
+pub const rate = 100_000_000
+pub const largest = "100000 1000000000 10000"
+pub const less_memory = "100000 1 10000"
 
-fn name(kind: Str, number: Int) -> Text { "{kind}-{number}".pad_end(64, '_') }
+pub fn name(kind: Str, number: Int) -> Text { "{kind}-{number}".pad_end(64, '_') }
 
-fn check(holds: Bool, what: Str) {
+pub fn check(holds: Bool, what: Str) {
   if not holds { panic("wrong: {what}") }
 }
 
@@ -30,13 +30,17 @@ fn read_reply(edit client: listener.Connection) -> List<Text> {
   lines
 }
 
-fn ask(edit client: listener.Connection, request: Str) -> List<Text> {
+pub fn ask(edit client: listener.Connection, request: Str) -> List<Text> {
   client.send("{request}\n")
   read_reply(edit client)
 }
 
 // Sends all the requests before it reads anything, and then returns their replies' lines.
-fn stream(edit client: listener.Connection, count: Size, request: fn(Int) -> Text) -> List<Text> {
+pub fn stream(
+  edit client: listener.Connection,
+  count: Size,
+  request: fn(Int) -> Text,
+) -> List<Text> {
   started = Clock.monotonic()
   client.send(List.filled_by(count, i => request(i) + "\n").join(""))
   var lines = List<Text>()
@@ -46,7 +50,7 @@ fn stream(edit client: listener.Connection, count: Size, request: fn(Int) -> Tex
 }
 
 // Adds up a field over the lines of one kind.
-fn sum(lines: [Text], kind: Str, field: Str) -> Int {
+pub fn sum(lines: [Text], kind: Str, field: Str) -> Int {
   lines.filter(line => line.starts_with(kind)).sum(line => {
     values = line.words().filter_map(word => word.strip_prefix("{field}="))
     values[0].to_int() else panic("{field} isn't a number")
@@ -112,7 +116,7 @@ fn retire_all(edit client: listener.Connection) {
   )
 }
 
-fn start_server(port: net.Port) -> exec.Child {
+pub fn start_server(port: net.Port) -> exec.Child {
   program = Env.get("PROGRAM") else panic("PROGRAM isn't set")
   command = exec.any_program(program, ["--listen", "127.0.0.1:{port}"])
   start = exec.Start {
