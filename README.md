@@ -1,5 +1,5 @@
 # Shared machine usage splitter
-A TCP server that turns a stream of job starts, resizes, stops and outages into charges, in whole credits. It sends an itemized bill when a job stops, and interim charges at each period marker. Everything is saved to disk before it's confirmed.
+A TCP server that turns a stream of job starts, resizes, stops and outages into charges, in whole credits. It sends an itemized bill when a job stops, and interim charges at each period marker. A machine's size and rate can change, and it can be retired. Everything is saved to disk before it's confirmed.
 
 ## Running it
     stet build
@@ -40,7 +40,7 @@ Most lines get `OK 0`. The marker and the stop get these:
 `ADMIN_TOKENS` may list several `name:token` pairs, with commas between. The connection isn't encrypted, so use a tunnel across a network that you don't trust.
 
 ## How a machine's cost is divided
-- A machine costs its rate for every second since it was registered.
+- A machine costs its rate for every second since it was registered, until it's retired. Each second is charged at the size and rate that it had then.
 - For each second that it's up, a job pays the rate times its largest share of processors, memory or accelerators. If those shares come to more than the whole machine, it's *crowded*, and they're scaled down in proportion.
 - Each second that it's down is outage time, which no job pays for.
 - A job's total is rounded down to whole credits, once. The rest of the cost is idle time.
@@ -54,68 +54,83 @@ A request is one line of words. The reply is `OK n` and then n lines, or `ERR re
 |-|-|
 | `AUTH token` | Has to come first |
 | `MACHINE time machine processors memory accelerators rate` | Registers a machine |
+| `CHANGE time machine processors memory accelerators rate` | Changes a machine's size and rate, or reports that they're the same |
+| `RETIRE time machine` | Ends a machine's cost, for good |
 | `START time job group machine processors memory accelerators` | Starts a job, whose name has never been used |
 | `RESIZE time job processors memory accelerators` | Changes a job's size, or reports that it's the same |
 | `STOP time job` | Ends a job, and returns its bill |
 | `DOWN time machine`, `UP time machine` | Begins or ends an outage |
 | `PERIOD time` | Ends a period, and returns its statement |
 | `BILL job`, `STATEMENT time` | Returns a bill or a statement again |
+| `HISTORY machine` | Returns each size and rate that a machine has had |
 | `STATUS` | Returns the latest event's time, the number of events accepted, and the latest marker's time |
 | `RESUME` | Lets events through again after a refusal |
 
 A time is in seconds since 1970, and can't be earlier than the last event's or more than 300 seconds ahead of the server's clock. Memory is in MiB, and a rate is in credits a second for the whole machine. A name has 1 to 64 ASCII letters, digits or `-_.:@+`.
 
-**A report** is a RESIZE whose three numbers all equal the job's present ones. It begins no item and doesn't count toward the job's 10,000 resizes, so send as many as you like. In every other way it's an event like the rest, and `STATUS` counts it.
+**A report** is a RESIZE whose three numbers all equal the job's present ones. It begins no item and doesn't count toward the job's 10,000 resizes, so send as many as you like. A CHANGE whose four numbers all equal the machine's present ones is a report too, and doesn't count toward its 10,000 changes. In every other way it's an event like the rest, and `STATUS` counts it.
 
-**A bill** has an `ITEM` for each size that the job kept, with its largest share, and the seconds that its machine was down or crowded. `total` is the job's whole charge, and `due` is the part that no interim charge has covered.
+**A CHANGE** takes effect at once, even in an outage. The running jobs' shares and any crowding are worked out again, and each job begins a new item, which uses none of its resizes. It gets `ERR job_too_large` if any one of them is larger than the new size.
+
+**A RETIRE** gets `ERR machine_busy` while any job runs on the machine. Once it's retired, up or down, it costs nothing more, and any START, DOWN, UP, CHANGE or RETIRE for it gets `ERR machine_retired`. It keeps its name, still counts toward the 10,000 machines, and stays on every statement, with its final totals and ` retired=T`.
+
+**A history** has `TERMS from=T processors=P memory=M accelerators=A rate=R` for the registration and for each change that wasn't a report, even one that lasted no time. `RETIRED from=T` comes last, if it applies.
+
+**A bill** has an `ITEM` for each stretch in which neither the job nor its machine changed, with its largest share of the machine's size at that time, and the seconds that its machine was down or crowded. The `JOB` line's `rate` is the machine's when the job started, and an item at any other rate ends with ` rate=R`. `total` is the job's whole charge, and `due` is the part that no interim charge has covered.
 
 **A statement** has each machine's totals since it was registered, an `INTERIM` charge for each running job, and a line for each group that owes something new. A group's `due` is the sum of its jobs' interim and final dues since the last marker, so debit either the groups' dues or the jobs', and not both.
 
 **After a refused event** or a malformed line, that connection's later events get `ERR halted` until it sends `RESUME`. So you can mend the event and send it again before time moves past it. `ERR unauthorized`, `unknown_command`, `line_too_long` and `unavailable` close the connection.
 
-**If the connection breaks,** or you get `ERR unavailable`, the unanswered events may or may not have been saved. They're saved in order, so ask `STATUS` how many have been accepted, wait for the answer, and carry on from there. The old connection's events may still be arriving, so if one of yours is refused, ask `STATUS` again before you `RESUME`. A RESIZE, DOWN or UP that another connection may just have sent gets `ERR maybe_repeat`. The count is of all clients' events, which is another reason to have one client send them.
+**If the connection breaks,** or you get `ERR unavailable`, the unanswered events may or may not have been saved. They're saved in order, so ask `STATUS` how many have been accepted, wait for the answer, and carry on from there. The old connection's events may still be arriving, so if one of yours is refused, ask `STATUS` again before you `RESUME`. A RESIZE, CHANGE, DOWN or UP that another connection may just have sent gets `ERR maybe_repeat`. The count is of all clients' events, which is another reason to have one client send them.
 
-**An event that's sent again** adds nothing, with one limit. Events have no serial numbers, so a RESIZE, DOWN or UP in the latest event's second that makes sense where it stands is a new event, unless it gets `ERR maybe_repeat`. For example, `DOWN 10 m`, `UP 10 m`, `DOWN 10 m` leaves the machine down, even if the last line was meant as a repeat of the first. So carry on from `STATUS`, and don't guess.
+**An event that's sent again** adds nothing, with one limit. Events have no serial numbers, so a RESIZE, CHANGE, DOWN or UP in the latest event's second that makes sense where it stands is a new event, unless it gets `ERR maybe_repeat`. For example, `DOWN 10 m`, `UP 10 m`, `DOWN 10 m` leaves the machine down, even if the last line was meant as a repeat of the first. So carry on from `STATUS`, and don't guess.
 
 | Limit | |
 |-|-|
-| One machine | 100,000 processors, 10⁹ MiB, 10,000 accelerators, 10⁸ credits a second, 1,000 jobs at once |
+| One machine | 100,000 processors, 10⁹ MiB, 10,000 accelerators, 10⁸ credits a second, 1,000 jobs at once, 10,000 changes of its size or rate |
 | One job | 10,000 resizes that change its size |
 | The server | 10,000 machines, 100,000 groups, 100,000 running jobs, lines of 1,024 bytes |
 
-At all of those limits at once, it took up to 560 MB of memory, and about 3 seconds for a marker. Allow it 1 GB for that, since a marker that runs out of memory resets the connection and isn't saved.
+At all of those limits at once, it took up to 580 MB of memory, and about 3 seconds for a marker. Allow it 1 GB for that, since a marker that runs out of memory resets the connection and isn't saved. A CHANGE takes about 10 ms on a machine with 1,000 jobs.
+
+**Upgrading.** Data from before CHANGE and RETIRE opens as it is. Take a backup first, since the older build can't open it afterwards.
 
 ## What's proved, and what's tested
 Proved, of one machine:
-- Job charges, idle time and outage time add up to exactly the rate times its age, and none is negative. Idle time is the remainder, so this says that jobs never owe more than the time that it was up.
+- Job charges, idle time and outage time add up to exactly its cost, and none is negative. Each second adds the rate in force to that cost, until it's retired. Idle time is the remainder, so this says that jobs never owe more than the time that it was up.
 - While it's down, no job's charge moves, and all of that time is outage.
 - While it's up, each job pays for exactly its largest share, scaled down if it's crowded, and never for more. A second's price is rounded up to 10⁻¹⁸ of a credit.
 - Starting, resizing or stopping a job changes nobody's charge so far.
 
 Proved, of any stream of events:
 - **Markers.** With and without its markers, a stream gives the same bills and items, apart from `due`. The same events are accepted, unless they're out of order.
-- **Reports.** The limit on resizes never refuses a report. A report adds no item, uses no resize and changes no saved bill or statement, nor any group's account, and every machine and meter is the same at any later time as it would have been without it. That's proved of each report. That a whole stream then gets the same replies is only tested.
-- **The right machine.** A START, RESIZE, STOP, DOWN or UP first charges its machine up to the event's time, and then changes that machine alone.
+- **Reports.** The limits on resizes and changes never refuse a report. A report adds no item, uses no resize or change, and changes no saved bill or statement, nor any group's account, and every machine and meter is the same at any later time as it would have been without it. A machine's report adds nothing to its history. That's proved of each report. That a whole stream then gets the same replies is only tested.
+- **Cost.** A machine's history runs from its registration with no gap or overlap. Its job charges, idle time and outage time add up to each rate in that history times the seconds that it was in force. Once it's retired, its totals never move.
+- **Changes.** A CHANGE or a RETIRE leaves every job's charge so far, every machine's cost and outage so far, and all saved bills, items and statements as they were. Each running job is always weighed by its machine's present size. An item lies within one size and rate of its machine, and is saved with them.
+- **The right machine.** A START, RESIZE, STOP, DOWN, UP, CHANGE or RETIRE first charges its machine up to the event's time, and then changes that machine alone.
 - **Bills.** A bill's total is what the job had run up on its machine when it stopped. Its items add up to that total, and so do its interim dues and its final due.
 - **Statements.** A marker charges each running job up to its time. Each group's dues, over all the statements so far, then equal what its jobs have been charged, and all the groups' dues equal the job charges on that statement's `MACHINE` lines. Those lines hold their machines' totals at that time.
-- **Acceptance.** An event isn't refused if it's in order, is at most 300 seconds ahead of the clock, is within the limits and makes sense for its job or machine. Any other is refused, and changes nothing. The exception is `ERR maybe_repeat`, which only a RESIZE, DOWN or UP can get, in the same second as the latest event, from a connection that has missed some events.
-- **Repeats.** An accepted event is refused if it's sent again. For a RESIZE, DOWN or UP in the same second, that's proved only of a connection that missed its being accepted, as by asking `STATUS` just too soon. From any other, it's only proved to change no charge if nothing came in between.
+- **Acceptance.** An event isn't refused if it's in order, is at most 300 seconds ahead of the clock, is within the limits and makes sense for its job or machine. Any other is refused, and changes nothing. The exception is `ERR maybe_repeat`, which only a RESIZE, CHANGE, DOWN or UP can get, in the same second as the latest event, from a connection that has missed some events.
+- **Repeats.** An accepted event is refused if it's sent again. For a RESIZE, CHANGE, DOWN or UP in the same second, that's proved only of a connection that missed its being accepted, as by asking `STATUS` just too soon. From any other, it's only proved to change no charge if nothing came in between.
 
 Proved, of a connection:
 - Until its token is accepted, it doesn't reach the data, and a first line that's read whole gets only `ERR unauthorized` or `ERR unavailable`.
 - A batch of events isn't answered until the store has confirmed it.
 
 Where the proofs stop:
-- They run from a parsed event to the stored rows. Parsing, reading the rows back into a reply's words, which request gets which reply, halting after a refusal, reading the clock, keeping track of the count that a connection knows, and which tokens are valid are only tested. So are a statement's `PERIOD` line, the order of its lines, and that it lists the machines and jobs that have nothing to charge.
+- They run from a parsed event to the stored rows. Parsing, reading the rows back into a reply's words, which request gets which reply, which reason a refusal gives, halting after a refusal, reading the clock, keeping track of the count that a connection knows, and which tokens are valid are only tested. So are a statement's `PERIOD` line, the order of its lines, and that it lists the machines and jobs that have nothing to charge.
 - They cover the calls that return. That no event panics is only tested. A panic would save nothing of its batch.
-- They take the store's word that rows read back as they were saved.
+- They take the store's word that rows read back as they were saved. That older data keeps its charges when it's upgraded is only tested, on the files in src/old_data/.
 - They rely on the tables agreeing with each other, which is proved of a new server and of every change. It isn't checked of data that's already on disk.
 
-Checked before every save: time never goes back, no bill or statement changes, and what a machine counts for its ended jobs is the sum of their bills.
+Checked before every save: time never goes back, no bill, statement or past terms of a machine change, and what a machine counts for its ended jobs is the sum of their bills.
 
-Generated streams are compared, reply for reply, with a slow model in exact fractions. They run on machines of any size and rate, with and without accelerators, for up to three centuries. They're run again with more markers, with none, with a report of sizes every second, with repeated events, and through the server across a power failure. Other tests cover parsing, a clock that's set back, clients that race or reconnect while their events are arriving, crashes and bad disks, and test/run.stet runs the built server at its limits.
+Generated streams are compared, reply for reply, with a slow model in exact fractions. They run on machines of any size and rate, with and without accelerators, that change and retire, for up to three centuries. They're run again with more markers, with none, with a report of every job and machine each second, with repeated events, and through the server across a power failure. Other tests cover parsing, a clock that's set back, clients that race or reconnect while their events are arriving, crashes and bad disks, and test/run.stet runs the built server at its limits. slow/changes.stet gives a full machine all of its changes, which takes about two minutes. After `stet build`, run it from an empty folder, with the project's path in `P`:
+
+    PROGRAM=$P/tmp/main PORT=7000 stet run $P/slow/changes.stet
 
 ## The code
 In src/, **resources** weighs a job, **meters** prices an interval, and **machines** divides one machine's cost. **jobs** and **statements** make bills and charges from that, and **state** applies each event to the stored tables, with markers in **periods**. **protocol** parses requests, **queries** words the replies, and **talk** handles a connection.
 
-The claims about streams are on `State.apply`. Their terms are in **event_rules** (what each event does), **consistency** (how the tables agree) and **books** (how the money adds up). src/proofs/ has the rules about markers, reports and repeats, and the lemmas.
+The claims about streams are on `State.apply`. Their terms are in **event_rules** (what each event does), **consistency** (how the tables agree) and **books** (how the money adds up). src/proofs/ has the rules about markers, changes, reports and repeats, and the lemmas.
