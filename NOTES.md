@@ -1,13 +1,13 @@
 # Notes
 
 ## Open questions
-- Which `rate` does a JOB line give, if a CHANGE follows the job's START in the same second? For now it's the rate at the START, since events in one second take effect in order. The job pays the new rate from its first second, and its items say so.
+- What's due when a job is waived after a marker has already charged for it? The ticket says `due=0`, but its group would then have paid those interim charges, against rules 3, 5 and 13. For now they're given back: after interim charges of 500, the JOB line has `total=0 due=-500`, and the group's next GROUP line takes off 500, so its `due` may be negative too. Can whatever debits the dues take a negative one? A job with no interim charge has `due=0`.
 
 ## Rules that always hold
 1. A machine's job charges, idle time and outage time add up to exactly its full cost, in whole credits, and none of the three is negative. Its cost is each rate in its history times the seconds that it was in force, and nothing once it's retired.
 2. No job is charged for time when its machine was down.
 3. Adding period markers never changes a job's total charge.
-4. A job pays for its largest share of processors, memory or accelerators, and never for more.
+4. A job pays for its largest share of processors, memory or accelerators, unless it's waived, and never for more.
 5. Nobody is charged twice: a job's interim and final charges add up to its total, and sending an event again adds nothing, with one limit. There are no serial numbers, so a RESIZE, CHANGE, DOWN or UP in the latest event's second that makes sense where it stands is a new event, unless it gets `ERR maybe_repeat`.
 6. An event that got `OK` is never lost, and one that was refused changes nothing.
 7. Only the administrator can send events or read charges.
@@ -16,10 +16,16 @@
 10. No event is accepted more than 300 seconds ahead of the server's clock.
 11. Each second is charged at the machine's size and rate in that second. No CHANGE or RETIRE alters a charge for earlier time.
 12. Reporting a machine's unchanged size and rate, however often, changes no bill, statement or history.
+13. A waived job costs its group nothing.
+14. Waiving a job, in place of stopping it, changes no other job's charge, and no machine's cost or outage time.
 
 ## Other rules
 - One client sends all the events, including the markers, and any others only read. The server doesn't enforce that.
-- An accepted event can't be corrected.
+- An accepted event can't be corrected, so a job that was stopped can't be waived afterwards.
+- A waived job's credits are idle time, including any that an earlier statement counted as job charges. That statement stands, so a machine's `jobs` and a group's `total` can fall from one statement to the next.
+- A waived job still counts toward crowding for the time that it ran.
+- A group whose new charges exactly cancel what it's given back has no line on that statement.
+- A JOB line's `rate` is the one at the job's START, even if a CHANGE follows in the same second.
 - A CHANGE that's both too small for a job and past the machine's 10,000 gets `ERR job_too_large`, as a RESIZE does.
 - `ERR machine_retired` comes where `ERR no_such_machine` would. So an event that's out of order, or a START whose job's name is taken, is told that instead.
 - A machine that was registered again under a new name, to change its rate, is still two machines. Retiring the old name stops its cost from then on, and takes back none.
