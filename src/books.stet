@@ -29,12 +29,14 @@ spec fn itemized(items: Items, job: Name) -> Int {
   items.entries().sum(((key, item)) => if key.0 == job { item.credits } else { 0 })
 }
 
-// A bill's items add up to its total. A running job's add up to its charge when its current item
-// began.
+// A bill's items add up to its total, or to what was waived. A running job's add up to its charge
+// when its current item began.
 spec fn State.items_add_up(self) -> Bool {
   every job: Name {
-    itemized(@items, job)
-      == (@bills.row(job)?.charge.total else @running.row(job)?.item_start.credits else 0)
+    itemized(@items, job) == match @bills.row(job) {
+      some(bill) => bill.waived else bill.charge.total
+      none => @running.row(job)?.item_start.credits else 0
+    }
   }
 }
 

@@ -28,7 +28,7 @@ spec fn State.is_acceptable(self, event: Event) -> Bool {
       and (size == job.size or job.resizes < 10_000)
       and @machines.row(job.machine) is some(machine)
       and size.fits(machine.capacity)
-    :stop(job) => @running.row(job) is not none
+    :stop(job, _) => @running.row(job) is not none
     :down(name) =>
       @machines.row(name) is some(machine) and machine.retired is none and not machine.is_down
     :up(name) =>
@@ -46,7 +46,7 @@ spec fn State.machine_of(self, action: Action) -> Name? {
       | :start(_, _, name, _)
       | :down(name)
       | :up(name) => name
-    :resize(job, _) | :stop(job) => @running.row(job)?.machine
+    :resize(job, _) | :stop(job, _) => @running.row(job)?.machine
     :period => none
   }
 }
@@ -70,7 +70,7 @@ spec fn State.takes_effect(self, event: Event, before: Machine?, after: Machine)
     :retire(_) => after.has_retired(was)
     :start(job, _, _, size) => after.has_started(was, job, size)
     :resize(job, size) => after.has_resized(was, job, size)
-    :stop(job) => after.has_stopped(was, job)
+    :stop(job, ending) => after.has_stopped(was, job, ending)
     :down(_) => after.has_switched(was) and after.is_down
     :up(_) => after.has_switched(was) and not after.is_down
     :add_machine(_, _, _) | :period => false
@@ -91,7 +91,7 @@ spec fn State.has_recorded(self, before: State, event: Event) -> Bool {
     :start(name, group, machine, size) =>
       @has_recorded_start(before, event.time, name, group, machine, size)
     :resize(name, size) => @has_recorded_resize(before, event.time, name, size)
-    :stop(name) => @has_recorded_stop(before, event.time, name)
+    :stop(name, ending) => @has_recorded_stop(before, event.time, name, ending)
     :add_machine(_, _, _) | :retire(_) | :down(_) | :up(_) =>
       identical(self, State { ..before, machines: @machines, now: @now, event_count: @event_count })
     :period => true
@@ -200,7 +200,13 @@ spec fn State.has_recorded_resize(
     }
 }
 
-spec fn State.has_recorded_stop(self, before: State, time: Time, name: Name) -> Bool {
+spec fn State.has_recorded_stop(
+  self,
+  before: State,
+  time: Time,
+  name: Name,
+  ending: Ending,
+) -> Bool {
   before.running.row(name) is some(job)
     and before.machines.row(job.machine) is some(machine)
     and before.reading_at(name, time) is some(reading)
@@ -211,8 +217,11 @@ spec fn State.has_recorded_stop(self, before: State, time: Time, name: Name) -> 
     and (bill.group, bill.machine, bill.started, bill.stopped)
       == (job.group, job.machine, job.started, time)
     and Terms { capacity: bill.capacity, rate: bill.rate } == (job.first_terms else machine.terms())
-    and bill.charge.total == reading.credits
-    and bill.charge.due == reading.credits - job.billed
+    and match ending {
+      :charged => bill.charge.total == reading.credits and bill.waived is none
+      :waived => bill.charge.total == 0 and bill.waived == reading.credits
+    }
+    and bill.charge.due == bill.charge.total - job.billed
     and has_ended_item(@items, before.items, name, job, reading, machine.terms())
     and @groups.differs_only_at(before.groups, job.group)
     and before.groups.row(job.group) is some(was)

@@ -1,5 +1,5 @@
 // What the administrator reports.
-import ./machines { Terms }
+import ./machines { Ending, Terms }
 import ./rejection { Rejection }
 import ./resources { Capacity, Resources }
 import ./units { Name, Rate, Time }
@@ -14,7 +14,7 @@ pub type Action =
   | retire(machine: Name)
   | start(job: Name, group: Name, machine: Name, size: Resources)
   | resize(job: Name, size: Resources)
-  | stop(job: Name)
+  | stop(job: Name, ending: Ending)
   | down(machine: Name)
   | up(machine: Name)
   | period

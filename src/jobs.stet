@@ -1,7 +1,7 @@
 // A job's bill, which is made from readings of its machine.
 import bytes { Bytes }
 import json { Json }
-import ./machines { Machine, Reading, Terms }
+import ./machines { Ending, Machine, Reading, Terms }
 import ./meters { Meter }
 import ./rejection { Rejection }
 import ./resources { Capacity, Resources, largest_share }
@@ -33,6 +33,7 @@ pub data Bill {
   started: Time,
   stopped: Time,
   charge: Charge,
+  waived: Credits? = none,  // What its total would have been.
 }
 
 pub spec fn Bill.without_due(self) -> Bill {
@@ -138,20 +139,30 @@ pub fn RunningJob.resize(edit self, size: Resources, reading: Reading, terms: Te
 // Charges what the job has run up since it was last charged.
 pub fn RunningJob.charge(edit self, reading: Reading) -> Charge {
   // **No double charges.** All that has been due so far adds up to the total.
-  claim result.total == reading.credits
+  claim result.total == reading.credits and result.due >= 0
   claim @billed == old @billed + result.due and @billed == result.total
   claim identical(self, RunningJob { ..old self, billed: @billed })
 
-  due = reading.credits - @billed
+  due: Credits = reading.credits - @billed
   @billed = reading.credits
   Charge { total: reading.credits, due }
 }
 
-pub fn RunningJob.final_bill(edit self, machine: Machine, reading: Reading) -> Bill {
-  claim result.charge.total == reading.credits
+pub fn RunningJob.final_bill(
+  edit self,
+  machine: Machine,
+  reading: Reading,
+  ending: Ending,
+) -> Bill {
+  claim match ending {
+    :charged => result.charge.total == reading.credits and result.waived is none
+    :waived => result.charge.total == 0 and result.waived == reading.credits
+  }
+
   claim old @billed + result.charge.due == result.charge.total
 
-  charge = @charge(reading)
+  // Statements can't change, so a waived job's bill gives back its interim charges.
+  charge = if ending is :waived { Charge { total: 0, due: -@billed } } else { @charge(reading) }
   Terms { capacity, rate } = (@first_terms else machine.terms())
   Bill {
     group: @group,
@@ -161,5 +172,6 @@ pub fn RunningJob.final_bill(edit self, machine: Machine, reading: Reading) -> B
     started: @started,
     stopped: reading.time,
     charge,
+    waived: if ending is :waived { reading.credits } else { none },
   }
 }

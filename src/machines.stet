@@ -16,6 +16,9 @@ pub data Terms { capacity: Capacity, rate: Rate }
 // Terms that a machine had until a change.
 pub data PastTerms { from: Time, to: Time, terms: Terms }
 
+// Whether a job was ended by STOP or by WAIVE.
+pub type Ending = charged | waived
+
 pub type Machine {
   pub readonly capacity: Capacity,
   pub readonly rate: Rate,
@@ -272,15 +275,17 @@ pub fn Machine.resize(edit self, job: Name, size: Resources) {
   @meters[at].weight = weight
 }
 
-// Settles the job's charge as it stands. Its fraction of a credit is left to idle time.
-pub fn Machine.stop(edit self, job: Name) {
+// Settles the job's charge as it stands. Its fraction of a credit is left to idle time, and so is
+// all of it if it's waived.
+pub fn Machine.stop(edit self, job: Name, ending: Ending) {
   claim identical(self, Machine { ..old self, meters: @meters, settled: @settled })
-  claim @settled == old @settled + (old self).reading(job).credits
+  claim @settled
+    == old @settled + if ending is :waived { 0 } else { (old self).reading(job).credits }
   claim @meters == (old @meters).without((old self).position_of(job))
-  claim if (old self).has_distinct_jobs() { @has_stopped(old self, job) }
+  claim if (old self).has_distinct_jobs() { @has_stopped(old self, job, ending) }
 
   at = @position_of(job)
-  @settled += @meters[at].credits()
+  if ending is :charged { @settled += @meters[at].credits() }
   _ = @meters.remove(at)
 }
 
@@ -477,11 +482,11 @@ pub spec fn Machine.has_resized(self, before: Machine, job: Name, size: Resource
     and @differs_only_in(before, job)
 }
 
-pub spec fn Machine.has_stopped(self, before: Machine, job: Name) -> Bool {
+pub spec fn Machine.has_stopped(self, before: Machine, job: Name, ending: Ending) -> Bool {
   @has_same_history(before)
     and @is_down == before.is_down
     and before.meter(job) is some(was)
-    and @settled == before.settled + was.credits()
+    and @settled == before.settled + if ending is :waived { 0 } else { was.credits() }
     and @meter(job) is none
     and before.meters.find_where(each => each.job == job) is some(at)
     and @meters == before.meters.without(at)

@@ -17,7 +17,7 @@ test "what the jobs don't use is idle" {
   expect machine.reading("a").credits == 500
   expect machine.reading("b").credits == 500
 
-  machine.stop("a")
+  machine.stop("a", :charged)
   machine.resize("b", size(12, 1))
   machine.advance(40)
   expect machine.totals() == Totals { cost: 4_000, jobs: 2_000, idle: 2_000, outage: 0 }
@@ -41,7 +41,7 @@ test "fractions of a credit add up over a job's life, and only the last one is d
     expect machine.reading("a").credits == time / 3
   }
 
-  for job in ["a", "b", "c"] { machine.stop(job) }
+  for job in ["a", "b", "c"] { machine.stop(job, :charged) }
   expect machine.totals() == Totals { cost: 10, jobs: 9, idle: 1, outage: 0 }
 }
 

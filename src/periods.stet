@@ -136,7 +136,7 @@ fn State.charge_jobs_on(edit self, machine_name: Name, machine: Machine, edit li
   }
 }
 
-// Adds a line for each group that owes something new, which then stops being new.
+// Adds a line for each group that owes or is owed something new, which then stops being new.
 fn report_groups(edit groups: Groups, edit lines: List<Line>) {
   claim has_same_keys(groups, old groups)
   claim every group: Name {

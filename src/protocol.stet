@@ -12,7 +12,7 @@ pub type Query = status | bill(job: Name) | statement(time: Time) | history(mach
 // The query whose answer is the reply to this event, if it has more to say than OK.
 pub fn query_after(event: Event) -> Query? {
   match event.action {
-    :stop(job) => :bill(job)
+    :stop(job, _) => :bill(job)
     :period => :statement(event.time)
     :add_machine(_, _, _)
       | :change(_, _)
@@ -42,7 +42,8 @@ pub fn parse(line: [u8]) -> Request {
     }
     ["RESIZE", time, job, processors, memory, accelerators] =>
       event_at(time, :resize(parse_name(job), parse_resources(processors, memory, accelerators)))
-    ["STOP", time, job] => event_at(time, :stop(parse_name(job)))
+    ["STOP", time, job] => event_at(time, :stop(parse_name(job), :charged))
+    ["WAIVE", time, job] => event_at(time, :stop(parse_name(job), :waived))
     ["DOWN", time, machine] => event_at(time, :down(parse_name(machine)))
     ["UP", time, machine] => event_at(time, :up(parse_name(machine)))
     ["PERIOD", time] => event_at(time, :period)
@@ -58,7 +59,7 @@ pub fn parse(line: [u8]) -> Request {
 
 fn is_command(word: Str) -> Bool {
   word is "MACHINE" | "START" | "RESIZE" | "STOP" | "DOWN" | "UP" | "PERIOD" | "STATEMENT" | "BILL"
-    | "STATUS" | "RESUME" | "CHANGE" | "RETIRE" | "HISTORY"
+    | "STATUS" | "RESUME" | "CHANGE" | "RETIRE" | "HISTORY" | "WAIVE"
 }
 
 fn event_at(time: Str, take action: Action) -> Request {

@@ -11,6 +11,7 @@ test "a line that's malformed or out of range is told why" {
   expect rejection("MACHINE 0 m 1 1 0") == :wrong_arguments
   expect rejection("CHANGE 0 m 1 1 0") == :wrong_arguments
   expect rejection("RETIRE m") == :wrong_arguments
+  expect rejection("WAIVE j") == :wrong_arguments
   expect rejection("HISTORY 0 m") == :wrong_arguments
   expect rejection("MACHINE 0 a=b 1 1 0 1") == :bad_name
   expect rejection("MACHINE 0 {"m".repeat(65)} 1 1 0 1") == :bad_name

@@ -28,7 +28,8 @@ fn bill_lines(state: State, job: Name) -> List<Text> {
 
   var lines: List<Text> = [
     "JOB {job} group={bill.group} machine={bill.machine} rate={bill.rate}"
-      + " from={bill.started} to={bill.stopped} total={bill.charge.total} due={bill.charge.due}",
+      + " from={bill.started} to={bill.stopped} total={bill.charge.total} due={bill.charge.due}"
+      + if bill.waived is some(credits) { " waived={credits}" } else { "" },
   ]
   for item in state.items.all().under(job).values() { lines.push(item_line(bill, item)) }
   lines

@@ -149,6 +149,9 @@ test "a refused request is told why, and changes nothing" {
     ("RESIZE 20 new 1 1 0", "no_such_job"),
     ("STOP 20 ended", "job_ended"),
     ("STOP 20 new", "no_such_job"),
+    ("WAIVE 9 running", "out_of_order"),
+    ("WAIVE 20 ended", "job_ended"),
+    ("WAIVE 20 new", "no_such_job"),
     ("CHANGE 9 m 8 100 0 20", "out_of_order"),
     ("CHANGE 20 nowhere 1 1 0 1", "no_such_machine"),
     ("RETIRE 9 broken", "out_of_order"),
@@ -241,4 +244,57 @@ test "a history has only that machine's terms, even if its name begins another's
   ])
   expect send(edit state, "HISTORY m")
     == "OK 1\nTERMS from=3 processors=1 memory=2 accelerators=3 rate=4"
+}
+
+// ## Waiving a job
+
+test "a waived job's interim charges are given back once, and their statements stand" {
+  var state = state_after(["MACHINE 0 m 10 1 0 10", "START 0 a bio m 5 0 0", "PERIOD 40"])
+  earlier = send(edit state, "PERIOD 100")
+  expect earlier.ends_with("GROUP bio total=500 due=300")
+
+  expect send(edit state, "WAIVE 110 a") + "\n" + send(edit state, "PERIOD 200") == """
+    OK 2
+    JOB a group=bio machine=m rate=10 from=0 to=110 total=0 due=-500 waived=550
+    ITEM from=0 to=110 processors=5/10 down=0 crowded=0 credits=550
+    OK 3
+    PERIOD from=100 to=200
+    MACHINE m cost=2000 jobs=0 idle=2000 outage=0
+    GROUP bio total=0 due=-500
+    """
+  expect not send(edit state, "PERIOD 300").contains("GROUP")
+  expect send(edit state, "STATEMENT 100") == earlier
+}
+
+test "what a group is given back is set against its other jobs' charges" {
+  var state = state_after([
+    "MACHINE 0 m 2 1 0 2",
+    "START 0 lost g m 1 0 0",
+    "START 0 other g m 1 0 0",
+    "PERIOD 10",
+    "WAIVE 10 lost",
+  ])
+  (time, last_line) = each(
+    (19, "GROUP g total=19 due=-1"),
+    (20, "INTERIM other group=g machine=m total=20 due=10"),
+    (21, "GROUP g total=21 due=1"),
+  )
+  expect send(edit state, "PERIOD {time}").lines().last() == last_line
+}
+
+test "a group may be given back more than one machine could ever cost" {
+  var state = State.new()
+  for i in 0..10 {
+    expect send(edit state, "MACHINE 0 m{i} 1 1 0 100000000") == "OK 0"
+    expect send(edit state, "START 0 j{i} g m{i} 1 1 0") == "OK 0"
+  }
+
+  _ = send(edit state, "PERIOD 9999999999")
+  for i in 0..10 {
+    expect send(edit state, "WAIVE 10000000000 j{i}")
+      .contains(" total=0 due=-999999999900000000 waived=1000000000000000000\n")
+  }
+
+  expect send(edit state, "PERIOD 10000000000")
+    .ends_with("GROUP g total=0 due=-9999999999000000000")
 }

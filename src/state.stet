@@ -12,7 +12,9 @@ import server/saved_state
 import server/store
 import ./events { Action, Event }
 import ./jobs { Bill, Item, RunningJob }
-import ./machines { Machine, PastTerms, Reading, Terms, charges_never_fall, pause_changes_nothing }
+import ./machines {
+  Ending, Machine, PastTerms, Reading, Terms, charges_never_fall, pause_changes_nothing,
+}
 import ./rejection { Rejection }
 import ./resources { Resources }
 import ./statements { Account, Charge, Line }
@@ -148,7 +150,7 @@ fn State.may_have_had(self, event: Event) -> Bool {
     :down(name) =>
       @in_service(name) is some(machine) and machine.now == @now and not machine.is_down
     :up(name) => @in_service(name) is some(machine) and machine.now == @now and machine.is_down
-    :add_machine(_, _, _) | :retire(_) | :start(_, _, _, _) | :stop(_) | :period => false
+    :add_machine(_, _, _) | :retire(_) | :start(_, _, _, _) | :stop(_, _) | :period => false
   }
 }
 
@@ -197,7 +199,7 @@ pub fn State.apply(edit self, event: Event) {
     :retire(name) => @retire(time, name)
     :start(job, group, machine, size) => @start(time, job, group, machine, size)
     :resize(job, size) => @resize(time, job, size)
-    :stop(job) => @stop(time, job)
+    :stop(job, ending) => @stop(time, job, ending)
     :down(name) => @change_machine(name, time, machine => machine.go_down())
     :up(name) => @change_machine(name, time, machine => machine.come_up())
     :period => @end_period(time)
@@ -405,23 +407,25 @@ fn State.resize(edit self, time: Time, name: Name, size: Resources) {
   @running.put(name, job)
 }
 
-fn State.stop(edit self, time: Time, name: Name) {
-  spec event = Event { time, action: :stop(name) }
+fn State.stop(edit self, time: Time, name: Name, ending: Ending) {
+  spec event = Event { time, action: :stop(name, ending) }
   claim if (old self).is_consistent() and time >= @now {
     succeeds == (old self).is_acceptable(event)
   }
 
   claim if fails { identical(self, old self) }
   claim if succeeds and (old self).tables_agree() { @has_changed_machine(old self, event) }
-  claim if succeeds and (old self).tables_agree() { @has_recorded_stop(old self, time, name) }
+  claim if succeeds and (old self).tables_agree() {
+    @has_recorded_stop(old self, time, name, ending)
+  }
 
   var job = @running_job(name)
   var machine = @machine_at(job.machine, time)
   reading = machine.reading(name)
-  machine.stop(name)
+  machine.stop(name, ending)
 
   if job.end_item(reading, machine.terms()) is some(item) { @items.insert((name, item.from), item) }
-  bill = job.final_bill(machine, reading)
+  bill = job.final_bill(machine, reading, ending)
   @charge_group(job.group, bill.charge)
   @bills.insert(name, bill)
   @running.remove(name)

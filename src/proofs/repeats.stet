@@ -98,7 +98,7 @@ spec fn State.remembers(self, event: Event) -> Bool {
     :add_machine(name, _, _) => @machines.row(name) is not none
     :retire(name) => @machines.row(name)?.retired is not none
     :start(job, _, _, _) => @running.row(job) is not none or @bills.row(job) is not none
-    :stop(job) => @bills.row(job) is not none
+    :stop(job, _) => @bills.row(job) is not none
     :period => @last_marker >= event.time
     :resize(name, _) => @bills.row(name) is not none
       or (@running.row(name)?.last_resize is some(time) and event.time <= time <= @now)

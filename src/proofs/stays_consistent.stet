@@ -84,7 +84,7 @@ proof fn bills_still_add_up(before: State, after: State, event: Event) {
   claim after.items_add_up()
 
   match event.action {
-    :resize(name, _) | :stop(name) => if before.running.row(name) is some(job) {
+    :resize(name, _) | :stop(name, _) => if before.running.row(name) is some(job) {
       if not identical(after.items, before.items) {
         itemized_moves(before.items, after.items, (name, job.item_start.time))
       }
@@ -100,7 +100,7 @@ proof fn accounts_still_add_up(before: State, after: State, event: Event) {
 
   match event.action {
     :start(_, group, _, _) => pending_moves(before.groups, after.groups, group)
-    :stop(name) => if before.running.row(name) is some(job) {
+    :stop(name, _) => if before.running.row(name) is some(job) {
       pending_moves(before.groups, after.groups, job.group)
     }
     else => {}
