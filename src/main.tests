@@ -366,6 +366,7 @@ type BusyStep =
   | shrink
   | report
   | stop
+  | waive
   | switch_power
   | marker
   | tick
@@ -382,6 +383,7 @@ fn BusyStep.step(self) -> Step {
       :start_or_resize(:a, :physics, :fast, Shape { processors: 1, memory: 1, accelerators: 0 })
     :report => :report(:a)
     :stop => :stop(:a)
+    :waive => :waive(:a)
     :switch_power => :switch_power(:fast)
     :marker => :marker
     :tick => :wait(1)

@@ -46,6 +46,7 @@ pub type Step =
   | start_many(Headcount, Team, Host, Shape)  // These have no slot, and run until the end.
   | report(Slot)                              // Sends the job's present size again.
   | stop(Slot)
+  | waive(Slot)
   | switch_power(Host)
   | change(Host, Hardware)
   | refit(Host, Shape)  // Changes only the size, to no more than it was at first.
@@ -261,10 +262,10 @@ fn Model.pass(edit self, seconds: Int) {
   }
 }
 
-// Bills the job at this position, and returns the end of its line.
-fn Model.bill(edit self, at: Int) -> Text {
+// Brings what's been paid for the job at this position to `total`, and returns the end of its line.
+fn Model.bill(edit self, at: Int, total: Int) -> Text {
   edit job = @jobs[at]
-  due = job.credits() - job.billed
+  due = total - job.billed
   job.billed += due
   @hosts[Int(job.host)].billed += due
   @team_totals[Int(job.team)] += due
@@ -299,13 +300,18 @@ fn Model.resize(edit self, at: Int, shape: Shape) {
 
 fn Model.find(self, slot: Slot) -> Size? { @jobs.find_where(job => job.slot == slot) }
 
-fn Model.stop(edit self, at: Int) {
+fn Model.stop(edit self, at: Int) { @end_job(at, "STOP", @bill(at, @jobs[at].credits())) }
+
+fn Model.waive(edit self, at: Int) {
+  @end_job(at, "WAIVE", @bill(at, 0) + " waived={@jobs[at].credits()}")
+}
+
+fn Model.end_job(edit self, at: Int, command: Str, charge: Str) {
   @jobs[at].end_stretch(@now)
-  charge = @bill(at)
   job = @jobs.remove(at)
   heading = "JOB {job.name} group={job.team.name} machine={job.host.name} rate={job.first_rate}"
     + " from={job.started} to={@now} {charge}"
-  @say("STOP {@now} {job.name}", [heading] + job.items)
+  @say("{command} {@now} {job.name}", [heading] + job.items)
 }
 
 fn Model.mark(edit self) {
@@ -316,7 +322,7 @@ fn Model.mark(edit self) {
     var interims = List<Text>()
     for at in 0..@jobs.size {
       if @jobs[at].host != host { continue }
-      charge = @bill(at)
+      charge = @bill(at, @jobs[at].credits())
       interims.push(
         "INTERIM {@jobs[at].name} group={@jobs[at].team.name} machine={host.name} {charge}"
       )
@@ -333,7 +339,7 @@ fn Model.mark(edit self) {
 
   for team in Team.all {
     due = replace(edit @team_dues[Int(team)], 0)
-    if due > 0 {
+    if due != 0 {
       lines.push("GROUP {team.name} total={@team_totals[Int(team)]} due={due}")
     }
   }
@@ -361,6 +367,7 @@ pub fn exchanges(fleet: Fleet, steps: [Step]) -> List<Exchange> {
       }
       :report(slot) => if model.find(slot) is some(at) { model.resize(at, model.jobs[at].size) }
       :stop(slot) => if model.find(slot) is some(at) { model.stop(at) }
+      :waive(slot) => if model.find(slot) is some(at) { model.waive(at) }
       :switch_power(host) => model.switch_power(host)
       :change(host, hardware) => model.change(host, hardware)
       :refit(host, shape) => {

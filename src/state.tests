@@ -46,7 +46,7 @@ fn bills(fleet: Fleet, steps: [Step]) -> List<Text> {
   var state = State.new(), found = List<Text>()
   for exchange in exchanges(fleet, steps) {
     reply = send(edit state, exchange.request)
-    if exchange.request.starts_with("STOP") {
+    if reply.contains("\nJOB ") {
       found.push(reply.words().filter(word => not word.starts_with("due=")).join(" "))
     }
   }
@@ -96,6 +96,27 @@ test "bills, statements and histories are the same with no reports, and with one
     fleet,
     steps.filter(step => not (step is :report(_) | :report_machine(_))),
   )
+}
+
+// Leaves out the only numbers that waiving these jobs may change.
+fn without_charges_for(jobs: [Text], reply: Str) -> List<Text> {
+  reply.lines().filter_map(line => match line.words().list()[..] {
+    ["OK" | "GROUP", ..] => none
+    ["JOB", job, ..] if jobs.has(job) => "{line.cut_text(" total=").0}"
+    ["MACHINE", name, cost, _, _, outage, ..] => "{name} {cost} {outage}"
+    else => "{line}"
+  })
+}
+
+test "waiving jobs in place of stopping them changes no item, other job, cost or outage" (
+  steps: List<Step>,
+) {
+  var waiving = State.new(), stopping = State.new(), waived = List<Text>()
+  for exchange in exchanges(each(small_fleet, awkward_fleet), steps) {
+    if exchange.request.words().list()[..] is ["WAIVE", _, job] { waived.push(job) }
+    expect without_charges_for(waived, send(edit waiving, exchange.request))
+      == without_charges_for(waived, send(edit stopping, exchange.request.replace("WAIVE", "STOP")))
+  }
 }
 
 test "sending events again adds nothing" (steps: List<Step>, break_at: u8, resend: u8) {
