@@ -924,6 +924,59 @@ test "a waived job is free, and its credits are idle time" {
   })
 }
 
+// Leaves the job "j" running, with an interim charge of 50.
+const charged_at_a_marker = ["MACHINE 0 m 2 1 0 10", "START 0 j g m 1 0 0", "PERIOD 10"]
+
+test "when a waiver and a stop race, the job ends once, and its group pays what the bill says" {
+  with_server(() => {
+    _ = send("admin", charged_at_a_marker.join("\n"))
+    events = ["WAIVE 20 j", "STOP 20 j"]
+    for name in events { sign_in(name) }
+    replies = simulate(only: [], () => tasks.map(events, line => send(line, line)))
+
+    bill = send("admin", "BILL j")
+    is_waived = bill.contains(" total=0 due=-50 waived=100\n")
+    expect replies == if is_waived { [bill, "ERR job_ended"] } else { ["ERR job_ended", bill] }
+    expect send("admin", "PERIOD 30")
+      .ends_with(if is_waived { "GROUP g total=0 due=-50" } else { "GROUP g total=100 due=50" })
+  })
+}
+
+test "when a waiver and a marker race, the group pays nothing in the end" {
+  with_server(() => {
+    _ = send("admin", charged_at_a_marker.join("\n"))
+    events = ["WAIVE 20 j", "PERIOD 20"]
+    for name in events { sign_in(name) }
+    _ = simulate(only: [], () => tasks.map(events, line => send(line, line)))
+
+    groups =
+      send("admin", "STATEMENT 20\nPERIOD 30").lines().filter(line => line.starts_with("GROUP"))
+    expect groups == ["GROUP g total=0 due=-50"]
+      or groups == ["GROUP g total=100 due=50", "GROUP g total=0 due=-100"]
+  })
+}
+
+test "whatever fails, a waiver gives its charges back once, and one that was confirmed is kept" {
+  with_server(() => {
+    _ = send("admin", charged_at_a_marker.join("\n"))
+    reply = simulate(() => send("admin", "WAIVE 20 j"))
+
+    sign_in("again")
+    bill = """
+      OK 2
+      JOB j group=g machine=m rate=10 from=0 to=20 total=0 due=-50 waived=100
+      ITEM from=0 to=20 processors=1/2 down=0 crowded=0 credits=100
+      """
+    if send("again", "BILL j") != bill {
+      expect reply != bill
+      expect resend("WAIVE 20 j", "ERR job_ended", "BILL j") == bill
+    }
+
+    expect send("again", "PERIOD 30")
+      .ends_with("MACHINE m cost=300 jobs=0 idle=300 outage=0\nGROUP g total=0 due=-50")
+  })
+}
+
 // ## Data from before machines could change
 
 // That version saved these files after the stream below. The log's padding has been cut off.
@@ -998,5 +1051,33 @@ test "old data's machines can change and retire, and a running job's old items k
       RETIRED from=80
       """
     expect_old_bill_and_statement("again")
+  })
+}
+
+test "old data's running job can be waived, and its old interim charge is given back" {
+  with_old_data(() => {
+    bill = """
+      OK 3
+      JOB a group=bio machine=m rate=10 from=10 to=70 total=0 due=-180 waived=220
+      ITEM from=10 to=40 processors=5/10 down=10 crowded=0 credits=100
+      ITEM from=40 to=70 processors=4/10 down=0 crowded=0 credits=120
+      """
+    expect send("admin", "WAIVE 70 a") == bill
+    power_loss()
+    start([])
+    sign_in("again")
+    statement = """
+      OK 4
+      PERIOD from=60 to=80
+      MACHINE m cost=700 jobs=60 idle=540 outage=100
+      MACHINE n cost=210 jobs=0 idle=120 outage=90
+      GROUP bio total=0 due=-180
+      """
+    expect send("again", "PERIOD 80") == statement
+
+    start([])
+    sign_in("later")
+    expect send("later", "BILL a") == bill and send("later", "STATEMENT 80") == statement
+    expect_old_bill_and_statement("later")
   })
 }
