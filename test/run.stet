@@ -7,8 +7,8 @@ import settings
 import server/listener
 
 pub const token: Literal = "0123456789abcdef0123456789abcdef"
-const machine_count = 10_000
-const job_count = 100_000
+pub const machine_count = 10_000
+pub const job_count = 100_000
 pub const rate = 100_000_000
 pub const largest = "100000 1000000000 10000"
 pub const less_memory = "100000 1 10000"
@@ -57,7 +57,7 @@ pub fn sum(lines: [Text], kind: Str, field: Str) -> Int {
   })
 }
 
-fn fill(edit client: listener.Connection) {
+pub fn fill(edit client: listener.Connection) {
   _ = stream(edit client, machine_count, i => "MACHINE 0 {name("m", i)} {largest} {rate}")
   _ = stream(
     edit client,
@@ -80,8 +80,9 @@ fn check_refusal(edit client: listener.Connection, request: Str, reason: Str) {
   _ = ask(edit client, "RESUME")
 }
 
-// Each second has a resize or a change. The machine has had one change already.
-fn make_longest_bill(edit client: listener.Connection) {
+// Each second has a resize or a change. The machine has had one change already. `command` ends the
+// job, and `field` is where its JOB line has what it ran up.
+pub fn make_longest_bill(edit client: listener.Connection, command: Str, field: Str) {
   machine = name("m", 0)
   _ = ask(edit client, "START 30000 longest {name("g", 0)} {machine} {largest}")
   _ = stream(
@@ -92,10 +93,10 @@ fn make_longest_bill(edit client: listener.Connection) {
   _ = stream(edit client, 9_999, i => "CHANGE {40_001 + i} {machine} {largest} {rate - i % 2}")
   check_refusal(edit client, "CHANGE 50000 {machine} {largest} 1", "too_many_changes")
 
-  bill = stream(edit client, 1, _ => "STOP 50000 longest")
+  bill = stream(edit client, 1, _ => "{command} 50000 longest")
   check(bill.size == 1 + 20_000, "the longest bill's size")
   check(
-    sum(bill, "JOB", "total") == rate / 2 * 10_001 + rate * 9_999 - 4_999,
+    sum(bill, "JOB", field) == rate / 2 * 10_001 + rate * 9_999 - 4_999,
     "the longest bill's total",
   )
   check(stream(edit client, 1, _ => "HISTORY {machine}").size == 10_001, "the longest history")
@@ -159,7 +160,7 @@ fn main() {
   check(sum(bills, "JOB", "due") == 100 * rate * 7_500, "final charges")
   check(sum(bills, "ITEM", "credits") == 100 * rate * 27_500, "the items")
   check_refusal(edit client, "START 30000 another g {name("m", 0)} 1 1 0", "too_many_groups")
-  make_longest_bill(edit client)
+  make_longest_bill(edit client, "STOP", "total")
   retire_all(edit client)
   check(stream(edit client, 1, _ => "STATEMENT 20000") == statement, "the saved statement")
 
