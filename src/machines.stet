@@ -386,12 +386,24 @@ pub proof fn pause_changes_nothing(machine: Machine, early: Time, late: Time) {
     and resumed == direct
 }
 
+// What ended jobs paid makes no difference to anything that's charged later.
+pub proof fn charging_ignores_settled(a: Machine, b: Machine, time: Time) {
+  require a.unsettled() == b.unsettled()
+  claim if a.now <= time {
+    a.at(time) returns first
+      and b.at(time) returns second
+      and first.unsettled() == second.unsettled()
+  }
+}
+
 // What it cost before it got its present terms.
 pub spec fn Machine.earlier_cost(self) -> Int {
   @cost - @rate * ((@retired else @now) - @terms_since)
 }
 
 pub spec fn Machine.without_last_change(self) -> Machine { Machine { ..self, last_change: none } }
+
+pub spec fn Machine.unsettled(self) -> Machine { Machine { ..self, settled: 0 } }
 
 pub spec fn Machine.meter(self, job: Name) -> Meter? {
   opaque

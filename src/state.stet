@@ -7,13 +7,15 @@ part proofs/repeats
 part proofs/reports
 part proofs/stays_consistent
 part proofs/sums
+part proofs/waivers
 
 import server/saved_state
 import server/store
 import ./events { Action, Event }
 import ./jobs { Bill, Item, RunningJob }
 import ./machines {
-  Ending, Machine, PastTerms, Reading, Terms, charges_never_fall, pause_changes_nothing,
+  Ending, Machine, PastTerms, Reading, Terms, charges_never_fall, charging_ignores_settled,
+  pause_changes_nothing,
 }
 import ./rejection { Rejection }
 import ./resources { Resources }
@@ -187,7 +189,10 @@ pub fn State.apply(edit self, event: Event) {
   claim if (old self).is_consistent() { @is_consistent() }
 
   // **Markers.** A job's total comes from its machine alone, which a marker only reads.
-  claim if event.action is :period { identical(@machines, old @machines) }
+  claim if event.action is :period {
+    identical(@machines, old @machines) and identical(@bills, old @bills)
+  }
+
   claim if event.action is :period { differ_only_by_markers(self, old self) }
 
   Event { time, action } = event
