@@ -159,7 +159,6 @@ fn report_groups(edit groups: Groups, edit lines: List<Line>) {
 
   spec accounts = groups.entries()
   for done, (group, account) in groups.all().to_list() {
-    invariant has_same_keys(groups, old groups)
     invariant every i, (name, was) in accounts {
       groups.row(name) == if i < done { Account { ..was, due: 0 } } else { was }
     }
@@ -172,10 +171,6 @@ fn report_groups(edit groups: Groups, edit lines: List<Line>) {
           } else {
             0
           }
-    }
-
-    invariant every line in lines {
-      (old lines).has(line) or (line is :group(name, account) and (old groups).row(name) == account)
     }
 
     if account.due == 0 { continue }

@@ -21,7 +21,6 @@ pub fn State.charges_nothing_for_a_waived_job(
   }
 
   spec waived = self
-  proof gives_back_the_interims(before, waived, time, name, group)
   @keeps_a_bill(name, later)
   proof_only(
     waived.has_given_back(before, group, reported(before.statements, :interim_dues(name)))
@@ -141,15 +140,6 @@ spec fn have_same_bills_unless_waived(waiving: State, stopping: State) -> Bool {
 
 // ## Lemmas
 
-proof fn gives_back_the_interims(before: State, after: State, time: Time, name: Name, group: Name) {
-  require before.jobs_have_meters(),
-    before.interims_add_up(),
-    before.running.row(name)?.group == group
-  require after.has_recorded(before, Event { time, action: :stop(name, :waived) })
-  claim after.has_given_back(before, group, reported(before.statements, :interim_dues(name)))
-  claim after.bills.row(name)?.charge.total == 0
-}
-
 proof fn bill_stands(before: State, after: State, event: Event, name: Name) {
   require before.jobs_have_meters(), before.bills.row(name) is not none
   require event.action is not :period, after.has_recorded(before, event)
@@ -210,12 +200,11 @@ proof fn items_ignore_waivers(a: State, b: State, next_a: State, next_b: State, 
   require have_same_usage(a, b), have_same_interims(a, b), have_same_items(a, b)
   require have_same_usage_at(a, b, event.time), event.action is not :period
   require next_a.has_recorded(a, event), next_b.has_recorded(b, without_waiver(event))
-  claim have_same_items(next_a, next_b) by { cases event.action }
+  claim have_same_items(next_a, next_b)
 
   if event.action is :change(name, _)
       and a.machine_by(name, event.time) is some(first)
       and b.machine_by(name, event.time) is some(second) {
     prove first.unsettled() == second.unsettled()
-    prove every job: Name { first.reading_of(job) == second.reading_of(job) }
   }
 }
