@@ -1,5 +1,5 @@
 # Shared machine usage splitter
-A TCP server that turns a stream of job starts, resizes, stops and outages into charges, in whole credits. It sends an itemized bill when a job stops, and interim charges at each period marker. A machine's size and rate can change, and it can be retired. Everything is saved to disk before it's confirmed.
+A TCP server that turns a stream of job starts, resizes, stops and outages into charges, in whole credits. It sends an itemized bill when a job stops, and interim charges at each period marker. A machine's size and rate can change, and it can be retired. A job that a machine lost can be waived. Everything is saved to disk before it's confirmed.
 
 ## Running it
     stet build
@@ -44,6 +44,7 @@ Most lines get `OK 0`. The marker and the stop get these:
 - For each second that it's up, a job pays the rate times its largest share of processors, memory or accelerators. If those shares come to more than the whole machine, it's *crowded*, and they're scaled down in proportion.
 - Each second that it's down is outage time, which no job pays for.
 - A job's total is rounded down to whole credits, once. The rest of the cost is idle time.
+- A job that's waived pays nothing, and what it ran up is idle time too.
 
 ## The protocol
 A request is one line of words. The reply is `OK n` and then n lines, or `ERR reason` (src/rejection.stet lists the reasons). You needn't wait for one reply before you send the next request, but start reading within a minute, and before you've sent 256 MiB, or the connection may be reset.
@@ -59,6 +60,7 @@ A request is one line of words. The reply is `OK n` and then n lines, or `ERR re
 | `START time job group machine processors memory accelerators` | Starts a job, whose name has never been used |
 | `RESIZE time job processors memory accelerators` | Changes a job's size, or reports that it's the same |
 | `STOP time job` | Ends a job, and returns its bill |
+| `WAIVE time job` | Ends a job free of charge, and returns its bill |
 | `DOWN time machine`, `UP time machine` | Begins or ends an outage |
 | `PERIOD time` | Ends a period, and returns its statement |
 | `BILL job`, `STATEMENT time` | Returns a bill or a statement again |
@@ -78,7 +80,9 @@ A time is in seconds since 1970, and can't be earlier than the last event's or m
 
 **A bill** has an `ITEM` for each stretch in which neither the job nor its machine changed, with its largest share of the machine's size at that time, and the seconds that its machine was down or crowded. The `JOB` line's `rate` is the machine's when the job started, and an item at any other rate ends with ` rate=R`. `total` is the job's whole charge, and `due` is the part that no interim charge has covered.
 
-**A statement** has each machine's totals since it was registered, an `INTERIM` charge for each running job, and a line for each group that owes something new. A group's `due` is the sum of its jobs' interim and final dues since the last marker, so debit either the groups' dues or the jobs', and not both.
+**A WAIVE** is sent in place of STOP, whether the machine is up or down. Its `JOB` line has `total=0`, and ends with ` waived=W`, where W is the total that STOP would have given. The items are as STOP would have given them, so they add up to W. Its `due` is 0, unless markers have already charged for the job. **Then `due` is negative,** and gives those interim charges back, as in `total=0 due=-500 waived=550`. Earlier statements stand, and the next one takes that off the group's `total` and `due`, so a group's `due` can be negative too.
+
+**A statement** has each machine's totals since it was registered, an `INTERIM` charge for each running job, and a line for each group that owes or is owed something new. A group's `due` is the sum of its jobs' interim and final dues since the last marker, so debit either the groups' dues or the jobs', and not both.
 
 **After a refused event** or a malformed line, that connection's later events get `ERR halted` until it sends `RESUME`. So you can mend the event and send it again before time moves past it. `ERR unauthorized`, `unknown_command`, `line_too_long` and `unavailable` close the connection.
 
@@ -94,22 +98,23 @@ A time is in seconds since 1970, and can't be earlier than the last event's or m
 
 At all of those limits at once, it took up to 580 MB of memory, and about 3 seconds for a marker. Allow it 1 GB for that, since a marker that runs out of memory resets the connection and isn't saved. A CHANGE takes about 10 ms on a machine with 1,000 jobs.
 
-**Upgrading.** Data from before CHANGE and RETIRE opens as it is. Take a backup first, since the older build can't open it afterwards.
+**Upgrading.** Data from any older build opens as it is, and its running jobs can be waived. Take a backup first, since the older build can't open it once the new one has saved to it.
 
 ## What's proved, and what's tested
 Proved, of one machine:
 - Job charges, idle time and outage time add up to exactly its cost, and none is negative. Each second adds the rate in force to that cost, until it's retired. Idle time is the remainder, so this says that jobs never owe more than the time that it was up.
 - While it's down, no job's charge moves, and all of that time is outage.
-- While it's up, each job pays for exactly its largest share, scaled down if it's crowded, and never for more. A second's price is rounded up to 10⁻¹⁸ of a credit.
-- Starting, resizing or stopping a job changes nobody's charge so far.
+- While it's up, each job runs up a charge for exactly its largest share, scaled down if it's crowded, and never for more. A second's price is rounded up to 10⁻¹⁸ of a credit.
+- Starting, resizing or stopping a job changes nobody's charge so far. Waiving one changes only its own.
 
 Proved, of any stream of events:
 - **Markers.** With and without its markers, a stream gives the same bills and items, apart from `due`. The same events are accepted, unless they're out of order.
 - **Reports.** The limits on resizes and changes never refuse a report. A report adds no item, uses no resize or change, and changes no saved bill or statement, nor any group's account, and every machine and meter is the same at any later time as it would have been without it. A machine's report adds nothing to its history. That's proved of each report. That a whole stream then gets the same replies is only tested.
 - **Cost.** A machine's history runs from its registration with no gap or overlap. Its job charges, idle time and outage time add up to each rate in that history times the seconds that it was in force. Once it's retired, its totals never move.
 - **Changes.** A CHANGE or a RETIRE leaves every job's charge so far, every machine's cost and outage so far, and all saved bills, items and statements as they were. Each running job is always weighed by its machine's present size. An item lies within one size and rate of its machine, and is saved with them.
-- **The right machine.** A START, RESIZE, STOP, DOWN, UP, CHANGE or RETIRE first charges its machine up to the event's time, and then changes that machine alone.
-- **Bills.** A bill's total is what the job had run up on its machine when it stopped. Its items add up to that total, and so do its interim dues and its final due.
+- **The right machine.** A START, RESIZE, STOP, WAIVE, DOWN, UP, CHANGE or RETIRE first charges its machine up to the event's time, and then changes that machine alone.
+- **Bills.** A bill's items add up to what the job had run up on its machine when it ended. That's its total, or what was waived. Its interim dues and its final due add up to its total.
+- **Waivers.** A waived job's total is 0, and its interim dues and its final due add up to 0, whatever comes later. The WAIVE takes just those interim dues off its group's account, and touches no other group's. With a STOP in place of each WAIVE, a stream has the same events accepted, the same items, the same charges for every other job, and the same cost and outage for every machine. What was waived is the total that the STOP gives.
 - **Statements.** A marker charges each running job up to its time. Each group's dues, over all the statements so far, then equal what its jobs have been charged, and all the groups' dues equal the job charges on that statement's `MACHINE` lines. Those lines hold their machines' totals at that time.
 - **Acceptance.** An event isn't refused if it's in order, is at most 300 seconds ahead of the clock, is within the limits and makes sense for its job or machine. Any other is refused, and changes nothing. The exception is `ERR maybe_repeat`, which only a RESIZE, CHANGE, DOWN or UP can get, in the same second as the latest event, from a connection that has missed some events.
 - **Repeats.** An accepted event is refused if it's sent again. For a RESIZE, CHANGE, DOWN or UP in the same second, that's proved only of a connection that missed its being accepted, as by asking `STATUS` just too soon. From any other, it's only proved to change no charge if nothing came in between.
@@ -126,11 +131,11 @@ Where the proofs stop:
 
 Checked before every save: time never goes back, no bill, statement or past terms of a machine change, and what a machine counts for its ended jobs is the sum of their bills.
 
-Generated streams are compared, reply for reply, with a slow model in exact fractions. They run on machines of any size and rate, with and without accelerators, that change and retire, for up to three centuries. They're run again with more markers, with none, with a report of every job and machine each second, with repeated events, and through the server across a power failure. Other tests cover parsing, a clock that's set back, clients that race or reconnect while their events are arriving, crashes and bad disks, and test/run.stet runs the built server at its limits. slow/changes.stet gives a full machine all of its changes, which takes about two minutes. After `stet build`, run it from an empty folder, with the project's path in `P`:
+Generated streams are compared, reply for reply, with a slow model in exact fractions. They run on machines of any size and rate, with and without accelerators, that change and retire, for up to three centuries. They're run again with more markers, with none, with a report of every job and machine each second, with a STOP for each WAIVE, with repeated events, and through the server across a power failure. Other tests cover parsing, a clock that's set back, clients that race or reconnect while their events are arriving, crashes and bad disks, and the scripts in test/ run the built server at its limits. slow/changes.stet gives a full machine all of its changes, which takes about two minutes. After `stet build`, run it from an empty folder, with the project's path in `P`:
 
     PROGRAM=$P/tmp/main PORT=7000 stet run $P/slow/changes.stet
 
 ## The code
 In src/, **resources** weighs a job, **meters** prices an interval, and **machines** divides one machine's cost. **jobs** and **statements** make bills and charges from that, and **state** applies each event to the stored tables, with markers in **periods**. **protocol** parses requests, **queries** words the replies, and **talk** handles a connection.
 
-The claims about streams are on `State.apply`. Their terms are in **event_rules** (what each event does), **consistency** (how the tables agree) and **books** (how the money adds up). src/proofs/ has the rules about markers, changes, reports and repeats, and the lemmas.
+The claims about streams are on `State.apply`. Their terms are in **event_rules** (what each event does), **consistency** (how the tables agree) and **books** (how the money adds up). src/proofs/ has the rules about markers, changes, waivers, reports and repeats, and the lemmas.
