@@ -108,24 +108,28 @@ Proved, of one machine:
 - Starting, resizing or stopping a job changes nobody's charge so far. Waiving one changes only its own.
 
 Proved, of any stream of events:
-- **Markers.** With and without its markers, a stream gives the same bills and items, apart from `due`. The same events are accepted, unless they're out of order.
-- **Reports.** The limits on resizes and changes never refuse a report. A report adds no item, uses no resize or change, and changes no saved bill or statement, nor any group's account, and every machine and meter is the same at any later time as it would have been without it. A machine's report adds nothing to its history. That's proved of each report. That a whole stream then gets the same replies is only tested.
+- **Markers.** With and without its markers, a stream that's in time order has the same events accepted, and gives the same bills and items, apart from `due`.
+- **Reports.** A report changes no bill, item, statement or history, and no later charge. It uses no resize or change, and is accepted even when those are used up. That's proved of each report. That a whole stream then gets the same replies is only tested.
 - **Cost.** A machine's history runs from its registration with no gap or overlap. Its job charges, idle time and outage time add up to each rate in that history times the seconds that it was in force. Once it's retired, its totals never move.
 - **Changes.** A CHANGE or a RETIRE leaves every job's charge so far, every machine's cost and outage so far, and all saved bills, items and statements as they were. Each running job is always weighed by its machine's present size. An item lies within one size and rate of its machine, and is saved with them.
 - **The right machine.** A START, RESIZE, STOP, WAIVE, DOWN, UP, CHANGE or RETIRE first charges its machine up to the event's time, and then changes that machine alone.
 - **Bills.** A bill's items add up to what the job had run up on its machine when it ended. That's its total, or what was waived. Its interim dues and its final due add up to its total.
 - **Waivers.** A waived job's total is 0, and its interim dues and its final due add up to 0, whatever comes later. The WAIVE takes just those interim dues off its group's account, and touches no other group's. With a STOP in place of each WAIVE, a stream has the same events accepted, the same items, the same charges for every other job, and the same cost and outage for every machine. What was waived is the total that the STOP gives.
 - **Statements.** A marker charges each running job up to its time. Each group's dues, over all the statements so far, then equal what its jobs have been charged, and all the groups' dues equal the job charges on that statement's `MACHINE` lines. Those lines hold their machines' totals at that time.
-- **Acceptance.** An event isn't refused if it's in order, is at most 300 seconds ahead of the clock, is within the limits and makes sense for its job or machine. Any other is refused, and changes nothing. The exception is `ERR maybe_repeat`, which only a RESIZE, CHANGE, DOWN or UP can get, in the same second as the latest event, from a connection that has missed some events.
-- **Repeats.** An accepted event is refused if it's sent again. For a RESIZE, CHANGE, DOWN or UP in the same second, that's proved only of a connection that missed its being accepted, as by asking `STATUS` just too soon. From any other, it's only proved to change no charge if nothing came in between.
+- **Acceptance.** An event is accepted if it's in order, is at most 300 seconds ahead of the clock, is within the limits and makes sense for its job or machine. Any other is refused, and changes nothing. The exception is `ERR maybe_repeat`, which only a RESIZE, CHANGE, DOWN or UP in the latest event's second can get, and only from a connection that the server knows has missed some events.
+- **Repeats.** An accepted event is refused if it's sent again. Less is proved of a RESIZE, CHANGE, DOWN or UP that's repeated in the same second:
+  - It changes no charge if nothing came in between.
+  - It's refused if the server knows that its connection missed the original, and it's the first of a *batch*, the events that arrive and are saved together.
 
 Proved, of a connection:
 - Until its token is accepted, it doesn't reach the data, and a first line that's read whole gets only `ERR unauthorized` or `ERR unavailable`.
-- A batch of events isn't answered until the store has confirmed it.
+- The code that saves a batch sends no reply until the store has confirmed it.
 
 Where the proofs stop:
-- They run from a parsed event to the stored rows. Parsing, reading the rows back into a reply's words, which request gets which reply, which reason a refusal gives, halting after a refusal, reading the clock, keeping track of the count that a connection knows, and which tokens are valid are only tested. So are a statement's `PERIOD` line, the order of its lines, and that it lists the machines and jobs that have nothing to charge.
-- They cover the calls that return. That no event panics is only tested. A panic would save nothing of its batch.
+- They run from a batch of parsed events to the stored rows. What comes before is only tested: parsing, putting each event into a batch once and in order, halting after a refusal, reading the clock, and which tokens are valid.
+- Replies are only tested: their words, which request gets which, which reason a refusal gives, and that no other code says `OK` before an event is saved. So are a statement's `PERIOD` line, the order of its lines, and that it lists the machines and jobs that have nothing to charge.
+- Noticing that a connection has missed events is only tested, so it isn't proved that carrying on from `STATUS` counts each event once. REVIEWS.md has a case where one counts twice. To avoid it, wait for the answers to `AUTH` and `STATUS` before you send events.
+- They cover the calls that return. That no event panics is only tested. A panic would save nothing of its batch. A valid event can also fail if the disk does, or if memory runs out.
 - They take the store's word that rows read back as they were saved. That older data keeps its charges when it's upgraded is only tested, on the files in src/old_data/.
 - They rely on the tables agreeing with each other, which is proved of a new server and of every change. It isn't checked of data that's already on disk.
 
