@@ -446,6 +446,86 @@ fn is_accepted(connection: Str, exchange: Exchange) -> Bool {
   true
 }
 
+// ## A new connection has missed events
+
+fn start_a_job_and_close() {
+  expect_accepted("admin", ["MACHINE 0 m 10 1000 0 10", "START 0 a bio m 1 0 0"])
+  close("admin")
+}
+
+const resized_bill = """
+  OK 3
+  JOB a group=bio machine=m rate=10 from=0 to=1010 total=2010 due=2010
+  ITEM from=0 to=10 processors=1/10 down=0 crowded=0 credits=10
+  ITEM from=10 to=1010 processors=2/10 down=0 crowded=0 credits=2000
+  """
+
+// The first thing from the broken connection that arrives late.
+type LateFrom = opening | auth | status | status_alone
+
+test "a late event is refused, even behind a late AUTH or STATUS" {
+  late_from = each(LateFrom.all)
+  (event, next, bill) = each(
+    ("RESIZE 10 a 10 0 0", "RESIZE 10 a 2 0 0", resized_bill),
+    ("DOWN 10 m", "UP 10 m", " total=1010 "),
+    ("CHANGE 10 m 10 1000 0 100", "CHANGE 10 m 10 1000 0 20", " total=2010 "),
+  )
+  with_server(() => {
+    start_a_job_and_close()
+    match late_from {
+      :opening => {}
+      :auth => _ = write_bytes("broken", "", 10ms)
+      :status | :status_alone => sign_in("broken")
+    }
+
+    sign_in("again")
+    expect saved_event_count("again") == 2
+    for line in [event, next] { expect send("again", line) == "OK 0" }
+
+    match late_from {
+      :opening | :auth => {
+        expect send("broken", "AUTH {token}\n{event}") == "OK 0\nERR maybe_repeat"
+      }
+      :status => {
+        expect send("broken", "STATUS\n{event}")
+          == "OK 1\nSTATUS time=10 events=4 marker=0\nERR maybe_repeat"
+      }
+      :status_alone => {
+        expect saved_event_count("broken") == 4
+        wait(1s)
+        expect send("broken", event) == "ERR maybe_repeat"
+      }
+    }
+
+    expect send("again", "STOP 1010 a").contains(bill)
+    expect send("again", "STATUS") == "OK 1\nSTATUS time=1010 events=5 marker=0"
+  })
+}
+
+test "a new connection catches up by STATUS while it's halted, or by an accepted event" {
+  with_server(() => {
+    expect_accepted("admin", [
+      "MACHINE 0 m 10 1000 0 10",
+      "START 0 a bio m 1 0 0",
+      "RESIZE 10 a 10 0 0",
+    ])
+    close("admin")
+    if each(false, true) { start([]) }
+    sign_in("again")
+    expect saved_event_count("again") == 3
+
+    if each(false, true) {
+      expect send("again", "RESIZE 10 a 2 0 0") == "ERR maybe_repeat"
+      expect saved_event_count("again") == 3
+      for line in ["RESUME", "RESIZE 10 a 2 0 0"] { expect send("again", line) == "OK 0" }
+      expect send("again", "STOP 1010 a") == resized_bill
+    } else {
+      for _ in 0..2 { expect send("again", "RESIZE 11 a 2 0 0") == "OK 0" }
+      expect send("again", "STOP 1010 a").contains(" total=2018 ")
+    }
+  })
+}
+
 // ## Reports of a job's unchanged size
 
 // Sends events that have no more to say than OK.
