@@ -401,15 +401,18 @@ test "however late a broken connection's lines arrive, each event counts once" (
   steps: BusyStream,
   cut: u8,
   arrivals: Arrivals,
+  is_auth_late: Bool,
 ) {
   all = exchanges(small_fleet, steps.map(step => step.step()))
   with_server(() => {
     var saved = Int(cut) % all.size
     expect_replies("admin", all[..saved])
+    if is_auth_late { close("admin") }
     sign_in("again")
-    var late_at = saved, resent_at = saved_event_count("again")
+    var late_at = saved, resent_at = saved_event_count("again"), is_auth_next = is_auth_late
     for arrival in arrivals {
       if saved == all.size { break }
+      if arrival is not :resent_event and replace(edit is_auth_next, false) { sign_in("admin") }
       match arrival {
         :late_status => _ = send("admin", "STATUS")
         :late_event => if is_accepted("admin", all[late_at]) {
@@ -522,6 +525,55 @@ test "a new connection catches up by STATUS while it's halted, or by an accepted
     } else {
       for _ in 0..2 { expect send("again", "RESIZE 11 a 2 0 0") == "OK 0" }
       expect send("again", "STOP 1010 a").contains(" total=2018 ")
+    }
+  })
+}
+
+type Sender = first | second
+type Move = same_second | next_second | status | history | mistake | resume | reconnect
+type Moves = List<(Sender, Move)> where it.size <= 30
+
+test "a connection gets maybe_repeat just when it hasn't caught up" (moves: Moves) {
+  with_server(() => {
+    expect_accepted("admin", ["MACHINE 0 m 2 1 0 2", "START 0 j g m 1 0 0", "RESIZE 0 j 1 0 0"])
+    for sender in Sender.all { sign_in(sender.name) }
+    var time = 0, halted = Set<Sender>(), caught_up = Set<Sender>()
+    for (sender, move) in moves {
+      match move {
+        :same_second | :next_second => {
+          at = if move is :next_second { time + 1 } else { time }
+          reply = send(sender.name, "RESIZE {at} j 1 0 0")
+          if halted.has(sender) {
+            expect reply == "ERR halted"
+          } else if at == time and not caught_up.has(sender) {
+            expect reply == "ERR maybe_repeat"
+            halted.add(sender)
+          } else {
+            expect reply == "OK 0"
+            time = at
+            caught_up = Set.of([sender])
+          }
+        }
+        :status => {
+          _ = saved_event_count(sender.name)
+          if halted.has(sender) { caught_up.add(sender) }
+        }
+        :history => _ = send(sender.name, "HISTORY m")
+        :mistake => {
+          expect send(sender.name, "PERIOD") == "ERR wrong_arguments"
+          halted.add(sender)
+        }
+        :resume => {
+          expect send(sender.name, "RESUME") == "OK 0"
+          halted.swap_remove(sender)
+        }
+        :reconnect => {
+          close(sender.name)
+          sign_in(sender.name)
+          halted.swap_remove(sender)
+          caught_up.swap_remove(sender)
+        }
+      }
     }
   })
 }
