@@ -1,7 +1,7 @@
 # Notes
 
 ## Open questions
-- What's due when a job is waived after a marker has already charged for it? The ticket says `due=0`, but its group would then have paid those interim charges, against rules 3, 5 and 13. For now they're given back: after interim charges of 500, the JOB line has `total=0 due=-500`, and the group's next GROUP line takes off 500, so its `due` may be negative too. Can whatever debits the dues take a negative one? A job with no interim charge has `due=0`.
+None.
 
 ## Rules that always hold
 1. A machine's job charges, idle time and outage time add up to exactly its full cost, in whole credits, and none of the three is negative. Its cost is each rate in its history times the seconds that it was in force, and nothing once it's retired.
@@ -9,10 +9,10 @@
 3. Adding period markers never changes a job's total charge.
 4. A job pays for its largest share of processors, memory or accelerators, unless it's waived, and never for more.
 5. Nobody is charged twice: a job's interim and final charges add up to its total, and sending an event again adds nothing, with one limit. There are no serial numbers, so a RESIZE, CHANGE, DOWN or UP in the latest event's second that makes sense where it stands is a new event, unless it gets `ERR maybe_repeat`.
-6. An event that got `OK` is never lost, and one that was refused changes nothing.
+6. An event that got `OK` is never lost, one that was refused changes nothing, and no saved bill or statement changes.
 7. Only the administrator can send events or read charges.
 8. Reporting a job's unchanged size, however often, changes no bill, item or statement.
-9. A client that carries on from STATUS after a broken connection, as README.md says, has each event counted once, including reports of a job or a machine.
+9. A client that carries on from STATUS after a broken connection, as README.md says, has each event counted once, including reports of a job or a machine, however late its old connection's lines arrive.
 10. No event is accepted more than 300 seconds ahead of the server's clock.
 11. Each second is charged at the machine's size and rate in that second. No CHANGE or RETIRE alters a charge for earlier time.
 12. Reporting a machine's unchanged size and rate, however often, changes no bill, statement or history.
@@ -33,8 +33,7 @@
 - Jobs stay through an outage, uncharged, and are charged again once the machine is up.
 - Events at the same time take effect in the order that they're sent. A marker has to be later than the last one, and the first period begins at time 0.
 - If the latest saved event is more than 300 seconds ahead of the clock, the data still opens and can be read. Every new event is then out of order or in the future, until the clock is within 300 seconds of it.
-- A connection has missed some events if another's were accepted since it signed in, had one accepted or asked STATUS. A STATUS straight after an accepted event doesn't count, since the client may not have waited for its answer.
-- Such a connection's RESIZE gets `ERR maybe_repeat` if it's in the latest event's second, and its job has already had a RESIZE in that second, even a report. So does its CHANGE, if the machine has already had a CHANGE in that second. An event for a retired machine never gets it.
+- From a connection that has missed events, a RESIZE gets `ERR maybe_repeat` if it's in the latest event's second, and its job has already had a RESIZE in that second, even a report. So does its CHANGE, if the machine has already had a CHANGE in that second. An event for a retired machine never gets it.
 - A RESIZE that changes any of the three numbers begins an item and counts toward the job's 10,000, even if the largest share stays the same.
 - A report that an older version saved as a resize keeps its item, and still counts. If that has used up a job's resizes, stop the job and start it again under a new name.
 - A job runs on one machine. It's refused if it alone is larger than the machine, but jobs may together ask for more than there is, which counts as crowding.

@@ -86,7 +86,12 @@ A time is in seconds since 1970, and can't be earlier than the last event's or m
 
 **After a refused event** or a malformed line, that connection's later events get `ERR halted` until it sends `RESUME`. So you can mend the event and send it again before time moves past it. `ERR unauthorized`, `unknown_command`, `line_too_long` and `unavailable` close the connection.
 
-**If the connection breaks,** or you get `ERR unavailable`, the unanswered events may or may not have been saved. They're saved in order, so ask `STATUS` how many have been accepted, wait for the answer, and carry on from there. The old connection's events may still be arriving, so if one of yours is refused, ask `STATUS` again before you `RESUME`. A RESIZE, CHANGE, DOWN or UP that another connection may just have sent gets `ERR maybe_repeat`. The count is of all clients' events, which is another reason to have one client send them.
+**If the connection breaks,** or you get `ERR unavailable`, the unanswered events may or may not have been saved. They're saved in order, so ask `STATUS` how many have been accepted, wait for the answer, and carry on from there. The old connection's events may still be arriving, so if one of yours is refused, **ask `STATUS` again, and wait for the answer, before you send `RESUME`.** Then carry on from that count. It's of all clients' events, which is another reason to have one client send them.
+
+**`ERR maybe_repeat`** is for a RESIZE, CHANGE, DOWN or UP that another connection may just have sent, on a connection that has missed events. The server can't tell late lines from fresh ones, so **even a new event can get it.** Ask `STATUS`, wait and `RESUME`, as above.
+- A new connection counts as having missed events, even after a restart.
+- It catches up when it has an event accepted, or asks `STATUS` while it's halted. No other `STATUS` counts.
+- It has missed events again once another connection's event is accepted.
 
 **An event that's sent again** adds nothing, with one limit. Events have no serial numbers, so a RESIZE, CHANGE, DOWN or UP in the latest event's second that makes sense where it stands is a new event, unless it gets `ERR maybe_repeat`. For example, `DOWN 10 m`, `UP 10 m`, `DOWN 10 m` leaves the machine down, even if the last line was meant as a repeat of the first. So carry on from `STATUS`, and don't guess.
 
@@ -116,10 +121,10 @@ Proved, of any stream of events:
 - **Bills.** A bill's items add up to what the job had run up on its machine when it ended. That's its total, or what was waived. Its interim dues and its final due add up to its total.
 - **Waivers.** A waived job's total is 0, and its interim dues and its final due add up to 0, whatever comes later. The WAIVE takes just those interim dues off its group's account, and touches no other group's. With a STOP in place of each WAIVE, a stream has the same events accepted, the same items, the same charges for every other job, and the same cost and outage for every machine. What was waived is the total that the STOP gives.
 - **Statements.** A marker charges each running job up to its time. Each group's dues, over all the statements so far, then equal what its jobs have been charged, and all the groups' dues equal the job charges on that statement's `MACHINE` lines. Those lines hold their machines' totals at that time.
-- **Acceptance.** An event is accepted if it's in order, is at most 300 seconds ahead of the clock, is within the limits and makes sense for its job or machine. Any other is refused, and changes nothing. The exception is `ERR maybe_repeat`, which only a RESIZE, CHANGE, DOWN or UP in the latest event's second can get, and only from a connection that the server knows has missed some events.
+- **Acceptance.** An event is accepted if it's in order, is at most 300 seconds ahead of the clock, is within the limits and makes sense for its job or machine. Any other is refused, and changes nothing. The exception is `ERR maybe_repeat`, which only a RESIZE, CHANGE, DOWN or UP in the latest event's second can get, and only from a connection that counts as having missed events.
 - **Repeats.** An accepted event is refused if it's sent again. Less is proved of a RESIZE, CHANGE, DOWN or UP that's repeated in the same second:
   - It changes no charge if nothing came in between.
-  - It's refused if the server knows that its connection missed the original, and it's the first of a *batch*, the events that arrive and are saved together.
+  - It's refused if its connection hasn't caught up since the original, and it's the first of a *batch*, the events that arrive and are saved together.
 
 Proved, of a connection:
 - Until its token is accepted, it doesn't reach the data, and a first line that's read whole gets only `ERR unauthorized` or `ERR unavailable`.
@@ -128,7 +133,7 @@ Proved, of a connection:
 Where the proofs stop:
 - They run from a batch of parsed events to the stored rows. What comes before is only tested: parsing, putting each event into a batch once and in order, halting after a refusal, reading the clock, and which tokens are valid.
 - Replies are only tested: their words, which request gets which, which reason a refusal gives, and that no other code says `OK` before an event is saved. So are a statement's `PERIOD` line, the order of its lines, and that it lists the machines and jobs that have nothing to charge.
-- Noticing that a connection has missed events is only tested, so it isn't proved that carrying on from `STATUS` counts each event once. REVIEWS.md has a case where one counts twice. To avoid it, wait for the answers to `AUTH` and `STATUS` before you send events.
+- When a connection catches up is only tested, so it isn't proved that carrying on from `STATUS` counts each event once.
 - They cover the calls that return. That no event panics is only tested. A panic would save nothing of its batch. A valid event can also fail if the disk does, or if memory runs out.
 - They take the store's word that rows read back as they were saved. That older data keeps its charges when it's upgraded is only tested, on the files in src/old_data/.
 - They rely on the tables agreeing with each other, which is proved of a new server and of every change. It isn't checked of data that's already on disk.

@@ -332,6 +332,13 @@ test "when a stop and a marker race, the job's total is the same and its group p
   })
 }
 
+// After this, no event gets ERR maybe_repeat until another connection has one accepted.
+fn catch_up(connection: Str) {
+  expect send(connection, "PERIOD") == "ERR wrong_arguments"
+  _ = saved_event_count(connection)
+  expect send(connection, "RESUME") == "OK 0"
+}
+
 type ShortStream = List<Step> where it.size <= 12
 
 // The fractions of a credit have to be saved too, and they're too large for 64 bits.
@@ -349,6 +356,7 @@ test "the server's replies are the model's, across a power failure" (steps: Shor
     power_loss()
     start([])
     sign_in("again")
+    catch_up("again")
     expect_replies("again", all[cut % all.size..])
   })
 }
@@ -436,6 +444,8 @@ test "however late a broken connection's lines arrive, each event counts once" (
       expect not is_accepted("again", all[resent_at])
       expect saved_event_count("again") == saved
       expect send("again", "RESUME") == "OK 0"
+    } else if not arrivals.has(:resent_event) {
+      catch_up("again")
     }
 
     expect_replies("again", all[saved..])
@@ -593,6 +603,7 @@ test "a job whose size is reported every minute can still shrink after a week" {
 
     start([])
     sign_in("again")
+    catch_up("again")
     expect send("again", "RESIZE 604800 long 1 0 0") == "OK 0"
     expect send("again", "STOP 1209600 long") == """
       OK 3

@@ -89,11 +89,11 @@ pub State is saved_state.Stored {
 // How many events were accepted, why the next one wasn't, and how many the server now has in all.
 pub data Progress { accepted: Size, refusal: Rejection?, event_count: Size }
 
-// `known_count` is how many events the server had, when the sender of these last knew.
+// `known_count` is how many events the server had, when the sender of these last caught up.
 pub fn State.apply_until_refused(
   edit self,
   events: [Event],
-  known_count: Size,
+  known_count: Size?,
   clock: Moment,
 ) -> Progress {
   claim if (old self).is_consistent() { @is_consistent() }

@@ -60,16 +60,14 @@ fn serve_administrator(edit connection: listener.Connection) {
   }
 }
 
-// A refused event halts the stream. If the events behind it went ahead, it would be too late to
-// send it again, and a job whose STOP was mistyped would go on being charged.
-type Flow = starting | streaming | halted
-
 fn serve_requests(edit connection: listener.Connection) {
-  var flow = Flow.starting
+  // A refused event halts the stream. If the events behind it went ahead, it would be too late to
+  // send it again, and a job whose STOP was mistyped would go on being charged.
+  var is_halted = false
 
-  // How many events the server had when this client last knew. A broken connection's events can
-  // still arrive after the client has asked STATUS on a new one, and then one of the two is behind.
-  var known_count = database.state().event_count
+  // How many events the server had when this connection last caught up. A new one hasn't, since all
+  // of its lines may have been sent before the client gave up on it and carried on elsewhere.
+  var known_count: Size? = none
   loop {
     connection.mark_idle()  // A shutdown doesn't wait for a connection that is between requests.
     line = connection.read_line(max_line_size)
@@ -78,29 +76,25 @@ fn serve_requests(edit connection: listener.Connection) {
 
       // The client may be speaking another protocol, so its later lines mustn't run as commands.
       if reason is :unknown_command { return }
-      flow = :halted
+      is_halted = true
       continue
     }
 
     match request {
       :query(query) => {
-        // The events behind a STATUS in mid-stream may have been sent without waiting for its
-        // answer.
-        if query is :status and flow is not :streaming {
-          known_count = database.state().event_count
-        }
-
+        // The events behind any other STATUS may have been sent without waiting for its answer.
+        if query is :status and is_halted { known_count = database.state().event_count }
         reply(edit connection, answer(query))
       }
-      :event(_) if flow is :halted => reply(edit connection, refusal(:halted))
+      :event(_) if is_halted => reply(edit connection, refusal(:halted))
       :event(event) => {
         batch = read_batch(edit connection, event)
         progress = record(edit connection, batch, known_count)
         if progress.accepted > 0 { known_count = progress.event_count }
-        flow = if progress.refusal is none { :streaming } else { :halted }
+        is_halted = progress.refusal is not none
       }
       :resume => {
-        flow = :starting
+        is_halted = false
         reply(edit connection, ok)
       }
     }
@@ -129,7 +123,7 @@ fn read_batch(edit connection: listener.Connection, first: Event) -> List<Event>
 }
 
 // Saves the events and replies to each.
-fn record(edit connection: listener.Connection, batch: [Event], known_count: Size) -> Progress {
+fn record(edit connection: listener.Connection, batch: [Event], known_count: Size?) -> Progress {
   // No event is answered until the batch is on disk.
   claim before listener.Connection.send(_, _) { saved_state.Database.change returned _ }
 

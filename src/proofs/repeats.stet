@@ -13,17 +13,18 @@ pub fn State.refuses_a_repeat(edit self, event: Event, between: [Event]) -> Bool
   may_be_new or not accepts(edit self, event)
 }
 
-// There's no exception for a client that hasn't heard that the event was accepted, as when it asked
-// STATUS just before. Nothing in its batch takes effect.
+// There's no exception for a connection that hasn't caught up since the event was accepted, or
+// never has. Nothing in its batch takes effect.
 pub fn State.refuses_a_stale_batch(
   edit self,
   event: Event,
   between: [Event],
   batch: [Event],
-  known_count: Size,
+  known_count: Size?,
   clock: Moment,
 ) -> Bool fails nothing {
-  proved require @is_consistent() and known_count <= @event_count
+  proved require @is_consistent()
+  proved require if known_count is some(count) { count <= @event_count }
   proved require batch.size > 0 and batch[0] == event
   claim result
 
