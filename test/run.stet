@@ -4,6 +4,7 @@
 import exec
 import net
 import settings
+import system
 import server/listener
 
 pub const token: Literal = "0123456789abcdef0123456789abcdef"
@@ -74,6 +75,27 @@ pub fn fill(edit client: listener.Connection) {
   _ = stream(edit client, job_count, i => "RESIZE 10000 {name("j", i)} {largest}")
 }
 
+// Starts ten jobs on every machine, each in its own group.
+pub fn fill_evenly(edit client: listener.Connection, time: Int) {
+  _ = stream(edit client, machine_count, i => "MACHINE {time} {name("m", i)} {largest} {rate}")
+  _ = stream(
+    edit client,
+    job_count,
+    i => "START {time} {name("j", i)} {name("g", i)} {name("m", i / 10)} {largest}",
+  )
+}
+
+// Sends a marker, and checks its statement's size and every job's due.
+pub fn check_marker(edit client: listener.Connection, time: Int, size: Int, due: Int) {
+  statement = ask(edit client, "PERIOD {time}")
+  check(statement.size == size, "the statement's size")
+  ending = " due={due}"
+  check(
+    statement.count(line => line.starts_with("INTERIM") and line.ends_with(ending)) == job_count,
+    "interim charges",
+  )
+}
+
 fn check_refusal(edit client: listener.Connection, request: Str, reason: Str) {
   client.send("{request}\n")
   check(read_line(edit client) == "ERR {reason}", reason)
@@ -117,13 +139,13 @@ fn retire_all(edit client: listener.Connection) {
   )
 }
 
-pub fn start_server(port: net.Port) -> exec.Child {
+pub fn start_server(port: net.Port, memory: system.Setting = "1G") -> exec.Child {
   program = Env.get("PROGRAM") else panic("PROGRAM isn't set")
   command = exec.any_program(program, ["--listen", "127.0.0.1:{port}"])
   start = exec.Start {
     output: :pipe,
     error: :inherit,
-    settings: [exec.EnvVar { name: "ADMIN_TOKENS", value: "ann:{token}" }],
+    settings: [exec.EnvVar { name: "ADMIN_TOKENS", value: "ann:{token}" }, exec.EnvVar { name: "STET_MEMORY", value: memory }],
   }
 
   :started(server) = exec.start(command, start) else panic("the server didn't start")
