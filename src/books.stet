@@ -18,9 +18,13 @@ spec fn amount_in(line: Line, column: Column) -> Int {
 
 spec fn sum_in(lines: [Line], column: Column) -> Int { lines.sum(line => amount_in(line, column)) }
 
+spec fn reported(pages: Pages, column: Column) -> Int {
+  pages.sum(page => sum_in(page.lines, column))
+}
+
 // The sum over all the statements that there have been.
-spec fn reported(statements: Statements, column: Column) -> Int {
-  statements.sum(line => amount_in(line, column))
+spec fn State.ever_reported(self, column: Column) -> Int {
+  @old_statements.sum(line => amount_in(line, column)) + reported(@pages, column)
 }
 
 // ## Bills
@@ -53,7 +57,7 @@ spec fn State.has_itemized(self, before: State) -> Bool {
 // A job's interim dues, and then the due on its bill, add up to its total.
 spec fn State.interims_add_up(self) -> Bool {
   every job: Name {
-    reported(@statements, :interim_dues(job)) == match @bills.row(job) {
+    @ever_reported(:interim_dues(job)) == match @bills.row(job) {
       some(bill) => bill.charge.total - bill.charge.due
       none => @billed(job)
     }
@@ -105,7 +109,7 @@ spec fn pending(groups: Groups, whose: Name?) -> Int {
 // Each credit that a job is charged is on one statement for its group, or is waiting for the next.
 spec fn State.dues_add_up(self) -> Bool {
   every whose: Name? {
-    reported(@statements, :group_dues(whose)) + pending(@groups, whose) == @charged(whose)
+    @ever_reported(:group_dues(whose)) + pending(@groups, whose) == @charged(whose)
   }
 }
 

@@ -23,7 +23,7 @@ spec fn State.nothing_is_ahead(self) -> Bool {
       if @machines.row(name) is some(machine) { machine.now <= @now }
     })
     and every key: (Int, Int) {
-      if @statements.row(key) is not none { key.0 <= @last_marker }
+      if @pages.row(key) is not none { key.0 <= @last_marker }
     }
 }
 

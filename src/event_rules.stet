@@ -257,19 +257,20 @@ spec fn State.credits_at(self, job: Name, time: Time) -> Int? { @reading_at(job,
 
 spec fn State.has_true_statement(self, time: Time) -> Bool {
   every position: Int {
-    if @statements.row((time, position)) is some(line) { @bears_out(line, time) }
+    if @pages.row((time, position)) is some(page) {
+      every line in page.lines { @bears_out(line, time) }
+    }
   }
 }
 
 spec fn State.has_closed_period(self, before: State, time: Time) -> Bool {
   // A MACHINE line counts from when the machine was registered, so only this statement's are added.
-  machines_jobs =
-    reported(@statements, :machines_jobs) - reported(before.statements, :machines_jobs)
+  machines_jobs = reported(@pages, :machines_jobs) - reported(before.pages, :machines_jobs)
   (every job: Name {
     @running.row(job) is none or before.credits_at(job, time) == @billed(job)
   })
-    and (every whose: Name? { reported(@statements, :group_dues(whose)) == @charged(whose) })
-    and reported(@statements, :group_dues(none)) == machines_jobs
+    and (every whose: Name? { @ever_reported(:group_dues(whose)) == @charged(whose) })
+    and @ever_reported(:group_dues(none)) == machines_jobs
 }
 
 // Whether a line of the statement for `time` is true. `dues_add_up` and `interims_add_up` cover the

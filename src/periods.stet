@@ -1,6 +1,9 @@
 // What a period marker does.
 part of state
 
+// Each row takes memory while it's being saved, and then for good in the store's indexes.
+const lines_per_page = 200
+
 // Charges each running job up to `time`, and saves the period's statement.
 fn State.end_period(edit self, time: Time) {
   claim succeeds == (time != old @last_marker)
@@ -10,7 +13,7 @@ fn State.end_period(edit self, time: Time) {
     last_marker: @last_marker,
     running: @running,
     groups: @groups,
-    statements: @statements,
+    pages: @pages,
   })
 
   claim differ_only_by_markers(self, old self)
@@ -27,7 +30,7 @@ fn State.end_period(edit self, time: Time) {
   var lines: List<Line> = [:period(@last_marker, time)]
   @report_machines(edit lines, time)
   report_groups(edit @groups, edit lines)
-  save_statement(edit @statements, time, lines)
+  save_statement(edit @pages, time, lines)
   @last_marker = time
   proof charged_in_all(self)
 }
@@ -179,26 +182,42 @@ fn report_groups(edit groups: Groups, edit lines: List<Line>) {
   }
 }
 
-fn save_statement(edit statements: Statements, time: Time, take lines: List<Line>) {
+fn save_statement(edit pages: Pages, time: Time, take lines: List<Line>) {
   claim every column: Column {
-    reported(statements, column) == reported(old statements, column) + sum_in(old lines, column)
+    reported(pages, column) == reported(old pages, column) + sum_in(old lines, column)
   }
 
-  claim every key: (Int, Int) {
-    statements.row(key)
-      == if key.0 == time and 0 <= key.1 < (old lines).size {
-        some((old lines)[key.1])
-      } else {
-        (old statements).row(key)
-      }
-  }
+  claim has_added_pages(pages, old pages, time, old lines, 0)
 
-  for position, line in take lines {
+  // Going from the last page to the first moves each line, and copies none.
+  while not lines.is_empty() {
+    invariant lines.size <= (old lines).size and lines == (old lines)[..lines.size]
+    invariant lines.size % lines_per_page == 0 or lines.size == (old lines).size
+    invariant has_added_pages(pages, old pages, time, old lines, lines.size)
     invariant every column: Column {
-      reported(statements, column)
-        == reported(old statements, column) + sum_in((old lines)[..position], column)
+      reported(pages, column) + sum_in(lines, column)
+        == reported(old pages, column) + sum_in(old lines, column)
     }
 
-    statements.insert((time, position), line)
+    first = (lines.size - 1) / lines_per_page * lines_per_page
+    pages.insert((time, first), Page { lines: lines.split_off(first) })
+  }
+}
+
+// Whether the statement's pages hold its lines from `first` on, and no other page has changed.
+spec fn has_added_pages(
+  after: Pages,
+  before: Pages,
+  time: Time,
+  lines: [Line],
+  first: Int,
+) -> Bool {
+  every key: (Int, Int) {
+    if key.0 == time and first <= key.1 < lines.size and key.1 % lines_per_page == 0 {
+      after.row(key) is some(page)
+        and page.lines == lines[key.1..min(key.1 + lines_per_page, lines.size)]
+    } else {
+      after.row(key) == before.row(key)
+    }
   }
 }

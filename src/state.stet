@@ -19,7 +19,7 @@ import ./machines {
 }
 import ./rejection { Rejection }
 import ./resources { Resources }
-import ./statements { Account, Charge, Line }
+import ./statements { Account, Charge, Line, Page }
 import ./units { Name, Time }
 
 const max_machines = 10_000
@@ -28,7 +28,7 @@ const max_running_jobs = 100_000
 
 pub type Groups = store.Table<Name, Account>
 pub type Items = store.Table<(Name, Int), Item, store.OnDisk>
-pub type Statements = store.Table<(Int, Int), Line, store.OnDisk>
+pub type Pages = store.Table<(Int, Int), Page, store.OnDisk>
 
 pub type History = store.Table<(Name, Int), PastTerms, store.OnDisk>
 
@@ -41,15 +41,18 @@ pub type State {
   groups: Groups = store.Table(),
 
   // These keep growing, so they're on disk. An item's key is its job and the time that it began,
-  // and a statement line's is its marker's time and its position. A machine's past terms are
+  // and a page's is its marker's time and its first line's position. A machine's past terms are
   // numbered from 0, and its present ones are in its own row.
   pub readonly bills: store.Table<Name, Bill, store.OnDisk> = store.Table(),
   pub readonly items: Items = store.Table(),
-  pub readonly statements: Statements = store.Table(),
+  pub readonly pages: Pages = store.Table(),
   pub readonly history: History = store.Table(),
+
+  // Older versions saved statements here, a line to a row. Converting them would take many minutes.
+  pub readonly old_statements: store.Table<(Int, Int), Line, store.OnDisk> = store.Table(),
 }
 
-pub State is store.Tables
+pub State is store.Tables { old_statements as "statements" }
 
 pub const database = saved_state.Database<State>.new()
 
@@ -62,7 +65,8 @@ pub State is saved_state.Stored {
 
     history_is_fixed = after.bills.all_old_rows(before.bills, _ => false)
       and after.items.all_old_rows(before.items, _ => false)
-      and after.statements.all_old_rows(before.statements, _ => false)
+      and after.pages.all_old_rows(before.pages, _ => false)
+      and after.old_statements.all_old_rows(before.old_statements, _ => false)
       and after.history.all_old_rows(before.history, _ => false)
     tx.guard_rule(
       "a bill, a statement or a machine's past is never changed or removed",

@@ -41,6 +41,15 @@ test "every reply is what the model predicts, on a machine that can't take anoth
   expect_predicted_replies(awkward_fleet, crowd + [:wait_long(1_000_000), :marker])
 }
 
+test "a statement has each line once and in order, wherever its pages end" {
+  machine_count = each(1, 2) * lines_per_page - each(0, 1, 2)
+  names = List.filled_by(machine_count, i => i.zero_pad(4))
+  var state = State.new()
+  for name in names { _ = send(edit state, "MACHINE 0 {name} 1 1 0 1") }
+  expect send(edit state, "PERIOD 1").lines()[2..].join("\n")
+    == names.map(name => "MACHINE {name} cost=1 jobs=0 idle=1 outage=0").join("\n")
+}
+
 // Returns each job's bill without its `due`, which is all that markers may change.
 fn bills(fleet: Fleet, steps: [Step]) -> List<Text> {
   var state = State.new(), found = List<Text>()
@@ -154,7 +163,7 @@ test "time can't go back, and history can't be changed" {
   })
 
   expect not is_allowed(state => state.items.remove(("ended", 0)))
-  expect not is_allowed(state => state.statements.remove((10, 0)))
+  expect not is_allowed(state => state.pages.remove((10, 0)))
   expect not is_allowed(state => state.history.remove(("m", 0)))
 }
 

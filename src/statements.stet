@@ -24,3 +24,6 @@ pub type Line =
   | machine(name: Name, totals: Totals)
   | interim(job: Name, group: Name, machine: Name, charge: Charge)
   | group(name: Name, account: Account)
+
+// Some of a statement's lines, which are saved together.
+pub data Page { lines: List<Line> }

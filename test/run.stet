@@ -145,7 +145,10 @@ pub fn start_server(port: net.Port, memory: system.Setting = "1G") -> exec.Child
   start = exec.Start {
     output: :pipe,
     error: :inherit,
-    settings: [exec.EnvVar { name: "ADMIN_TOKENS", value: "ann:{token}" }, exec.EnvVar { name: "STET_MEMORY", value: memory }],
+    settings: [
+      exec.EnvVar { name: "ADMIN_TOKENS", value: "ann:{token}" },
+      exec.EnvVar { name: "STET_MEMORY", value: memory },
+    ],
   }
 
   :started(server) = exec.start(command, start) else panic("the server didn't start")

@@ -14,7 +14,8 @@ pub fn State.leaves_the_past_alone(edit self, event: Event) -> ProofOnly<Bool> f
   proof charges_stand(before, self, event)
   proof_only(
     identical(@bills, before.bills)
-      and identical(@statements, before.statements)
+      and identical(@pages, before.pages)
+      and identical(@old_statements, before.old_statements)
       and identical(@groups, before.groups)
       and (every key: (Name, Int) {
         before.items.row(key) is none or @items.row(key) == before.items.row(key)

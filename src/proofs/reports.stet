@@ -25,7 +25,8 @@ pub fn State.ignores_a_report(
   proof_only(
     identical(@bills, before.bills)
       and identical(@items, before.items)
-      and identical(@statements, before.statements)
+      and identical(@pages, before.pages)
+      and identical(@old_statements, before.old_statements)
       and identical(@groups, before.groups)
       and @last_marker == before.last_marker
       and (every job: Name {

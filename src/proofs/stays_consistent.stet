@@ -5,7 +5,8 @@ spec fn State.follows(self, before: State, event: Event) -> Bool {
   before.is_acceptable(event)
     and @has_changed_machine(before, event)
     and @has_recorded(before, event)
-    and identical(@statements, before.statements)
+    and identical(@pages, before.pages)
+    and identical(@old_statements, before.old_statements)
     and @last_marker == before.last_marker
     and @now == event.time
 }

@@ -23,10 +23,10 @@ pub fn State.charges_nothing_for_a_waived_job(
   spec waived = self
   @keeps_a_bill(name, later)
   proof_only(
-    waived.has_given_back(before, group, reported(before.statements, :interim_dues(name)))
+    waived.has_given_back(before, group, before.ever_reported(:interim_dues(name)))
       and @bills.row(name) is some(bill)
       and bill.charge.total == 0
-      and reported(@statements, :interim_dues(name)) + bill.charge.due == 0
+      and @ever_reported(:interim_dues(name)) + bill.charge.due == 0
   )
 }
 
