@@ -2,6 +2,7 @@
 // many groups, 1,000 jobs on a machine, a bill with 20,000 items, a machine with 10,000 changes,
 // and the longest names.
 import exec
+import io
 import net
 import settings
 import system
@@ -154,6 +155,11 @@ pub fn start_server(port: net.Port, memory: system.Setting = "1G") -> exec.Child
   :started(server) = exec.start(command, start) else panic("the server didn't start")
   if Exec.stream(server, :output)?.next() is none { panic("the server didn't start") }
   server
+}
+
+// The size of the server's data folder, in MB.
+pub fn folder_size() -> Int {
+  io.walk("data", _ => true).sum(entry => entry.stat.size) / 1_000_000
 }
 
 fn main() {
