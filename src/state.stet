@@ -90,6 +90,11 @@ pub State is saved_state.Stored {
   }
 }
 
+// A rough count of the events, items and statement lines that have ever been saved.
+pub fn State.volume(self) -> Int {
+  @event_count + @items.size() + @pages.size() * lines_per_page
+}
+
 // How many events were accepted, why the next one wasn't, and how many the server now has in all.
 pub data Progress { accepted: Size, refusal: Rejection?, event_count: Size }
 

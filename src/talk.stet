@@ -16,8 +16,9 @@ import ./state { Progress, database }
 
 const max_line_size = 1_024
 const max_batch_size = 1_000
-const max_changes_in_batch = 50   // Each may end an item for 1,000 jobs.
-const max_read_ahead = 256 << 20  // How much a client may send before it reads a reply.
+const max_changes_in_batch = 50             // Each may end an item for 1,000 jobs.
+const max_read_ahead = 256 << 20            // How much a client may send before it reads a reply.
+const volume_between_compactions = 500_000  // Two or three of the largest markers.
 const write_size = 64 << 10
 const ok = "OK 0\n"
 
@@ -127,11 +128,13 @@ fn record(edit connection: listener.Connection, batch: [Event], known_count: Siz
   // No event is answered until the batch is on disk.
   claim before listener.Connection.send(_, _) { saved_state.Database.change returned _ }
 
-  // `tx.now` won't do, since it stays ahead of a clock that has just been set back.
-  progress = database.change(
-    rules.no_caller(),
-    (state, _) => state.apply_until_refused(batch, known_count, Clock.now()),
-  )
+  (progress, is_compaction_due) = database.change(rules.no_caller(), (state, _) => {
+    compactions = state.volume() / volume_between_compactions
+
+    // `tx.now` won't do, since it stays ahead of a clock that has just been set back.
+    applied = state.apply_until_refused(batch, known_count, Clock.now())
+    (applied, state.volume() / volume_between_compactions > compactions)
+  })
 
   // Short replies share a write.
   var replies = ""
@@ -146,7 +149,15 @@ fn record(edit connection: listener.Connection, batch: [Event], known_count: Siz
   }
 
   reply(edit connection, replies)
+  if is_compaction_due { compact() }
   progress
+}
+
+// Drops the replaced rows from the store's journal. By itself, the store does a little of that at
+// each change, which doesn't keep up with large ones. This comes between batches, and not in the
+// background, so that it doesn't take memory while a marker does.
+fn compact() {
+  database.erase_removed_data() catch failure { Log.line("couldn't compact the store: {failure}") }
 }
 
 fn reply(edit connection: listener.Connection, text: Str) {
