@@ -24,7 +24,7 @@ pub fn check(holds: Bool, what: Str) {
 fn read_line(edit client: listener.Connection) -> Text { client.read_line(1_024).utf8_lossy() }
 
 // Returns the lines that follow "OK n".
-fn read_reply(edit client: listener.Connection) -> List<Text> {
+pub fn read_reply(edit client: listener.Connection) -> List<Text> {
   status = read_line(edit client)
   count = status.strip_prefix("OK ")?.to_int() else panic("refused: {status}")
   var lines = List<Text>()
