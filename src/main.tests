@@ -209,6 +209,29 @@ test "a client may send a long stream before it reads any reply" {
   })
 }
 
+test "a client has 30 seconds to finish a line, wherever it begins" {
+  with_server(() => {
+    _ = write_bytes("admin", each("", "RESUME\n", "MACHINE 0 m 1 1 0 1\n") + "RES", 1s)
+    wait(20s)
+    expect not write_bytes("admin", "U", 5s).is_closed()
+    if each(false, true) {
+      expect write_bytes("admin", "M", 6s).is_closed()
+    } else {
+      expect write_bytes("admin", "ME\nRES", 1s).bytes() == "OK 0\n"
+      wait(25s)
+      expect send("admin", "UME") == "OK 0"
+    }
+  })
+}
+
+test "a line may have 1,024 bytes, apart from its ending" {
+  with_server(() => {
+    expect send("admin", "MACHINE 0 m 1 1 0 1".pad_end(1_024) + each("", "\r")) == "OK 0"
+    too_long = "UP 0 m".pad_end(1_025) + each("\n", "\r\n", " ")
+    expect write_bytes("admin", "DOWN 0 m\n{too_long}", 1s).bytes() == "OK 0\nERR line_too_long\n"
+  })
+}
+
 test "events before a refused one are kept, and those behind it aren't" {
   with_server(() => {
     expect send("admin", "{stream[0]}\n{stream[1]}\nSTART 2 b h m 5 1 0\n{stream[4]}\n{stream[5]}")

@@ -43,5 +43,11 @@ fn main() {
     "the status",
   )
 
+  // This one sends all that README.md allows before it reads anything.
+  most = reports_and_markers(10_000_000, 2_532_413)
+  check((256 << 20) - 200 < most.size <= 256 << 20, "the backlog's size")
+  client.send(most)
+  read_replies(edit client, 2_532_413)
+
   check(exec.stop(server, :term, 30s) is :exited(0), "the server's exit")
 }
