@@ -25,7 +25,7 @@ data Options is cli.Cli {
 // MiB.
 const store_options: saved_state.Options = saved_state.Options { max_change_bytes: 256 << 20 }
 
-fn run_listener(address: net.Address, tokens: config.Tokens) {
+fn run_listener(address: net.Address, tokens: config.Tokens, folder: Path) {
   // A client's only way to the data is through the function that checks its token.
   claim never uses saved_state.Store except [talk.handle_connection]
 
@@ -34,7 +34,7 @@ fn run_listener(address: net.Address, tokens: config.Tokens) {
     address.port,
     talk.options,
     port => Console.line("listening on {address.line_with_port(port)}"),
-    connection => talk.handle_connection(edit connection, tokens),
+    connection => talk.handle_connection(edit connection, tokens, folder),
     talk.send_goodbye,
   )
   if not has_listened { tasks.quit(1) }
@@ -48,6 +48,6 @@ fn main() {
   tokens = config.tokens_from_env("ADMIN_TOKENS")
   folder: Path = options.data?.path() else "data"
   with saved_state.Store = saved_state_disk.open_in(database, folder, store_options) {
-    database.upkeep().run(() => run_listener(options.listen, tokens))
+    database.upkeep().run(() => run_listener(options.listen, tokens, folder))
   }
 }

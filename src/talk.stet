@@ -1,6 +1,5 @@
 // Handles one connection. An event gets its reply only once it's safely on disk, and a query sees
 // only what's on disk.
-import error
 import net
 import server/auth_throttle
 import server/config
@@ -9,30 +8,34 @@ import server/rules
 import server/saved_state
 import server/store
 import ./events { Event }
+import ./inbox { Inbox, line_timeout, max_line_size }
 import ./protocol { Query }
 import ./queries
 import ./rejection { Rejection }
 import ./state { Progress, database }
 
-const max_line_size = 1_024
 const max_batch_size = 1_000
 const max_changes_in_batch = 50             // Each may end an item for 1,000 jobs.
-const max_read_ahead = 256 << 20            // How much a client may send before it reads a reply.
 const volume_between_compactions = 500_000  // Two or three of the largest markers.
 const write_size = 64 << 10
 const ok = "OK 0\n"
 
 pub const options: listener.Options = listener.Options {
-  request_read_timeout: 30s,
+  request_read_timeout: line_timeout,
   shutdown_timeout: 4s,
 }
 
-pub fn handle_connection(edit connection: listener.Connection, tokens: config.Tokens) {
+pub fn handle_connection(
+  edit connection: listener.Connection,
+  tokens: config.Tokens,
+  folder: Path,
+) {
   // Nothing is read from the store or written to it for a client without a valid token.
-  claim before serve_administrator(_) { auth_throttle.verify_token_text returned :valid(_) }
+  claim before serve_administrator(_, _) { auth_throttle.verify_token_text returned :valid(_) }
   claim never uses saved_state.Store except [serve_administrator]
 
   // Nor is it told anything but that it's refused.
+  claim never uses Inbox.reply except [serve_administrator]
   claim before listener.Connection.send(_, bytes) {
     auth_throttle.verify_token_text returned :valid(_)
       or bytes == "ERR unauthorized\n"
@@ -43,25 +46,27 @@ pub fn handle_connection(edit connection: listener.Connection, tokens: config.To
   line = connection.read_line(max_line_size).utf8_lossy()
   ["AUTH", token] = line.words().list()[..] else return connection.send("ERR unauthorized\n")
   match auth_throttle.verify_token_text(connection.socket, token, tokens) {
-    :valid(_) => serve_administrator(edit connection)
+    :valid(_) => serve_administrator(edit connection, folder)
     :invalid => connection.send("ERR unauthorized\n")
     :try_later => connection.send("ERR unavailable\n")
   }
 }
 
-fn serve_administrator(edit connection: listener.Connection) {
+fn serve_administrator(edit connection: listener.Connection, folder: Path) {
   // `send` stops reading while it waits, and the client may be waiting to finish sending.
-  claim never uses listener.Connection.send except [listener.Connection.send_while_reading]
+  claim never uses listener.Connection.send
 
-  reply(edit connection, ok)
+  var inbox = Inbox(edit connection, folder)
+  inbox.reply(ok)
   connection.idle_timeout = forever  // A stream may be quiet for days.
-  serve_requests(edit connection) catch error.Error(failure) {
+  serve_requests(edit connection, edit inbox) catch failure {
+    if failure is listener.EndReason(reason) { fail reason }
     Log.line("the store failed: {failure}")
-    reply(edit connection, "ERR unavailable\n")
+    inbox.reply("ERR unavailable\n")
   }
 }
 
-fn serve_requests(edit connection: listener.Connection) {
+fn serve_requests(edit connection: listener.Connection, edit inbox: Inbox) {
   // A refused event halts the stream. If the events behind it went ahead, it would be too late to
   // send it again, and a job whose STOP was mistyped would go on being charged.
   var is_halted = false
@@ -70,10 +75,9 @@ fn serve_requests(edit connection: listener.Connection) {
   // of its lines may have been sent before the client gave up on it and carried on elsewhere.
   var known_count: Size? = none
   loop {
-    connection.mark_idle()  // A shutdown doesn't wait for a connection that is between requests.
-    line = connection.read_line(max_line_size)
+    line = inbox.read_line(edit connection)
     request = protocol.parse(line) catch reason {
-      reply(edit connection, refusal(reason))
+      inbox.reply(refusal(reason))
 
       // The client may be speaking another protocol, so its later lines mustn't run as commands.
       if reason is :unknown_command { return }
@@ -85,18 +89,18 @@ fn serve_requests(edit connection: listener.Connection) {
       :query(query) => {
         // The events behind any other STATUS may have been sent without waiting for its answer.
         if query is :status and is_halted { known_count = database.state().event_count }
-        reply(edit connection, answer(query))
+        inbox.reply(answer(query))
       }
-      :event(_) if is_halted => reply(edit connection, refusal(:halted))
+      :event(_) if is_halted => inbox.reply(refusal(:halted))
       :event(event) => {
-        batch = read_batch(edit connection, event)
-        progress = record(edit connection, batch, known_count)
+        batch = read_batch(edit inbox, event)
+        progress = record(edit inbox, batch, known_count)
         if progress.accepted > 0 { known_count = progress.event_count }
         is_halted = progress.refusal is not none
       }
       :resume => {
         is_halted = false
-        reply(edit connection, ok)
+        inbox.reply(ok)
       }
     }
   }
@@ -105,28 +109,28 @@ fn serve_requests(edit connection: listener.Connection) {
 // Returns `first` and the events that have already arrived behind it, so that they can share one
 // write to the disk. A marker ends a batch, since its statement may be large, and so do many
 // changes, which could otherwise run out of memory.
-fn read_batch(edit connection: listener.Connection, first: Event) -> List<Event> {
+fn read_batch(edit inbox: Inbox, first: Event) -> List<Event> {
   var batch: List<Event> = [first]
   var changes = if first.action is :change(_, _) { 1 } else { 0 }
   while batch.size < max_batch_size and batch[batch.size - 1].action is not :period {
-    size = connection.buffered().first_items(max_line_size).find('\n') else break
+    line = inbox.peek_line() else break
 
     // Any other line stays where it is, and is answered in its turn.
-    request = protocol.parse(connection.buffered()[..size]) catch _ { break }
+    request = protocol.parse(line) catch _ { break }
     :event(event) = request else break
     if event.action is :change(_, _) { changes += 1 }
     if changes > max_changes_in_batch { break }
     batch.push(event)
-    connection.skip(size + 1)
+    inbox.skip_line(line)
   }
 
   batch
 }
 
 // Saves the events and replies to each.
-fn record(edit connection: listener.Connection, batch: [Event], known_count: Size?) -> Progress {
+fn record(edit inbox: Inbox, batch: [Event], known_count: Size?) -> Progress {
   // No event is answered until the batch is on disk.
-  claim before listener.Connection.send(_, _) { saved_state.Database.change returned _ }
+  claim before Inbox.reply(_, _) { saved_state.Database.change returned _ }
 
   (progress, is_compaction_due) = database.change(rules.no_caller(), (state, _) => {
     compactions = state.volume() / volume_between_compactions
@@ -139,7 +143,7 @@ fn record(edit connection: listener.Connection, batch: [Event], known_count: Siz
   // Short replies share a write.
   var replies = ""
   for event in batch[..progress.accepted] {
-    if replies.size >= write_size { reply(edit connection, replace(edit replies, "")) }
+    if replies.size >= write_size { inbox.reply(replace(edit replies, "")) }
     replies.add(if protocol.query_after(event) is some(query) { answer(query) } else { ok })
   }
 
@@ -148,7 +152,7 @@ fn record(edit connection: listener.Connection, batch: [Event], known_count: Siz
     for _ in progress.accepted + 1..batch.size { replies.add(refusal(:halted)) }
   }
 
-  reply(edit connection, replies)
+  inbox.reply(replies)
   if is_compaction_due { compact() }
   progress
 }
@@ -158,10 +162,6 @@ fn record(edit connection: listener.Connection, batch: [Event], known_count: Siz
 // background, so that it doesn't take memory while a marker does.
 fn compact() {
   database.erase_removed_data() catch failure { Log.line("couldn't compact the store: {failure}") }
-}
-
-fn reply(edit connection: listener.Connection, text: Str) {
-  connection.send_while_reading(text, max_read_ahead)
 }
 
 fn answer(query: Query) -> Text {

@@ -44,10 +44,10 @@ fn main() {
   )
 
   // This one sends all that README.md allows before it reads anything.
-  most = reports_and_markers(10_000_000, 2_532_413)
+  most = reports_and_markers(10_000_000, 2_556_532)
   check((256 << 20) - 200 < most.size <= 256 << 20, "the backlog's size")
   client.send(most)
-  read_replies(edit client, 2_532_413)
+  read_replies(edit client, 2_556_532)
 
   check(exec.stop(server, :term, 30s) is :exited(0), "the server's exit")
 }

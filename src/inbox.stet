@@ -1,0 +1,89 @@
+// A signed-in client's requests that haven't had their turn yet.
+//
+// They're read even while a reply waits, since the client may be waiting to finish sending. The
+// listener would keep them in memory, which a marker needs, so here they wait on disk.
+import net
+import tasks
+import server/listener
+import ./backlog { Backlog }
+
+pub const max_line_size = 1_024
+pub const line_timeout = 30s
+const reply_timeout = 1m
+const max_read_ahead = 256 << 20  // How much a client may send before it reads a reply.
+const chunk_size = 1 << 20
+const read_size = 64 << 10
+
+// Once a connection has one of these, all of its reads and writes have to go through it.
+pub type Inbox { socket: net.ConnId, backlog: Backlog }
+
+pub fn Inbox.new(edit connection: listener.Connection, folder: Path) -> Inbox {
+  var inbox = Inbox {
+    socket: connection.socket,
+    backlog: Backlog(folder, chunk_size, max_read_ahead / chunk_size),
+  }
+
+  inbox.take_buffered(edit connection)
+  inbox
+}
+
+// ## Requests
+
+pub fn Inbox.read_line(edit self, edit connection: listener.Connection) -> List<u8> {
+  line = @peek_line() else @wait_for_line(edit connection)
+  @skip_line(line)
+  line
+}
+
+// Returns the next line, if it's all here and isn't too long.
+pub fn Inbox.peek_line(edit self) -> List<u8>? {
+  @backlog.load(max_line_size + "\r\n".size)
+  (line, rest) = @backlog.loaded().cut('\n')
+  if rest is none or is_too_long(line) { none } else { copy line }
+}
+
+pub fn Inbox.skip_line(edit self, line: [u8]) { @backlog.skip(line.size + 1) }
+
+fn is_too_long(line: [u8]) -> Bool { (line.strip_suffix("\r") else line).size > max_line_size }
+
+fn Inbox.wait_for_line(edit self, edit connection: listener.Connection) -> List<u8> {
+  connection.mark_idle()  // A shutdown doesn't wait for a connection that is between requests.
+  if @backlog.loaded().is_empty() { connection.fill_buffer() }
+  tasks.limit_waits(line_timeout, () => {
+    loop {
+      @take_buffered(edit connection)
+      if @peek_line() is some(line) { return line }
+      if is_too_long(@backlog.loaded()) { fail listener.EndReason.too_long }
+      connection.fill_buffer()
+    }
+  })
+}
+
+fn Inbox.take_buffered(edit self, edit connection: listener.Connection) {
+  @backlog.add(connection.buffered())
+  connection.skip(connection.buffered_size())
+}
+
+// ## Replies
+
+pub fn Inbox.reply(edit self, text: Str) {
+  socket = @socket
+  (_, outcome) = tasks.race(
+    () => {
+      @read_ahead() catch failure { Log.line("couldn't keep a client's backlog: {failure}") }
+      _ = tasks.sleep(forever)
+    },
+    () => tasks.idle_write_timeout(reply_timeout, () => Net.write(socket, text)),
+  )
+  if outcome is not :sent { fail listener.EndReason.aborted }
+}
+
+// If the connection has ended, that's left for `read_line` to find, after the lines that came
+// first.
+fn Inbox.read_ahead(edit self) {
+  while @backlog.make_room() {
+    var bytes = List<u8>()
+    if Net.read(@socket, edit bytes, read_size) is not :ok(_) { return }
+    @backlog.add(bytes)
+  }
+}
