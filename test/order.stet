@@ -1,0 +1,44 @@
+// Sends rounds of events for 100,000 jobs on 100 full machines, in order of job, so that each event
+// is for a different machine from the last. It limits what the server writes, which is where the
+// time goes, and varies much less than the time does.
+import exec { Exec }
+import io
+import net
+import settings
+import server/listener
+import ./run { ask, check, job_count, name, start_server, stream, token }
+
+fn bytes_written(server: exec.Child) -> Int {
+  counts = io.read_text("/proc/{Exec.pid(server)}/io")
+  written = counts.lines().filter_map(line => line.strip_prefix("wchar: "))
+  written[0].to_int() else panic("it's a number")
+}
+
+fn round(
+  server: exec.Child,
+  edit client: listener.Connection,
+  event: fn(Int) -> Text,
+) -> List<Text> {
+  before = bytes_written(server)
+  lines = stream(edit client, job_count, event)
+  megabytes = (bytes_written(server) - before) / 1_000_000
+  Console.print("which wrote {megabytes} MB")
+  check(megabytes <= 500, "what a round writes")
+  lines
+}
+
+fn main() {
+  port = settings.port("PORT") else panic("PORT isn't set")
+  server = start_server(port)
+  socket = net.connect("127.0.0.1", port)
+  var client = listener.wrap_outgoing(socket.id(), 2m)
+  _ = ask(edit client, "AUTH {token}")
+  _ = stream(edit client, 100, i => "MACHINE 0 m{i} 1024 1000000 0 100")
+
+  _ = round(server, edit client, i => "START 0 {name("j", i)} g m{i % 100} 1 100 0")
+  _ = round(server, edit client, i => "RESIZE 60 {name("j", i)} 1 100 0")
+  bills = round(server, edit client, i => "STOP 1024 {name("j", i)}")
+  check(bills.count(line => line.ends_with(" total=100 due=100")) == job_count, "the bills")
+
+  check(exec.stop(server, :term, 30s) is :exited(0), "the server's exit")
+}
