@@ -1,9 +1,9 @@
-// Sends rounds of events for 100,000 jobs on 100 full machines, in order of job, so that each event
-// is for a different machine from the last. It limits what the server writes, which is where the
-// time goes, and varies much less than the time does.
+// Sends rounds of events for 100,000 jobs on 100 full machines, in order of job and in no order. It
+// limits what the server writes, which is where the time goes, and varies much less than the time.
 import exec { Exec }
 import io
 import net
+import random
 import settings
 import server/listener
 import ./run { ask, check, job_count, name, start_server, stream, token }
@@ -39,6 +39,24 @@ fn main() {
   _ = round(server, edit client, i => "RESIZE 60 {name("j", i)} 1 100 0")
   bills = round(server, edit client, i => "STOP 1024 {name("j", i)}")
   check(bills.count(line => line.ends_with(" total=100 due=100")) == job_count, "the bills")
+
+  // These are shuffled, and time passes as they come.
+  var order = List.filled_by(job_count, i => i), rng = random.new(1)
+  rng.shuffle(edit order)
+  _ = round(
+    server,
+    edit client,
+    i => "START {2_000 + i / 500} {name("k", order[i])} g m{order[i] % 100} 1 100 0",
+  )
+  rng.shuffle(edit order)
+  _ = round(server, edit client, i => "RESIZE {3_000 + i / 500} {name("k", order[i])} 2 100 0")
+  _ = round(
+    server,
+    edit client,
+    i => "{if i / 100 % 2 == 0 { "DOWN" } else { "UP" }} {4_000 + i / 500} m{i % 100}",
+  )
+  rng.shuffle(edit order)
+  _ = round(server, edit client, i => "WAIVE {5_000 + i / 500} {name("k", order[i])}")
 
   check(exec.stop(server, :term, 30s) is :exited(0), "the server's exit")
 }
