@@ -30,19 +30,29 @@ pub fn Inbox.new(edit connection: listener.Connection, folder: Path) -> Inbox {
 // ## Requests
 
 pub fn Inbox.read_line(edit self, edit connection: listener.Connection) -> List<u8> {
-  line = @peek_line() else @wait_for_line(edit connection)
+  line = @next_line() else @wait_for_line(edit connection)
   @skip_line(line)
   line
 }
 
-// Returns the next line, if it's all here and isn't too long.
-pub fn Inbox.peek_line(edit self) -> List<u8>? {
+// Returns the next line, and leaves it there. Returns none if it's too long, or if the client
+// pauses for longer than `patience` before it's all here.
+pub fn Inbox.peek_line(edit self, patience: Duration) -> List<u8>? {
+  loop {
+    if @next_line() is some(line) { return line }
+    if is_too_long(@backlog.loaded()) { return none }
+    if patience > 0s and net.read_would_block(@socket) { _ = tasks.sleep(patience) }
+    if net.read_would_block(@socket) or not @receive() { return none }
+  }
+}
+
+pub fn Inbox.skip_line(edit self, line: [u8]) { @backlog.skip(line.size + 1) }
+
+fn Inbox.next_line(edit self) -> List<u8>? {
   @backlog.load(max_line_size + "\r\n".size)
   (line, rest) = @backlog.loaded().cut('\n')
   if rest is none or is_too_long(line) { none } else { copy line }
 }
-
-pub fn Inbox.skip_line(edit self, line: [u8]) { @backlog.skip(line.size + 1) }
 
 fn is_too_long(line: [u8]) -> Bool { (line.strip_suffix("\r") else line).size > max_line_size }
 
@@ -52,7 +62,7 @@ fn Inbox.wait_for_line(edit self, edit connection: listener.Connection) -> List<
   tasks.limit_waits(line_timeout, () => {
     loop {
       @take_buffered(edit connection)
-      if @peek_line() is some(line) { return line }
+      if @next_line() is some(line) { return line }
       if is_too_long(@backlog.loaded()) { fail listener.EndReason.too_long }
       connection.fill_buffer()
     }
@@ -62,6 +72,15 @@ fn Inbox.wait_for_line(edit self, edit connection: listener.Connection) -> List<
 fn Inbox.take_buffered(edit self, edit connection: listener.Connection) {
   @backlog.add(connection.buffered())
   connection.skip(connection.buffered_size())
+}
+
+// Returns false if it's canceled, or if the connection has ended. `read_line` finds that again,
+// after the lines that came first.
+fn Inbox.receive(edit self) -> Bool {
+  var bytes = List<u8>()
+  outcome = Net.read(@socket, edit bytes, read_size)
+  @backlog.add(bytes)
+  outcome is :ok(_)
 }
 
 // ## Replies
@@ -78,12 +97,6 @@ pub fn Inbox.reply(edit self, text: Str) {
   if outcome is not :sent { fail listener.EndReason.aborted }
 }
 
-// If the connection has ended, that's left for `read_line` to find, after the lines that came
-// first.
 fn Inbox.read_ahead(edit self) {
-  while @backlog.make_room() {
-    var bytes = List<u8>()
-    if Net.read(@socket, edit bytes, read_size) is not :ok(_) { return }
-    @backlog.add(bytes)
-  }
+  while @backlog.make_room() and @receive() {}
 }

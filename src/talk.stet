@@ -14,8 +14,11 @@ import ./queries
 import ./rejection { Rejection }
 import ./state { Progress, database }
 
-const max_batch_size = 1_000
-const max_changes_in_batch = 50             // Each may end an item for 1,000 jobs.
+const max_batch_size = 5_000     // The slowest take about 2 s, and a session may compute for 10.
+const max_changes_in_batch = 50  // Each may end an item for 1,000 jobs.
+const min_burst_size = 200
+const max_burst_gap = 2ms
+const max_burst_time = 500ms
 const volume_between_compactions = 500_000  // Two or three of the largest markers.
 const write_size = 64 << 10
 const ok = "OK 0\n"
@@ -106,14 +109,17 @@ fn serve_requests(edit connection: listener.Connection, edit inbox: Inbox) {
   }
 }
 
-// Returns `first` and the events that have already arrived behind it, so that they can share one
-// write to the disk. A marker ends a batch, since its statement may be large, and so do many
-// changes, which could otherwise run out of memory.
+// Returns `first` and the events that have arrived behind it, so that they can share one write to
+// the disk. That has all the meters of each machine that they touch, so a burst is worth waiting
+// for. A marker ends a batch, since its statement may be large, and so do many changes, which could
+// otherwise run out of memory.
 fn read_batch(edit inbox: Inbox, first: Event) -> List<Event> {
   var batch: List<Event> = [first]
   var changes = if first.action is :change(_, _) { 1 } else { 0 }
+  deadline = Clock.monotonic() + max_burst_time
   while batch.size < max_batch_size and batch[batch.size - 1].action is not :period {
-    line = inbox.peek_line() else break
+    is_burst = batch.size >= min_burst_size and Clock.monotonic() < deadline
+    line = inbox.peek_line(if is_burst { max_burst_gap } else { 0s }) else break
 
     // Any other line stays where it is, and is answered in its turn.
     request = protocol.parse(line) catch _ { break }
