@@ -1,4 +1,5 @@
 // These tests run the real main on a simulated network, disk and clock.
+import sim
 import tasks
 import server/scenarios {
   checkpoint, close, move_clock, power_loss, send_sigterm, set_disk_fault, start, wait, write_bytes,
@@ -206,6 +207,44 @@ test "a client may send a long stream before it reads any reply" {
   with_server(() => {
     replies = write_bytes("admin", text, 10s).bytes().utf8_lossy()
     expect replies.count("OK ") == 10_001
+  })
+}
+
+test "a client has a minute to start reading" {
+  with_server(() => {
+    pause = each(55s, 65s)
+    early = write_bytes("admin", "STATUS\n".repeat(3_000), 0s)
+    wait(pause)
+    rest = write_bytes("admin", "", 1s)
+    count = concat([early.bytes(), rest.bytes()]).utf8_lossy().count("OK 1")
+    expect (count == 3_000) == (pause < 1m)
+  })
+}
+
+test "a backlog that the disk has no room for loses no line" {
+  sim.set_max_delay(0ms)  // Otherwise more is read before the stall, and the disk isn't needed.
+  with_server(() => {
+    set_disk_fault(:full)
+
+    // The replies stall, with just over a chunk of the stream still to come.
+    text = "STATUS\n".repeat(2_000) + ("STATUS".pad_end(1_023) + "\n").repeat(1_100)
+    since = checkpoint()
+    expect write_bytes("admin", text, 10s).bytes().utf8_lossy().count("OK 1") == 3_100
+    expect since.was_logged("couldn't keep a client's backlog")
+  })
+}
+
+test "no statement is lost if the power fails after a compaction" {
+  with_server(() => {
+    // Each small statement counts as a whole page, so the store is compacted near the end.
+    markers = List.filled_by(2_500, i => "PERIOD {i + 1}\n")
+    expect write_bytes("admin", markers.join(""), 1m).bytes().utf8_lossy().count("OK 1") == 2_500
+    power_loss()
+    start([])
+    sign_in("again")
+    expect saved_event_count("again") == 2_500
+    expect send("again", "STATEMENT 1\nSTATEMENT 2500")
+      == "OK 1\nPERIOD from=0 to=1\nOK 1\nPERIOD from=2499 to=2500"
   })
 }
 

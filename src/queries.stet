@@ -48,7 +48,6 @@ fn item_line(bill: Bill, item: Item) -> Text {
 fn statement_lines(state: State, time: Time) -> List<Text> {
   var lines = state.old_statements.all().under(time).map(row => statement_line(row.value()))
   for page in state.pages.all().under(time) { lines.append(page.value().lines.map(statement_line)) }
-
   if lines.is_empty() { fail Rejection.no_such_period }
   lines
 }

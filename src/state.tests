@@ -142,7 +142,7 @@ test "sending events again adds nothing" (steps: List<Step>, break_at: u8, resen
 // ## The rules on every change, each broken on purpose
 
 fn is_allowed(make_edit: fn(edit State)) -> Bool {
-  before = state_after([
+  var before = state_after([
     "MACHINE 0 m 1 1 0 1",
     "START 0 ended g m 1 1 0",
     "STOP 5 ended",
@@ -150,6 +150,7 @@ fn is_allowed(make_edit: fn(edit State)) -> Bool {
     "CHANGE 7 m 1 1 0 2",
     "PERIOD 10",
   ])
+  before.old_statements.insert((1, 0), :period(0, 1))
   var after = copy before, tx = saved_state.fake_tx("", Moment.epoch())
   make_edit(edit after)
   saved_state.run_rules(before, after, edit tx)
@@ -164,6 +165,7 @@ test "time can't go back, and history can't be changed" {
 
   expect not is_allowed(state => state.items.remove(("ended", 0)))
   expect not is_allowed(state => state.pages.remove((10, 0)))
+  expect not is_allowed(state => state.old_statements.remove((1, 0)))
   expect not is_allowed(state => state.history.remove(("m", 0)))
 }
 
