@@ -22,7 +22,7 @@ proof fn stays_consistent(before: State, after: State, event: Event) {
 }
 
 proof fn tables_still_agree(before: State, after: State, event: Event) {
-  require before.is_consistent(), after.follows(before, event)
+  require before.nothing_is_ahead(), before.tables_agree(), after.follows(before, event)
   claim after.nothing_is_ahead()
   claim after.meters_have_jobs() by { cases event.action }
   claim after.jobs_have_meters() by { cases event.action }
