@@ -18,6 +18,7 @@ None.
 12. Reporting a machine's unchanged size and rate, however often, changes no bill, statement or history.
 13. A waived job costs its group nothing.
 14. Waiving a job, in place of stopping it, changes no other job's charge, and no machine's cost or outage time.
+15. A stream that's within README.md's limits is accepted, in the memory that README.md advises.
 
 ## Other rules
 - One client sends all the events, including the markers, and any others only read. The server doesn't enforce that.
@@ -44,4 +45,5 @@ None.
 - A job's total is rounded down once. A machine's idle total includes its running jobs' fractions of a credit, so it can fall by a few credits from one statement to the next.
 - A statement lists machines and groups by name, and each machine's jobs in the order that they started.
 - Bills, statements and machines' histories are kept for ever.
-- A client that has signed in may stay silent for any time, but has 30 seconds to finish a line.
+- A client that has signed in may stay silent for any time, but has 30 seconds to finish a line. After that, it's cut off with no `ERR`.
+- A blank line, or one that isn't UTF-8, gets `ERR unknown_command`.

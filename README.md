@@ -101,7 +101,11 @@ A time is in seconds since 1970, and can't be earlier than the last event's or m
 | One job | 10,000 resizes that change its size |
 | The server | 10,000 machines, 100,000 groups, 100,000 running jobs, lines of 1,024 bytes |
 
-At all of those limits at once, it took up to 580 MB of memory, and about 3 seconds for a marker. Allow it 1 GB for that, since a marker that runs out of memory resets the connection and isn't saved. A CHANGE takes about 10 ms on a machine with 1,000 jobs.
+**Memory.** Allow it 1 GB at all of those limits at once, since a marker that runs out of memory resets the connection and isn't saved. It took up to 560 MB, with over 200 days of statements and the largest backlog. A marker then takes about 2 seconds, and a CHANGE about 10 ms on a machine with 1,000 jobs.
+
+**Speed.** Send a round of events without waiting for each reply. Up to 5,000 are then saved together, and starting, reporting or stopping 100,000 jobs takes 2 to 4 seconds and writes up to 0.3 GB, in any order. Each save writes every machine that it touches, at up to 150 KB for a full one. So keep queries, markers and CHANGEs out of the middle of a round, since they split it into more saves.
+
+**Disk.** With 100,000 running jobs, 400 statements took 0.7 GB with short names. Beyond the data, allow 2 GB for rows that wait to be compacted and for the store's reserve. Compacting holds up the connection for about a second, after every 500,000 or so events, items and statement lines. A backlog also waits in the data folder, so on a full disk a client has to start reading by 1 MiB.
 
 **Upgrading.** Data from any older build opens as it is, and its running jobs can be waived. Take a backup first, since the older build can't open it once the new one has saved to it.
 
@@ -131,7 +135,7 @@ Proved, of a connection:
 - The code that saves a batch sends no reply until the store has confirmed it.
 
 Where the proofs stop:
-- They run from a batch of parsed events to the stored rows. What comes before is only tested: parsing, putting each event into a batch once and in order, halting after a refusal, reading the clock, and which tokens are valid.
+- They run from a batch of parsed events to the stored rows. What comes before is only tested: reading lines, keeping a backlog, parsing, putting each event into a batch once and in order, halting after a refusal, reading the clock, and which tokens are valid.
 - Replies are only tested: their words, which request gets which, which reason a refusal gives, and that no other code says `OK` before an event is saved. So are a statement's `PERIOD` line, the order of its lines, and that it lists the machines and jobs that have nothing to charge.
 - When a connection catches up is only tested, so it isn't proved that carrying on from `STATUS` counts each event once.
 - They cover the calls that return. That no event panics is only tested. A panic would save nothing of its batch. A valid event can also fail if the disk does, or if memory runs out.
@@ -140,11 +144,13 @@ Where the proofs stop:
 
 Checked before every save: time never goes back, no bill, statement or past terms of a machine change, and what a machine counts for its ended jobs is the sum of their bills.
 
-Generated streams are compared, reply for reply, with a slow model in exact fractions. They run on machines of any size and rate, with and without accelerators, that change and retire, for up to three centuries. They're run again with more markers, with none, with a report of every job and machine each second, with a STOP for each WAIVE, with repeated events, and through the server across a power failure. Other tests cover parsing, a clock that's set back, clients that race or reconnect while their events are arriving, crashes and bad disks, and the scripts in test/ run the built server at its limits. slow/changes.stet gives a full machine all of its changes, which takes about two minutes. After `stet build`, run it from an empty folder, with the project's path in `P`:
+Generated streams are compared, reply for reply, with a slow model in exact fractions. They run on machines of any size and rate, with and without accelerators, that change and retire, for up to three centuries. They're run again with more markers, with none, with a report of every job and machine each second, with a STOP for each WAIVE, with repeated events, and through the server across a power failure. Other tests cover parsing, a clock that's set back, clients that race or reconnect while their events are arriving, crashes and bad disks, and the scripts in test/ run the built server at its limits, and check its memory, its data folder's size and how much it writes. None of those three is proved.
+
+The scripts in slow/ take 2 to 15 minutes each. changes.stet gives a full machine all of its changes, days.stet sends 400 of the largest markers in 1 GB, and hours.stet measures the data folder after 400 markers. After `stet build`, run one from an empty folder, with the project's path in `P`:
 
     PROGRAM=$P/tmp/main PORT=7000 stet run $P/slow/changes.stet
 
 ## The code
-In src/, **resources** weighs a job, **meters** prices an interval, and **machines** divides one machine's cost. **jobs** and **statements** make bills and charges from that, and **state** applies each event to the stored tables, with markers in **periods**. **protocol** parses requests, **queries** words the replies, and **talk** handles a connection.
+In src/, **resources** weighs a job, **meters** prices an interval, and **machines** divides one machine's cost. **jobs** and **statements** make bills and charges from that, and **state** applies each event to the stored tables, with markers in **periods**. **protocol** parses requests, **queries** words the replies, and **talk** handles a connection, whose unanswered lines wait in an **inbox** and its **backlog**.
 
 The claims about streams are on `State.apply`. Their terms are in **event_rules** (what each event does), **consistency** (how the tables agree) and **books** (how the money adds up). src/proofs/ has the rules about markers, changes, waivers, reports and repeats, and the lemmas.

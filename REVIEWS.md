@@ -1,4 +1,5 @@
 # Reviews
+The bugs below have since been mended, and the owner has settled the questions as they stood.
 
 ## 2027-01-07, at 3814c82
 Three bugs, none in the charging arithmetic or in WAIVE.
