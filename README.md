@@ -49,6 +49,8 @@ Most lines get `OK 0`. The marker and the stop get these:
 ## The protocol
 A request is one line of words. The reply is `OK n` and then n lines, or `ERR reason` (src/rejection.stet lists the reasons). You needn't wait for one reply before you send the next request, but start reading within a minute, and before you've sent 256 MiB, or the connection may be reset.
 
+A client that has signed in may stay silent for any time, but has 30 seconds to finish a line. After that, it's cut off with no `ERR`. A blank line, or one that isn't UTF-8, gets `ERR unknown_command`, which closes the connection. A marker has to be later than the last one, and a job is refused if it alone is larger than its machine.
+
 **Have one client send all the events, including the markers,** and any others only read. The server doesn't enforce that. Another client's marker can overtake an event that's late or being mended, which is then out of order, and an accepted event can't be corrected.
 
 | Request | What it does |
@@ -107,7 +109,7 @@ A time is in seconds since 1970, and can't be earlier than the last event's or m
 
 **Disk.** With 100,000 running jobs, 400 statements took 0.7 GB with short names. Beyond the data, allow 2 GB for rows that wait to be compacted and for the store's reserve. Compacting holds up the connection for about a second, after every 500,000 or so events, items and statement lines. A backlog also waits in the data folder, so on a full disk a client has to start reading by 1 MiB.
 
-**Upgrading.** Data from any older build opens as it is, and its running jobs can be waived. Take a backup first, since the older build can't open it once the new one has saved to it.
+**Upgrading.** Data from any older build opens as it is, and its running jobs can be waived. Take a backup first, since the older build can't open it once the new one has saved to it. A report that an older build saved as a resize keeps its item, and still counts. If that has used up a job's resizes, stop the job and start it again under a new name.
 
 ## What's proved, and what's tested
 Proved, of one machine:
