@@ -5,39 +5,19 @@ import server/scenarios {
   checkpoint, close, move_clock, power_loss, send_sigterm, set_disk_fault, start, wait, write_bytes,
 }
 import ./model { Exchange, Shape, Step, awkward_fleet, exchanges, small_fleet }
+import ./scenes/helpers {
+  carry_on, catch_up, expect_accepted, expect_none_refused, expect_refused, final_statement,
+  restart, restart_after_power_loss, saved_event_count, send, sign_in, stream, token, with_server,
+}
 
 with scenarios
-
-const token = "0123456789abcdef0123456789abcdef"
-
-// Starts the server, signs in on the connection "admin", and runs `scenario`.
-fn with_server(files: [(Str, [u8])] = [], scenario: fn()) {
-  scenarios.run(
-    main,
-    settings: ["--listen", "127.0.0.1:8090", "ADMIN_TOKENS=ann:{token}"],
-    files: files,
-    () => {
-      sign_in("admin")
-      scenario()
-    },
-  )
-}
-
-fn sign_in(connection: Str) { expect send(connection, "AUTH {token}") == "OK 0" }
-
-// Sends lines on the named connection, which stays open, and returns what comes back.
-fn send(connection: Str, lines: Str) -> Text {
-  write_bytes(connection, "{lines}\n", 10s).bytes().utf8_lossy().trim_end()
-}
 
 test "a machine is registered once, and survives a power failure" {
   with_server(() => {
     expect send("admin", "MACHINE 100 m 8 64 0 10") == "OK 0"
     expect send("admin", "MACHINE 99 n 8 64 0 10") == "ERR out_of_order"
 
-    power_loss()
-    start([])
-    sign_in("again")
+    restart_after_power_loss("again")
     expect send("again", "MACHINE 200 m 8 64 0 10") == "ERR machine_exists"
     expect send("again", "STATUS") == "OK 1\nSTATUS time=100 events=1 marker=0"
   })
@@ -93,7 +73,7 @@ test "the administrator may stay quiet for a long time" {
 
 test "when clients stop the same job at once, it's billed once" {
   with_server(() => {
-    expect send("admin", "MACHINE 0 m 2 1 0 10\nSTART 0 j g m 1 0 0") == "OK 0\nOK 0"
+    expect_accepted("admin", ["MACHINE 0 m 2 1 0 10", "START 0 j g m 1 0 0"])
     for name in ["a", "b"] { sign_in(name) }
     replies = simulate(only: [], () => tasks.map(["a", "b"], name => send(name, "STOP 10 j")))
     expect replies.sorted() == ["ERR job_ended", send("admin", "BILL j")]
@@ -112,7 +92,7 @@ fn resend(event: Str, refusal: Str, query: Str) -> Text {
 // This runs many times, with a crash, a power loss or a bad disk at each write and sync in turn.
 test "whatever fails, a job is stopped wholly or not at all, and a bill that was sent is kept" {
   with_server(() => {
-    expect send("admin", "MACHINE 0 m 2 1 0 10\nSTART 0 j g m 1 0 0") == "OK 0\nOK 0"
+    expect_accepted("admin", ["MACHINE 0 m 2 1 0 10", "START 0 j g m 1 0 0"])
     reply = simulate(() => send("admin", "STOP 10 j"))
 
     sign_in("again")
@@ -130,10 +110,7 @@ test "whatever fails, a job is stopped wholly or not at all, and a bill that was
 
 test "whatever fails, a marker charges every job or none, and a statement that was sent is kept" {
   with_server(() => {
-    for line in ["MACHINE 0 m 2 1 0 10", "START 0 a g m 1 0 0", "START 0 b g m 1 0 0"] {
-      expect send("admin", line) == "OK 0"
-    }
-
+    expect_accepted("admin", ["MACHINE 0 m 2 1 0 10", "START 0 a g m 1 0 0", "START 0 b g m 1 0 0"])
     reply = simulate(() => send("admin", "PERIOD 10"))
 
     sign_in("again")
@@ -156,7 +133,7 @@ test "whatever fails, a marker charges every job or none, and a statement that w
 
 test "after a refused event, the events behind it wait for RESUME" {
   with_server(() => {
-    expect send("admin", "MACHINE 0 m 1 1 0 1\nSTART 0 j g m 1 1 0") == "OK 0\nOK 0"
+    expect_accepted("admin", ["MACHINE 0 m 1 1 0 1", "START 0 j g m 1 1 0"])
     (mistake, reason) = each(("STOP 10 jj", "no_such_job"), ("STOP 1O j", "bad_number"))
     expect send("admin", "{mistake}\nPERIOD 500\nSTATUS\nDOWN 600 m").lines()
       == ["ERR {reason}", "ERR halted", "OK 1", "STATUS time=0 events=2 marker=0", "ERR halted"]
@@ -169,26 +146,6 @@ test "a query that finds nothing doesn't halt the stream" {
     expect send("admin", "BILL j\nMACHINE 0 m 1 1 0 1") == "ERR no_such_job\nOK 0"
   })
 }
-
-const stream = [
-  "MACHINE 0 m 4 4 0 10",
-  "START 1 a g m 3 1 0",
-  "START 2 b h m 1 3 0",
-  "PERIOD 5",
-  "DOWN 6 m",
-  "RESIZE 7 a 1 1 0",
-  "UP 8 m",
-  "STOP 9 b",
-]
-
-const final_statement = """
-  OK 5
-  PERIOD from=5 to=10
-  MACHINE m cost=100 jobs=59 idle=21 outage=20
-  INTERIM a group=g machine=m total=32 due=10
-  GROUP g total=32 due=10
-  GROUP h total=27 due=12
-  """
 
 test "a stream gives the same charges however it's split into packets" {
   with_server(() => {
@@ -239,9 +196,7 @@ test "no statement is lost if the power fails after a compaction" {
     // Each small statement counts as a whole page, so the store is compacted near the end.
     markers = List.filled_by(2_500, i => "PERIOD {i + 1}\n")
     expect write_bytes("admin", markers.join(""), 1m).bytes().utf8_lossy().count("OK 1") == 2_500
-    power_loss()
-    start([])
-    sign_in("again")
+    restart_after_power_loss("again")
     expect saved_event_count("again") == 2_500
     expect send("again", "STATEMENT 1\nSTATEMENT 2500")
       == "OK 1\nPERIOD from=0 to=1\nOK 1\nPERIOD from=2499 to=2500"
@@ -276,30 +231,10 @@ test "events before a refused one are kept, and those behind it aren't" {
     expect send("admin", "{stream[0]}\n{stream[1]}\nSTART 2 b h m 5 1 0\n{stream[4]}\n{stream[5]}")
         .lines()
       == ["OK 0", "OK 0", "ERR job_too_large", "ERR halted", "ERR halted"]
-    power_loss()
-    start([])
-    sign_in("again")
-    _ = send("again", stream[2..].join("\n"))
+    restart_after_power_loss("again")
+    expect_none_refused("again", stream[2..])
     expect send("again", "PERIOD 10") == final_statement
   })
-}
-
-fn saved_event_count(connection: Str) -> Int {
-  count = send(connection, "STATUS").words().filter_map(word => word.strip_prefix("events="))
-  count[0].to_int() else panic("STATUS gives a number")
-}
-
-// Asks STATUS and sends the rest of the events, as README.md says to. One may be refused only if
-// the old connection has saved more in the meantime.
-fn carry_on(connection: Str, events: [Str]) {
-  var saved = saved_event_count(connection)
-  while saved < events.size and send(connection, events[saved..].join("\n")).contains("ERR") {
-    was_saved = replace(edit saved, saved_event_count(connection))
-    expect saved > was_saved
-    expect send(connection, "RESUME") == "OK 0"
-  }
-
-  expect saved_event_count(connection) == events.size
 }
 
 test "whatever fails, STATUS says where to carry on, and no confirmed event is lost" {
@@ -315,7 +250,7 @@ test "whatever fails, STATUS says where to carry on, and no confirmed event is l
 
 test "a marker that's sent again while it's being saved is charged once" {
   with_server(() => {
-    _ = send("admin", stream.join("\n"))
+    expect_none_refused("admin", stream)
     set_disk_fault(:slow(700ms))
     expect write_bytes("admin", "PERIOD 10\n", 10ms).bytes().is_empty()
     close("admin")
@@ -341,7 +276,7 @@ test "a client that gives up between two slow batches can carry on" {
 }
 
 test "a client that reconnects while its last events are being saved is billed the same" {
-  events = [
+  events: List<Text> = [
     "MACHINE 0 m 4 4 0 4",
     "START 0 j g m 1 1 0",
     "RESIZE 10 j 4 1 0",
@@ -351,7 +286,7 @@ test "a client that reconnects while its last events are being saved is billed t
     "UP 90 m",
   ]
   with_server(() => {
-    expect send("admin", events[..2].join("\n")) == "OK 0\nOK 0"
+    expect_accepted("admin", events[..2])
     set_disk_fault(:slow(2s))
     expect write_bytes("admin", events[2..5].join("\n") + "\n", 100ms).bytes().is_empty()
     close("admin")
@@ -366,7 +301,12 @@ test "a client that reconnects while its last events are being saved is billed t
 test "a connection that has missed events is refused only what may be a repeat of one" {
   with_server(() => {
     sign_in("other")
-    _ = send("admin", "MACHINE 0 m 2 1 0 2\nMACHINE 0 n 2 1 0 2\nSTART 5 j g m 1 0 0\nDOWN 5 m")
+    expect_accepted("admin", [
+      "MACHINE 0 m 2 1 0 2",
+      "MACHINE 0 n 2 1 0 2",
+      "START 5 j g m 1 0 0",
+      "DOWN 5 m",
+    ])
     line = each("RESIZE 5 j 2 0 0", "DOWN 5 n", "UP 6 m", "STOP 5 j", "PERIOD 5", "UP 5 m")
     if line == "UP 5 m" {
       expect send("other", "{line}\n{line}") == "ERR maybe_repeat\nERR halted"
@@ -380,7 +320,7 @@ test "a connection that has missed events is refused only what may be a repeat o
 
 test "when a stop and a marker race, the job's total is the same and its group pays it once" {
   with_server(() => {
-    expect send("admin", "MACHINE 0 m 3 1 0 1\nSTART 0 j g m 1 0 0") == "OK 0\nOK 0"
+    expect_accepted("admin", ["MACHINE 0 m 3 1 0 1", "START 0 j g m 1 0 0"])
     for name in ["STOP 10 j", "PERIOD 10"] { sign_in(name) }
     [bill, statement] = simulate(
       only: [],
@@ -392,13 +332,6 @@ test "when a stop and a marker race, the job's total is the same and its group p
     expect statement.ends_with("GROUP g total=3 due=3")
     expect not send("admin", "PERIOD 20").contains("GROUP")
   })
-}
-
-// After this, no event gets ERR maybe_repeat until another connection has one accepted.
-fn catch_up(connection: Str) {
-  expect send(connection, "PERIOD") == "ERR wrong_arguments"
-  _ = saved_event_count(connection)
-  expect send(connection, "RESUME") == "OK 0"
 }
 
 type ShortStream = List<Step> where it.size <= 12
@@ -415,9 +348,7 @@ test "the server's replies are the model's, across a power failure" (steps: Shor
   all = exchanges(awkward_fleet, past_steps)
   with_server(() => {
     expect_replies("admin", all[..cut % all.size])
-    power_loss()
-    start([])
-    sign_in("again")
+    restart_after_power_loss("again")
     catch_up("again")
     expect_replies("again", all[cut % all.size..])
   })
@@ -652,19 +583,13 @@ test "a connection gets maybe_repeat just when it hasn't caught up" (moves: Move
 
 // ## Reports of a job's unchanged size
 
-// Sends events that have no more to say than OK.
-fn expect_accepted(connection: Str, events: [Text]) {
-  expect send(connection, events.join("\n")).count("OK 0") == events.size
-}
-
 test "a job whose size is reported every minute can still shrink after a week" {
   with_server(() => {
     expect_accepted("admin", ["MACHINE 0 m 10 1000 0 10", "START 0 long bio m 10 0 0"])
     expect_accepted("admin", List.filled_by(10_080, i => "RESIZE {60 * (i + 1)} long 10 0 0"))
     expect send("admin", "STATUS") == "OK 1\nSTATUS time=604800 events=10082 marker=0"
 
-    start([])
-    sign_in("again")
+    restart("again")
     catch_up("again")
     expect send("again", "RESIZE 604800 long 1 0 0") == "OK 0"
     expect send("again", "STOP 1209600 long") == """
@@ -709,7 +634,7 @@ test "a job that has used up its resizes can still report its size" {
 }
 
 test "a client that reconnects while a report is being saved has it counted once" {
-  events = [
+  events: List<Text> = [
     "MACHINE 0 m 4 4 0 4",
     "START 0 j g m 1 1 0",
     "RESIZE 10 j 1 1 0",
@@ -717,7 +642,7 @@ test "a client that reconnects while a report is being saved has it counted once
     "UP 90 m",
   ]
   with_server(() => {
-    expect send("admin", events[..2].join("\n")) == "OK 0\nOK 0"
+    expect_accepted("admin", events[..2])
     set_disk_fault(:slow(2s))
     expect write_bytes("admin", "{events[2]}\n", 100ms).bytes().is_empty()
     close("admin")
@@ -812,8 +737,7 @@ test "data whose latest event is hours ahead still opens, and goes on once the c
 
     send_sigterm()
     move_clock(-7h)
-    start([])
-    sign_in("again")
+    restart("again")
     expect send("again", "BILL a") == bill and send("again", "STATEMENT {now}") == statement
     expect send("again", "STOP {now} b") == "ERR in_the_future"
 
@@ -823,10 +747,6 @@ test "data whose latest event is hours ahead still opens, and goes on once the c
 }
 
 // ## Changing and retiring a machine
-
-fn expect_refused(connection: Str, event: Str, reason: Str) {
-  expect send(connection, "{event}\nRESUME") == "ERR {reason}\nOK 0"
-}
 
 fn raise_the_rate(connection: Str) {
   expect_accepted(connection, [
@@ -867,8 +787,7 @@ fn shrink_under_two_jobs(connection: Str) {
 
 fn change_in_an_outage(connection: Str, after_restart: Str) {
   expect_accepted(connection, ["START 230 d bio m 2 0 0", "DOWN 231 m", "CHANGE 235 m 6 2000 0 1"])
-  start([])
-  sign_in(after_restart)
+  restart(after_restart)
   expect_accepted(after_restart, [
     "UP 240 m",
     "CHANGE 241 m 6 2000 0 1",
@@ -988,14 +907,14 @@ test "when clients send the same change at once, it counts once" {
 }
 
 test "whatever fails, a change reaches every job or none, and one that was confirmed is kept" {
-  events = [
+  events: List<Text> = [
     "MACHINE 0 m 2 1 0 10",
     "START 0 a g m 1 0 0",
     "START 0 b g m 1 0 0",
     "CHANGE 10 m 4 1 0 8",
   ]
   with_server(() => {
-    _ = send("admin", events[..3].join("\n"))
+    expect_accepted("admin", events[..3])
     reply = simulate(() => send("admin", events[3]))
 
     sign_in("again")
@@ -1114,8 +1033,7 @@ test "a waived job is free, and its credits are idle time" {
     waive_in_a_crowd("admin")
     waive_only_a_running_job("admin")
 
-    start([])
-    sign_in("again")
+    restart("again")
     expect send("again", "BILL a") == waived_bill
     expect_accepted("again", ["RETIRE 250 m"])
     expect send("again", "PERIOD 300\nSTATUS") == """
@@ -1130,11 +1048,11 @@ test "a waived job is free, and its credits are idle time" {
 }
 
 // Leaves the job "j" running, with an interim charge of 50.
-const charged_at_a_marker = ["MACHINE 0 m 2 1 0 10", "START 0 j g m 1 0 0", "PERIOD 10"]
+const charged_at_a_marker: List<Text> = ["MACHINE 0 m 2 1 0 10", "START 0 j g m 1 0 0", "PERIOD 10"]
 
 test "when a waiver and a stop race, the job ends once, and its group pays what the bill says" {
   with_server(() => {
-    _ = send("admin", charged_at_a_marker.join("\n"))
+    expect_none_refused("admin", charged_at_a_marker)
     events = ["WAIVE 20 j", "STOP 20 j"]
     for name in events { sign_in(name) }
     replies = simulate(only: [], () => tasks.map(events, line => send(line, line)))
@@ -1149,7 +1067,7 @@ test "when a waiver and a stop race, the job ends once, and its group pays what 
 
 test "when a waiver and a marker race, the group pays nothing in the end" {
   with_server(() => {
-    _ = send("admin", charged_at_a_marker.join("\n"))
+    expect_none_refused("admin", charged_at_a_marker)
     events = ["WAIVE 20 j", "PERIOD 20"]
     for name in events { sign_in(name) }
     _ = simulate(only: [], () => tasks.map(events, line => send(line, line)))
@@ -1163,7 +1081,7 @@ test "when a waiver and a marker race, the group pays nothing in the end" {
 
 test "whatever fails, a waiver gives its charges back once, and one that was confirmed is kept" {
   with_server(() => {
-    _ = send("admin", charged_at_a_marker.join("\n"))
+    expect_none_refused("admin", charged_at_a_marker)
     reply = simulate(() => send("admin", "WAIVE 20 j"))
 
     sign_in("again")
@@ -1229,9 +1147,7 @@ test "old data opens with its bills and statements, and its machines go on costi
 test "old data's machines can change and retire, and a running job's old items keep their terms" {
   with_old_data(() => {
     expect_accepted("admin", ["CHANGE 70 m 4 200 0 12"])
-    power_loss()
-    start([])
-    sign_in("again")
+    restart_after_power_loss("again")
     expect send("again", "STOP 80 a") == """
       OK 4
       JOB a group=bio machine=m rate=10 from=10 to=80 total=340 due=160
@@ -1268,9 +1184,7 @@ test "old data's running job can be waived, and its old interim charge is given 
       ITEM from=40 to=70 processors=4/10 down=0 crowded=0 credits=120
       """
     expect send("admin", "WAIVE 70 a") == bill
-    power_loss()
-    start([])
-    sign_in("again")
+    restart_after_power_loss("again")
     statement = """
       OK 4
       PERIOD from=60 to=80
@@ -1280,8 +1194,7 @@ test "old data's running job can be waived, and its old interim charge is given 
       """
     expect send("again", "PERIOD 80") == statement
 
-    start([])
-    sign_in("later")
+    restart("later")
     expect send("later", "BILL a") == bill and send("later", "STATEMENT 80") == statement
     expect_old_bill_and_statement("later")
   })
