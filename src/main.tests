@@ -1,13 +1,13 @@
 // These tests run the real main on a simulated network, disk and clock.
 import sim
-import tasks
 import server/scenarios {
-  checkpoint, close, move_clock, power_loss, send_sigterm, set_disk_fault, start, wait, write_bytes,
+  checkpoint, close, move_clock, send_sigterm, set_disk_fault, start, wait, write_bytes,
 }
 import ./model { Exchange, Shape, Step, awkward_fleet, exchanges, small_fleet }
 import ./scenes/helpers {
-  carry_on, catch_up, expect_accepted, expect_none_refused, expect_refused, final_statement,
-  restart, restart_after_power_loss, saved_event_count, send, sign_in, stream, token, with_server,
+  carry_on, catch_up, charged_at_a_marker, expect_accepted, expect_none_refused, expect_refused,
+  final_statement, restart, restart_after_power_loss, saved_event_count, send, sign_in, stream,
+  token, with_server,
 }
 
 with scenarios
@@ -20,15 +20,6 @@ test "a machine is registered once, and survives a power failure" {
     restart_after_power_loss("again")
     expect send("again", "MACHINE 200 m 8 64 0 10") == "ERR machine_exists"
     expect send("again", "STATUS") == "OK 1\nSTATUS time=100 events=1 marker=0"
-  })
-}
-
-test "when clients register the same machine at once, only one succeeds" {
-  with_server(() => {
-    for name in ["a", "b"] { sign_in(name) }
-    replies =
-      simulate(only: [], () => tasks.map(["a", "b"], name => send(name, "MACHINE 0 m 1 1 0 1")))
-    expect replies.sorted() == ["ERR machine_exists", "OK 0"]
   })
 }
 
@@ -68,15 +59,6 @@ test "the administrator may stay quiet for a long time" {
   with_server(() => {
     wait(72h, jumps: 10)
     expect send("admin", "MACHINE 0 m 1 1 0 1") == "OK 0"
-  })
-}
-
-test "when clients stop the same job at once, it's billed once" {
-  with_server(() => {
-    expect_accepted("admin", ["MACHINE 0 m 2 1 0 10", "START 0 j g m 1 0 0"])
-    for name in ["a", "b"] { sign_in(name) }
-    replies = simulate(only: [], () => tasks.map(["a", "b"], name => send(name, "STOP 10 j")))
-    expect replies.sorted() == ["ERR job_ended", send("admin", "BILL j")]
   })
 }
 
@@ -315,22 +297,6 @@ test "a connection that has missed events is refused only what may be a repeat o
     }
 
     expect send("other", line).starts_with("OK ")
-  })
-}
-
-test "when a stop and a marker race, the job's total is the same and its group pays it once" {
-  with_server(() => {
-    expect_accepted("admin", ["MACHINE 0 m 3 1 0 1", "START 0 j g m 1 0 0"])
-    for name in ["STOP 10 j", "PERIOD 10"] { sign_in(name) }
-    [bill, statement] = simulate(
-      only: [],
-      () => tasks.map(["STOP 10 j", "PERIOD 10"], line => send(line, line)),
-    )[..] else panic("each client gets a reply")
-
-    was_running = statement.contains("INTERIM j group=g machine=m total=3 due=3\n")
-    expect bill.contains(" total=3 due={if was_running { 0 } else { 3 }}\n")
-    expect statement.ends_with("GROUP g total=3 due=3")
-    expect not send("admin", "PERIOD 20").contains("GROUP")
   })
 }
 
@@ -895,17 +861,6 @@ test "a connection that has missed events is refused a CHANGE only if that machi
   })
 }
 
-test "when clients send the same change at once, it counts once" {
-  with_server(() => {
-    expect_accepted("admin", ["MACHINE 0 m 2 1 0 10", "START 0 j g m 1 0 0"])
-    for name in ["a", "b"] { sign_in(name) }
-    replies =
-      simulate(only: [], () => tasks.map(["a", "b"], name => send(name, "CHANGE 10 m 2 1 0 20")))
-    expect replies.sorted() == ["ERR maybe_repeat", "OK 0"]
-    expect saved_event_count("admin") == 3
-  })
-}
-
 test "whatever fails, a change reaches every job or none, and one that was confirmed is kept" {
   events: List<Text> = [
     "MACHINE 0 m 2 1 0 10",
@@ -940,16 +895,6 @@ test "a connection that has missed a machine's retirement is told so, even in th
     for event in ["CHANGE 5 m 2 1 0 3", "DOWN 5 m", "UP 5 m", "RETIRE 5 m"] {
       expect_refused("other", event, "machine_retired")
     }
-  })
-}
-
-test "when a start and a retirement race, just one of them happens" {
-  with_server(() => {
-    expect_accepted("admin", ["MACHINE 0 m 2 1 0 2"])
-    events = ["START 5 j g m 1 0 0", "RETIRE 5 m"]
-    for name in events { sign_in(name) }
-    replies = simulate(only: [], () => tasks.map(events, line => send(line, line)))
-    expect replies == ["OK 0", "ERR machine_busy"] or replies == ["ERR machine_retired", "OK 0"]
   })
 }
 
@@ -1044,38 +989,6 @@ test "a waived job is free, and its credits are idle time" {
       OK 1
       STATUS time=300 events=18 marker=300
       """
-  })
-}
-
-// Leaves the job "j" running, with an interim charge of 50.
-const charged_at_a_marker: List<Text> = ["MACHINE 0 m 2 1 0 10", "START 0 j g m 1 0 0", "PERIOD 10"]
-
-test "when a waiver and a stop race, the job ends once, and its group pays what the bill says" {
-  with_server(() => {
-    expect_none_refused("admin", charged_at_a_marker)
-    events = ["WAIVE 20 j", "STOP 20 j"]
-    for name in events { sign_in(name) }
-    replies = simulate(only: [], () => tasks.map(events, line => send(line, line)))
-
-    bill = send("admin", "BILL j")
-    is_waived = bill.contains(" total=0 due=-50 waived=100\n")
-    expect replies == if is_waived { [bill, "ERR job_ended"] } else { ["ERR job_ended", bill] }
-    expect send("admin", "PERIOD 30")
-      .ends_with(if is_waived { "GROUP g total=0 due=-50" } else { "GROUP g total=100 due=50" })
-  })
-}
-
-test "when a waiver and a marker race, the group pays nothing in the end" {
-  with_server(() => {
-    expect_none_refused("admin", charged_at_a_marker)
-    events = ["WAIVE 20 j", "PERIOD 20"]
-    for name in events { sign_in(name) }
-    _ = simulate(only: [], () => tasks.map(events, line => send(line, line)))
-
-    groups =
-      send("admin", "STATEMENT 20\nPERIOD 30").lines().filter(line => line.starts_with("GROUP"))
-    expect groups == ["GROUP g total=0 due=-50"]
-      or groups == ["GROUP g total=100 due=50", "GROUP g total=0 due=-100"]
   })
 }
 

@@ -80,7 +80,7 @@ pub fn catch_up(connection: Str) {
   expect send(connection, "RESUME") == "OK 0"
 }
 
-// ## A sample stream
+// ## Sample streams
 
 // Two jobs share a machine, through a marker, an outage and a resize.
 pub const stream: List<Text> = [
@@ -103,3 +103,10 @@ pub const final_statement = """
   GROUP g total=32 due=10
   GROUP h total=27 due=12
   """
+
+// Leaves the job "j" running, with an interim charge of 50.
+pub const charged_at_a_marker: List<Text> = [
+  "MACHINE 0 m 2 1 0 10",
+  "START 0 j g m 1 0 0",
+  "PERIOD 10",
+]
