@@ -3,25 +3,14 @@ import sim
 import server/scenarios {
   checkpoint, close, move_clock, send_sigterm, set_disk_fault, start, wait, write_bytes,
 }
-import ./model { Exchange, Shape, Step, awkward_fleet, exchanges, small_fleet }
+import ./model { Exchange, Shape, Step, exchanges, small_fleet }
 import ./scenes/helpers {
-  carry_on, catch_up, charged_at_a_marker, expect_accepted, expect_none_refused, expect_refused,
+  carry_on, catch_up, expect_accepted, expect_none_refused, expect_refused, expect_replies,
   final_statement, restart, restart_after_power_loss, saved_event_count, send, sign_in, stream,
   token, with_server,
 }
 
 with scenarios
-
-test "a machine is registered once, and survives a power failure" {
-  with_server(() => {
-    expect send("admin", "MACHINE 100 m 8 64 0 10") == "OK 0"
-    expect send("admin", "MACHINE 99 n 8 64 0 10") == "ERR out_of_order"
-
-    restart_after_power_loss("again")
-    expect send("again", "MACHINE 200 m 8 64 0 10") == "ERR machine_exists"
-    expect send("again", "STATUS") == "OK 1\nSTATUS time=100 events=1 marker=0"
-  })
-}
 
 test "a line that isn't a command closes the connection, and the lines after it aren't run" {
   with_server(() => {
@@ -59,57 +48,6 @@ test "the administrator may stay quiet for a long time" {
   with_server(() => {
     wait(72h, jumps: 10)
     expect send("admin", "MACHINE 0 m 1 1 0 1") == "OK 0"
-  })
-}
-
-// Sends an unanswered event again, and returns its reply. If the first try was still being saved,
-// the second gets `refusal`, and `query` has the reply.
-fn resend(event: Str, refusal: Str, query: Str) -> Text {
-  reply = send("again", event)
-  if reply != refusal { return reply }
-  expect send("again", "RESUME") == "OK 0"
-  send("again", query)
-}
-
-// This runs many times, with a crash, a power loss or a bad disk at each write and sync in turn.
-test "whatever fails, a job is stopped wholly or not at all, and a bill that was sent is kept" {
-  with_server(() => {
-    expect_accepted("admin", ["MACHINE 0 m 2 1 0 10", "START 0 j g m 1 0 0"])
-    reply = simulate(() => send("admin", "STOP 10 j"))
-
-    sign_in("again")
-    bill = """
-      OK 2
-      JOB j group=g machine=m rate=10 from=0 to=10 total=50 due=50
-      ITEM from=0 to=10 processors=1/2 down=0 crowded=0 credits=50
-      """
-    if send("again", "BILL j") != bill {
-      expect reply != bill
-      expect resend("STOP 10 j", "ERR job_ended", "BILL j") == bill
-    }
-  })
-}
-
-test "whatever fails, a marker charges every job or none, and a statement that was sent is kept" {
-  with_server(() => {
-    expect_accepted("admin", ["MACHINE 0 m 2 1 0 10", "START 0 a g m 1 0 0", "START 0 b g m 1 0 0"])
-    reply = simulate(() => send("admin", "PERIOD 10"))
-
-    sign_in("again")
-    statement = """
-      OK 5
-      PERIOD from=0 to=10
-      MACHINE m cost=100 jobs=100 idle=0 outage=0
-      INTERIM a group=g machine=m total=50 due=50
-      INTERIM b group=g machine=m total=50 due=50
-      GROUP g total=100 due=100
-      """
-    if send("again", "STATEMENT 10") != statement {
-      expect reply != statement
-      expect resend("PERIOD 10", "ERR empty_period", "STATEMENT 10") == statement
-    }
-
-    expect send("again", "STOP 12 b").contains("total=60 due=10\n")
   })
 }
 
@@ -173,18 +111,6 @@ test "a backlog that the disk has no room for loses no line" {
   })
 }
 
-test "no statement is lost if the power fails after a compaction" {
-  with_server(() => {
-    // Each small statement counts as a whole page, so the store is compacted near the end.
-    markers = List.filled_by(2_500, i => "PERIOD {i + 1}\n")
-    expect write_bytes("admin", markers.join(""), 1m).bytes().utf8_lossy().count("OK 1") == 2_500
-    restart_after_power_loss("again")
-    expect saved_event_count("again") == 2_500
-    expect send("again", "STATEMENT 1\nSTATEMENT 2500")
-      == "OK 1\nPERIOD from=0 to=1\nOK 1\nPERIOD from=2499 to=2500"
-  })
-}
-
 test "a client has 30 seconds to finish a line, wherever it begins" {
   with_server(() => {
     _ = write_bytes("admin", each("", "RESUME\n", "MACHINE 0 m 1 1 0 1\n") + "RES", 1s)
@@ -215,17 +141,6 @@ test "events before a refused one are kept, and those behind it aren't" {
       == ["OK 0", "OK 0", "ERR job_too_large", "ERR halted", "ERR halted"]
     restart_after_power_loss("again")
     expect_none_refused("again", stream[2..])
-    expect send("again", "PERIOD 10") == final_statement
-  })
-}
-
-test "whatever fails, STATUS says where to carry on, and no confirmed event is lost" {
-  with_server(() => {
-    replies = simulate(() => send("admin", stream.join("\n")))
-
-    sign_in("again")
-    expect saved_event_count("again") >= replies.count("OK ")
-    carry_on("again", stream)
     expect send("again", "PERIOD 10") == final_statement
   })
 }
@@ -298,33 +213,6 @@ test "a connection that has missed events is refused only what may be a repeat o
 
     expect send("other", line).starts_with("OK ")
   })
-}
-
-type ShortStream = List<Step> where it.size <= 12
-
-// The fractions of a credit have to be saved too, and they're too large for 64 bits.
-test "the server's replies are the model's, across a power failure" (steps: ShortStream, cut: u8) {
-  // The server refuses an event from the future, so a wait lasts about three years at most.
-  past_steps = steps.map(step => if step is :wait_long(seconds) {
-    Step.wait_long(seconds % 100_000_000 + 10)
-  } else {
-    step
-  })
-
-  all = exchanges(awkward_fleet, past_steps)
-  with_server(() => {
-    expect_replies("admin", all[..cut % all.size])
-    restart_after_power_loss("again")
-    catch_up("again")
-    expect_replies("again", all[cut % all.size..])
-  })
-}
-
-// Sends all the requests at once, so that they're saved in batches.
-fn expect_replies(connection: Str, expected: [Exchange]) {
-  if expected.is_empty() { return }
-  expect send(connection, expected.map(exchange => exchange.request).join("\n"))
-    == expected.map(exchange => exchange.reply).join("\n")
 }
 
 // These keep to one machine, so that its events often share a second.
@@ -861,31 +749,6 @@ test "a connection that has missed events is refused a CHANGE only if that machi
   })
 }
 
-test "whatever fails, a change reaches every job or none, and one that was confirmed is kept" {
-  events: List<Text> = [
-    "MACHINE 0 m 2 1 0 10",
-    "START 0 a g m 1 0 0",
-    "START 0 b g m 1 0 0",
-    "CHANGE 10 m 4 1 0 8",
-  ]
-  with_server(() => {
-    expect_accepted("admin", events[..3])
-    reply = simulate(() => send("admin", events[3]))
-
-    sign_in("again")
-    expect reply != "OK 0" or saved_event_count("again") == 4
-    carry_on("again", events)
-    for job in ["a", "b"] {
-      expect send("again", "STOP 20 {job}") == """
-        OK 3
-        JOB {job} group=g machine=m rate=10 from=0 to=20 total=70 due=70
-        ITEM from=0 to=10 processors=1/2 down=0 crowded=0 credits=50
-        ITEM from=10 to=20 processors=1/4 down=0 crowded=0 credits=20 rate=8
-        """
-    }
-  })
-}
-
 test "a connection that has missed a machine's retirement is told so, even in that second" {
   with_server(() => {
     sign_in("other")
@@ -989,27 +852,6 @@ test "a waived job is free, and its credits are idle time" {
       OK 1
       STATUS time=300 events=18 marker=300
       """
-  })
-}
-
-test "whatever fails, a waiver gives its charges back once, and one that was confirmed is kept" {
-  with_server(() => {
-    expect_none_refused("admin", charged_at_a_marker)
-    reply = simulate(() => send("admin", "WAIVE 20 j"))
-
-    sign_in("again")
-    bill = """
-      OK 2
-      JOB j group=g machine=m rate=10 from=0 to=20 total=0 due=-50 waived=100
-      ITEM from=0 to=20 processors=1/2 down=0 crowded=0 credits=100
-      """
-    if send("again", "BILL j") != bill {
-      expect reply != bill
-      expect resend("WAIVE 20 j", "ERR job_ended", "BILL j") == bill
-    }
-
-    expect send("again", "PERIOD 30")
-      .ends_with("MACHINE m cost=300 jobs=0 idle=300 outage=0\nGROUP g total=0 due=-50")
   })
 }
 

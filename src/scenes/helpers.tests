@@ -1,6 +1,7 @@
 // What the scenes share. A scene runs the real main on a simulated network, disk and clock.
 import server/scenarios { power_loss, start, write_bytes }
 import ../main
+import ../model { Exchange }
 
 // ## Starting and signing in
 
@@ -51,6 +52,13 @@ pub fn expect_none_refused(connection: Str, events: [Text]) {
 
 pub fn expect_refused(connection: Str, event: Str, reason: Str) {
   expect send(connection, "{event}\nRESUME") == "ERR {reason}\nOK 0"
+}
+
+// Sends all the requests at once, so that they're saved in batches.
+pub fn expect_replies(connection: Str, expected: [Exchange]) {
+  if expected.is_empty() { return }
+  expect send(connection, expected.map(exchange => exchange.request).join("\n"))
+    == expected.map(exchange => exchange.reply).join("\n")
 }
 
 // ## Carrying on from STATUS
