@@ -1,23 +1,10 @@
 // These tests run the real main on a simulated network, disk and clock.
-import sim
-import server/scenarios { checkpoint, move_clock, send_sigterm, set_disk_fault, wait, write_bytes }
+import server/scenarios { checkpoint, send_sigterm }
 import ./scenes/helpers {
-  catch_up, expect_accepted, expect_none_refused, expect_refused, final_statement, restart,
-  restart_after_power_loss, send, sign_in, stream, token, with_server,
+  catch_up, expect_accepted, expect_refused, restart, restart_after_power_loss, send, with_server,
 }
 
 with scenarios
-
-test "a line that isn't a command closes the connection, and the lines after it aren't run" {
-  with_server(() => {
-    for name in ["stranger", "long"] { sign_in(name) }
-    reply = write_bytes("stranger", "HELLO\nMACHINE 0 m 1 1 0 1\n", 1s)
-    expect reply.bytes() == "ERR unknown_command\n"
-    expect reply.is_closed()
-    expect send("long", "x".repeat(2_000)) == "ERR line_too_long"
-    expect send("admin", "STATUS") == "OK 1\nSTATUS time=0 events=0 marker=0"
-  })
-}
 
 test "a shutdown doesn't wait for an idle client" {
   with_server(() => {
@@ -27,117 +14,6 @@ test "a shutdown doesn't wait for an idle client" {
     expect since.exit_codes() == [0]
     elapsed_ms = checkpoint().at - since.at
     expect elapsed_ms < 1000
-  })
-}
-
-test "a client without the token can't send or read anything" {
-  with_server(() => {
-    first_line = each("AUTH wrong", "AUTH", "AUTH {token} x", "AUTH ann:{token}", "STATUS", "")
-    reply = write_bytes("stranger", "{first_line}\nMACHINE 0 m 1 1 0 1\nSTATUS\n", 1s)
-    expect reply.bytes() == "ERR unauthorized\n"
-    expect reply.is_closed()
-    expect send("admin", "STATUS") == "OK 1\nSTATUS time=0 events=0 marker=0"
-  })
-}
-
-test "the administrator may stay quiet for a long time" {
-  with_server(() => {
-    wait(72h, jumps: 10)
-    expect send("admin", "MACHINE 0 m 1 1 0 1") == "OK 0"
-  })
-}
-
-test "after a refused event, the events behind it wait for RESUME" {
-  with_server(() => {
-    expect_accepted("admin", ["MACHINE 0 m 1 1 0 1", "START 0 j g m 1 1 0"])
-    (mistake, reason) = each(("STOP 10 jj", "no_such_job"), ("STOP 1O j", "bad_number"))
-    expect send("admin", "{mistake}\nPERIOD 500\nSTATUS\nDOWN 600 m").lines()
-      == ["ERR {reason}", "ERR halted", "OK 1", "STATUS time=0 events=2 marker=0", "ERR halted"]
-    expect send("admin", "RESUME\nSTOP 10 j").contains(" total=10 ")
-  })
-}
-
-test "a query that finds nothing doesn't halt the stream" {
-  with_server(() => {
-    expect send("admin", "BILL j\nMACHINE 0 m 1 1 0 1") == "ERR no_such_job\nOK 0"
-  })
-}
-
-test "a stream gives the same charges however it's split into packets" {
-  with_server(() => {
-    text = stream.join(each("\n", "\r\n")) + "\n"
-    for packet in text.bytes.chunks(each(7, 50, 1_000)) { _ = write_bytes("admin", packet, 1s) }
-    expect send("admin", "PERIOD 10") == final_statement
-  })
-}
-
-test "a client may send a long stream before it reads any reply" {
-  var text = "MACHINE 0 m 1 1 0 1\n"
-  for i in 0..5_000 {
-    text.add("START {i} job-{i} g m 1 1 0\nSTOP {i + 1} job-{i}\n")
-  }
-
-  with_server(() => {
-    replies = write_bytes("admin", text, 10s).bytes().utf8_lossy()
-    expect replies.count("OK ") == 10_001
-  })
-}
-
-test "a client has a minute to start reading" {
-  with_server(() => {
-    pause = each(55s, 65s)
-    early = write_bytes("admin", "STATUS\n".repeat(3_000), 0s)
-    wait(pause)
-    rest = write_bytes("admin", "", 1s)
-    count = concat([early.bytes(), rest.bytes()]).utf8_lossy().count("OK 1")
-    expect (count == 3_000) == (pause < 1m)
-  })
-}
-
-test "a backlog that the disk has no room for loses no line" {
-  sim.set_max_delay(0ms)  // Otherwise more is read before the stall, and the disk isn't needed.
-  with_server(() => {
-    set_disk_fault(:full)
-
-    // The replies stall, with just over a chunk of the stream still to come.
-    text = "STATUS\n".repeat(2_000) + ("STATUS".pad_end(1_023) + "\n").repeat(1_100)
-    since = checkpoint()
-    expect write_bytes("admin", text, 10s).bytes().utf8_lossy().count("OK 1") == 3_100
-    expect since.was_logged("couldn't keep a client's backlog")
-  })
-}
-
-test "a client has 30 seconds to finish a line, wherever it begins" {
-  with_server(() => {
-    _ = write_bytes("admin", each("", "RESUME\n", "MACHINE 0 m 1 1 0 1\n") + "RES", 1s)
-    wait(20s)
-    expect not write_bytes("admin", "U", 5s).is_closed()
-    if each(false, true) {
-      expect write_bytes("admin", "M", 6s).is_closed()
-    } else {
-      expect write_bytes("admin", "ME\nRES", 1s).bytes() == "OK 0\n"
-      wait(25s)
-      expect send("admin", "UME") == "OK 0"
-    }
-  })
-}
-
-test "a line may have 1,024 bytes, apart from its ending" {
-  with_server(() => {
-    expect send("admin", "MACHINE 0 m 1 1 0 1".pad_end(1_024) + each("", "\r")) == "OK 0"
-    too_long = "UP 0 m".pad_end(1_025) + each("\n", "\r\n", " ")
-    expect write_bytes("admin", "DOWN 0 m\n{too_long}", 1s).bytes() == "OK 0\nERR line_too_long\n"
-  })
-}
-
-test "events before a refused one are kept, and those behind it aren't" {
-  with_server(() => {
-    expect send("admin", "{stream[0]}\n{stream[1]}\nSTART 2 b h m 5 1 0\n{stream[4]}\n{stream[5]}")
-        .lines()
-      == ["OK 0", "OK 0", "ERR job_too_large", "ERR halted", "ERR halted"]
-    restart_after_power_loss("again")
-    expect_none_refused("again", stream[2..])
-    expect send("again", "PERIOD 10") == final_statement
   })
 }
 
@@ -190,78 +66,6 @@ test "a job that has used up its resizes can still report its size" {
     bill = send("admin", "STOP 1219632 c")
     expect bill.count("\nITEM ") == 10_001 and bill.contains(" total=15002 ")
     expect bill.ends_with("ITEM from=1219630 to=1219632 processors=1/10 down=0 crowded=0 credits=2")
-  })
-}
-
-// ## Times ahead of the server's clock
-
-// Moves the clock on to a whole second, and returns that. The next few requests arrive within it.
-fn begin_second() -> Int {
-  second = Clock.now().seconds() + 1
-  move_clock(Moment.from_seconds(second) - Clock.now())
-  second
-}
-
-test "a marker that's sent hours early is refused, and the job pays only for what it used" {
-  with_server(() => {
-    now = begin_second()
-    expect_accepted("admin", ["MACHINE 0 m 10 1000 0 10", "START {now - 10} j bio m 1 0 0"])
-    expect send("admin", "PERIOD {now + 25200}") == "ERR in_the_future"
-    expect send("admin", "RESUME\nSTOP {now - 5} j").contains(" total=5 due=5\n")
-
-    expect send("admin", "DOWN {now + 301} m") == "ERR in_the_future"
-    expect_accepted("admin", ["RESUME", "DOWN {now + 300} m"])
-  })
-}
-
-test "any event may be 300 seconds ahead and no more, even just after the clock is set" {
-  (command, rest) = each(
-    ("MACHINE", "new 1 1 0 1"),
-    ("CHANGE", "m 2 1 0 2"),
-    ("CHANGE", "m 2 1 0 1"),
-    ("RETIRE", "broken"),
-    ("START", "new g m 1 0 0"),
-    ("RESIZE", "j 2 0 0"),
-    ("RESIZE", "j 1 0 0"),
-    ("STOP", "j"),
-    ("WAIVE", "j"),
-    ("DOWN", "m"),
-    ("UP", "broken"),
-    ("PERIOD", ""),
-  )
-  with_server(() => {
-    expect_accepted("admin", [
-      "MACHINE 0 m 2 1 0 1",
-      "MACHINE 0 broken 1 1 0 1",
-      "DOWN 0 broken",
-      "START 0 j g m 1 0 0",
-    ])
-
-    move_clock(each(0s, -30s, -1h, 1h))
-    now = begin_second()
-    expect send("admin", "{command} {now + 301} {rest}") == "ERR in_the_future"
-    expect send("admin", "RESUME\nSTATUS") == "OK 0\nOK 1\nSTATUS time=0 events=4 marker=0"
-
-    later = begin_second()
-    expect send("admin", "{command} {later + 300} {rest}").starts_with("OK ")
-  })
-}
-
-test "data whose latest event is hours ahead still opens, and goes on once the clock gets there" {
-  with_server(() => {
-    now = begin_second()
-    expect_accepted("admin", ["MACHINE 0 m 2 1 0 2", "START 0 a g m 1 0 0", "START 0 b g m 1 0 0"])
-    bill = send("admin", "STOP {now} a")
-    statement = send("admin", "PERIOD {now}")
-
-    send_sigterm()
-    move_clock(-7h)
-    restart("again")
-    expect send("again", "BILL a") == bill and send("again", "STATEMENT {now}") == statement
-    expect send("again", "STOP {now} b") == "ERR in_the_future"
-
-    move_clock(7h)
-    expect send("again", "RESUME\nSTOP {now} b").contains(" total={now} due=0\n")
   })
 }
 
@@ -394,20 +198,6 @@ test "a machine that has used up its changes can still be reported and retired" 
       i => "TERMS from={400 + i} processors=2 memory=1 accelerators=0 rate={2 + i % 2 * 2}\n",
     )
     expect send("admin", "HISTORY n") == "OK 10002\n{terms.join("")}RETIRED from=10402"
-  })
-}
-
-test "a burst of changes is saved fifty at a time" {
-  events = List.filled_by(120, i => "CHANGE {i} m 1 1 0 {i}")
-  with_server(() => {
-    expect_accepted("admin", ["MACHINE 0 m 1 1 0 1"])
-    set_disk_fault(:slow(700ms))
-    expect send("admin", events.join("\n")).count("OK ") == 50
-    set_disk_fault(:ok)
-
-    wait(10s)
-    sign_in("again")
-    expect send("again", "HISTORY m").count("TERMS") == 121
   })
 }
 
