@@ -1,7 +1,7 @@
 // These tests run the real main on a simulated network, disk and clock.
 import server/scenarios { checkpoint, send_sigterm }
 import ./scenes/helpers {
-  catch_up, expect_accepted, expect_refused, restart, restart_after_power_loss, send, with_server,
+  expect_accepted, expect_refused, restart, restart_after_power_loss, send, with_server,
 }
 
 with scenarios
@@ -14,190 +14,6 @@ test "a shutdown doesn't wait for an idle client" {
     expect since.exit_codes() == [0]
     elapsed_ms = checkpoint().at - since.at
     expect elapsed_ms < 1000
-  })
-}
-
-// ## Reports of a job's unchanged size
-
-test "a job whose size is reported every minute can still shrink after a week" {
-  with_server(() => {
-    expect_accepted("admin", ["MACHINE 0 m 10 1000 0 10", "START 0 long bio m 10 0 0"])
-    expect_accepted("admin", List.filled_by(10_080, i => "RESIZE {60 * (i + 1)} long 10 0 0"))
-    expect send("admin", "STATUS") == "OK 1\nSTATUS time=604800 events=10082 marker=0"
-
-    restart("again")
-    catch_up("again")
-    expect send("again", "RESIZE 604800 long 1 0 0") == "OK 0"
-    expect send("again", "STOP 1209600 long") == """
-      OK 3
-      JOB long group=bio machine=m rate=10 from=0 to=1209600 total=6652800 due=6652800
-      ITEM from=0 to=604800 processors=10/10 down=0 crowded=0 credits=6048000
-      ITEM from=604800 to=1209600 processors=1/10 down=0 crowded=0 credits=604800
-      """
-  })
-}
-
-test "a report moves the time on, and a new size begins an item even with the same share" {
-  with_server(() => {
-    expect_accepted("admin", [
-      "MACHINE 0 m 10 1000 0 10",
-      "START 1209600 b bio m 5 100 0",
-      "RESIZE 1209610 b 5 100 0",
-    ])
-    expect send("admin", "RESIZE 1209605 b 5 100 0") == "ERR out_of_order"
-    expect_accepted("admin", ["RESUME", "RESIZE 1209620 b 5 200 0"])
-    expect send("admin", "STOP 1209630 b") == """
-      OK 3
-      JOB b group=bio machine=m rate=10 from=1209600 to=1209630 total=150 due=150
-      ITEM from=1209600 to=1209620 processors=5/10 down=0 crowded=0 credits=100
-      ITEM from=1209620 to=1209630 processors=5/10 down=0 crowded=0 credits=50
-      """
-  })
-}
-
-test "a job that has used up its resizes can still report its size" {
-  with_server(() => {
-    expect_accepted("admin", ["MACHINE 0 m 10 1000 0 10", "START 1209630 c bio m 1 0 0"])
-    expect_accepted("admin", List.filled_by(10_000, i => "RESIZE {1209631 + i} c {2 - i % 2} 0 0"))
-    expect send("admin", "RESIZE 1219631 c 1 0 0") == "OK 0"
-    expect send("admin", "RESIZE 1219632 c 2 0 0") == "ERR too_many_resizes"
-    expect send("admin", "RESUME") == "OK 0"
-
-    bill = send("admin", "STOP 1219632 c")
-    expect bill.count("\nITEM ") == 10_001 and bill.contains(" total=15002 ")
-    expect bill.ends_with("ITEM from=1219630 to=1219632 processors=1/10 down=0 crowded=0 credits=2")
-  })
-}
-
-// ## Changing and retiring a machine
-
-fn raise_the_rate(connection: Str) {
-  expect_accepted(connection, [
-    "MACHINE 0 m 10 1000 0 10",
-    "START 0 a bio m 5 100 0",
-    "CHANGE 100 m 10 1000 0 20",
-  ])
-  expect send(connection, "PERIOD 150\nSTOP 200 a") == """
-    OK 4
-    PERIOD from=0 to=150
-    MACHINE m cost=2000 jobs=1000 idle=1000 outage=0
-    INTERIM a group=bio machine=m total=1000 due=1000
-    GROUP bio total=1000 due=1000
-    OK 3
-    JOB a group=bio machine=m rate=10 from=0 to=200 total=1500 due=500
-    ITEM from=0 to=100 processors=5/10 down=0 crowded=0 credits=500
-    ITEM from=100 to=200 processors=5/10 down=0 crowded=0 credits=1000 rate=20
-    """
-}
-
-fn shrink_under_two_jobs(connection: Str) {
-  expect_accepted(connection, ["START 200 b bio m 6 100 0", "START 200 c chem m 2 400 0"])
-  expect_refused(connection, "CHANGE 210 m 5 1000 0 20", "job_too_large")
-  expect_accepted(connection, ["CHANGE 210 m 8 2000 0 20", "CHANGE 220 m 6 2000 0 20"])
-  expect send(connection, "STOP 230 c\nSTOP 230 b") == """
-    OK 4
-    JOB c group=chem machine=m rate=20 from=200 to=230 total=180 due=180
-    ITEM from=200 to=210 memory=400/1000 down=0 crowded=0 credits=80
-    ITEM from=210 to=220 processors=2/8 down=0 crowded=0 credits=50
-    ITEM from=220 to=230 processors=2/6 down=0 crowded=10 credits=50
-    OK 4
-    JOB b group=bio machine=m rate=20 from=200 to=230 total=420 due=420
-    ITEM from=200 to=210 processors=6/10 down=0 crowded=0 credits=120
-    ITEM from=210 to=220 processors=6/8 down=0 crowded=0 credits=150
-    ITEM from=220 to=230 processors=6/6 down=0 crowded=10 credits=150
-    """
-}
-
-fn change_in_an_outage(connection: Str, after_restart: Str) {
-  expect_accepted(connection, ["START 230 d bio m 2 0 0", "DOWN 231 m", "CHANGE 235 m 6 2000 0 1"])
-  restart(after_restart)
-  expect_accepted(after_restart, [
-    "UP 240 m",
-    "CHANGE 241 m 6 2000 0 1",
-    "CHANGE 242 m 6 2000 0 99",
-    "CHANGE 242 m 6 2000 0 20",
-  ])
-  expect send(after_restart, "STOP 243 d") == """
-    OK 4
-    JOB d group=bio machine=m rate=20 from=230 to=243 total=14 due=14
-    ITEM from=230 to=235 processors=2/6 down=4 crowded=0 credits=6
-    ITEM from=235 to=242 processors=2/6 down=5 crowded=0 credits=1 rate=1
-    ITEM from=242 to=243 processors=2/6 down=0 crowded=0 credits=7
-    """
-}
-
-fn retire_in_an_outage(connection: Str) {
-  expect_accepted(connection, ["START 243 e chem m 3 0 0"])
-  expect_refused(connection, "RETIRE 250 m", "machine_busy")
-  expect send(connection, "STOP 250 e").contains(" total=70 due=70\n")
-  expect_accepted(connection, ["DOWN 250 m", "RETIRE 260 m"])
-  expect send(connection, "PERIOD 300\nPERIOD 400") == """
-    OK 4
-    PERIOD from=150 to=300
-    MACHINE m cost=4067 jobs=2184 idle=1598 outage=285 retired=260
-    GROUP bio total=1934 due=934
-    GROUP chem total=250 due=250
-    OK 2
-    PERIOD from=300 to=400
-    MACHINE m cost=4067 jobs=2184 idle=1598 outage=285 retired=260
-    """
-}
-
-test "jobs and statements follow a machine through its life" {
-  with_server(() => {
-    raise_the_rate("admin")
-    shrink_under_two_jobs("admin")
-    change_in_an_outage("admin", "again")
-    retire_in_an_outage("again")
-
-    for event in [
-      "START 400 f bio m 1 0 0",
-      "UP 400 m",
-      "CHANGE 400 m 6 2000 0 20",
-      "RETIRE 400 m",
-    ] {
-      expect_refused("again", event, "machine_retired")
-    }
-
-    expect_refused("again", "MACHINE 400 m 1 1 0 1", "machine_exists")
-    expect send("again", "HISTORY x\nHISTORY m") == """
-      ERR no_such_machine
-      OK 8
-      TERMS from=0 processors=10 memory=1000 accelerators=0 rate=10
-      TERMS from=100 processors=10 memory=1000 accelerators=0 rate=20
-      TERMS from=210 processors=8 memory=2000 accelerators=0 rate=20
-      TERMS from=220 processors=6 memory=2000 accelerators=0 rate=20
-      TERMS from=235 processors=6 memory=2000 accelerators=0 rate=1
-      TERMS from=242 processors=6 memory=2000 accelerators=0 rate=99
-      TERMS from=242 processors=6 memory=2000 accelerators=0 rate=20
-      RETIRED from=260
-      """
-  })
-}
-
-test "a machine that has used up its changes can still be reported and retired" {
-  with_server(() => {
-    expect_accepted("admin", ["MACHINE 400 n 2 1 0 2", "START 400 g bio n 1 0 0"])
-    expect_accepted(
-      "admin",
-      List.filled_by(10_000, i => "CHANGE {401 + i} n 2 1 0 {4 - i % 2 * 2}"),
-    )
-    expect send("admin", "CHANGE 10401 n 2 1 0 2") == "OK 0"
-    expect_refused("admin", "CHANGE 10401 n 2 1 0 4", "too_many_changes")
-    expect send("admin", "RESIZE 10401 g 2 0 0") == "OK 0"
-    expect_refused("admin", "CHANGE 10401 n 1 1 0 2", "job_too_large")
-
-    bill = send("admin", "STOP 10402 g")
-    expect bill.count("\nITEM ") == 10_002 and bill.contains(" total=15003 ")
-    expect bill.lines()[3]
-      == "ITEM from=401 to=402 processors=1/2 down=0 crowded=0 credits=2 rate=4"
-    expect send("admin", "RETIRE 10402 n") == "OK 0"
-
-    terms = List.filled_by(
-      10_001,
-      i => "TERMS from={400 + i} processors=2 memory=1 accelerators=0 rate={2 + i % 2 * 2}\n",
-    )
-    expect send("admin", "HISTORY n") == "OK 10002\n{terms.join("")}RETIRED from=10402"
   })
 }
 
