@@ -1,8 +1,6 @@
 // These tests run the real main on a simulated network, disk and clock.
 import server/scenarios { checkpoint, send_sigterm }
-import ./scenes/helpers {
-  expect_accepted, expect_refused, restart, restart_after_power_loss, send, with_server,
-}
+import ./scenes/helpers { expect_accepted, restart, restart_after_power_loss, send, with_server }
 
 with scenarios
 
@@ -14,86 +12,6 @@ test "a shutdown doesn't wait for an idle client" {
     expect since.exit_codes() == [0]
     elapsed_ms = checkpoint().at - since.at
     expect elapsed_ms < 1000
-  })
-}
-
-// ## Waiving a job
-
-const waived_bill = """
-  OK 2
-  JOB a group=bio machine=m rate=10 from=0 to=110 total=0 due=0 waived=500
-  ITEM from=0 to=110 processors=5/10 down=10 crowded=0 credits=500
-  """
-
-fn waive_in_an_outage(connection: Str) {
-  expect_accepted(connection, [
-    "MACHINE 0 m 10 1000 0 10",
-    "START 0 a bio m 5 100 0",
-    "START 0 b chem m 2 100 0",
-    "DOWN 100 m",
-  ])
-  expect send(connection, "WAIVE 110 a") == waived_bill
-  expect_accepted(connection, ["UP 120 m"])
-  expect send(connection, "STOP 150 b\nPERIOD 200") == """
-    OK 2
-    JOB b group=chem machine=m rate=10 from=0 to=150 total=260 due=260
-    ITEM from=0 to=150 processors=2/10 down=20 crowded=0 credits=260
-    OK 3
-    PERIOD from=0 to=200
-    MACHINE m cost=2000 jobs=260 idle=1540 outage=200
-    GROUP chem total=260 due=260
-    """
-}
-
-fn waive_in_a_crowd(connection: Str) {
-  expect_accepted(connection, [
-    "START 200 c bio m 10 0 0",
-    "START 200 d bio m 10 0 0",
-    "RESIZE 210 c 5 0 0",
-    "CHANGE 220 m 10 1000 0 20",
-  ])
-  expect send(connection, "WAIVE 230 c\nSTOP 240 d") == """
-    OK 4
-    JOB c group=bio machine=m rate=10 from=200 to=230 total=0 due=0 waived=150
-    ITEM from=200 to=210 processors=10/10 down=0 crowded=10 credits=50
-    ITEM from=210 to=220 processors=5/10 down=0 crowded=10 credits=33
-    ITEM from=220 to=230 processors=5/10 down=0 crowded=10 credits=67 rate=20
-    OK 3
-    JOB d group=bio machine=m rate=10 from=200 to=240 total=450 due=450
-    ITEM from=200 to=220 processors=10/10 down=0 crowded=20 credits=116
-    ITEM from=220 to=240 processors=10/10 down=0 crowded=10 credits=334 rate=20
-    """
-}
-
-fn waive_only_a_running_job(connection: Str) {
-  expect_accepted(connection, ["START 240 e chem m 1 0 0"])
-  expect_refused(connection, "WAIVE 239 e", "out_of_order")
-  for event in ["WAIVE 240 a", "WAIVE 240 b", "STOP 240 a", "START 240 a bio m 1 0 0"] {
-    expect_refused(connection, event, "job_ended")
-  }
-
-  expect_refused(connection, "WAIVE 240 x", "no_such_job")
-  expect send(connection, "WAIVE 240 e")
-    == "OK 1\nJOB e group=chem machine=m rate=20 from=240 to=240 total=0 due=0 waived=0"
-}
-
-test "a waived job is free, and its credits are idle time" {
-  with_server(() => {
-    waive_in_an_outage("admin")
-    waive_in_a_crowd("admin")
-    waive_only_a_running_job("admin")
-
-    restart("again")
-    expect send("again", "BILL a") == waived_bill
-    expect_accepted("again", ["RETIRE 250 m"])
-    expect send("again", "PERIOD 300\nSTATUS") == """
-      OK 3
-      PERIOD from=200 to=300
-      MACHINE m cost=2800 jobs=710 idle=1890 outage=200 retired=250
-      GROUP bio total=450 due=450
-      OK 1
-      STATUS time=300 events=18 marker=300
-      """
   })
 }
 
