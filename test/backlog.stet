@@ -1,11 +1,7 @@
-// Sends the largest markers with a long backlog behind them, in the memory that markers.stet
-// allows.
-import exec
-import net
-import settings
+// Sends the largest markers with a long backlog behind them, in tight memory.
 import tasks
-import server/listener
-import ./run { ask, check, fill_evenly, largest, name, read_reply, start_server, token }
+import ./support/loads { fill, largest, name }
+import ./support/server { Client, check, tight_memory, with_server }
 
 fn reports_and_markers(first_time: Int, count: Size) -> Text {
   job = name("j", 0)
@@ -18,36 +14,32 @@ fn reports_and_markers(first_time: Int, count: Size) -> Text {
   text
 }
 
-fn read_replies(edit client: listener.Connection, count: Size) {
+fn read_replies(edit client: Client, count: Size) {
   for i in 0..count {
-    check(read_reply(edit client).size == if i % 600_000 == 0 { 210_001 } else { 0 }, "a reply")
+    check(client.read_reply().size == if i % 600_000 == 0 { 210_001 } else { 0 }, "a reply")
   }
 }
 
 fn main() {
-  port = settings.port("PORT") else panic("PORT isn't set")
-  server = start_server(port, "680M")
-  socket = net.connect("127.0.0.1", port)
-  var client = listener.wrap_outgoing(socket.id(), 2m)
-  _ = ask(edit client, "AUTH {token}")
-  fill_evenly(edit client, 0)
+  with_server(memory: tight_memory, client => {
+    fill(edit client, 0, jobs_per_machine: 10)
 
-  // This client reads as it sends.
-  requests = reports_and_markers(1, 2_400_000)
-  _ = tasks.all(
-    () => read_replies(edit client, 2_400_000),
-    () => tasks.idle_write_timeout(2m, () => Net.write(socket, requests)),
-  )
-  check(
-    ask(edit client, "STATUS") == ["STATUS time=2400000 events=2510000 marker=1800001"],
-    "the status",
-  )
+    // This client reads as it sends.
+    socket = client.connection.socket
+    requests = reports_and_markers(1, 2_400_000)
+    _ = tasks.all(
+      () => read_replies(edit client, 2_400_000),
+      () => tasks.idle_write_timeout(2m, () => Net.write(socket, requests)),
+    )
+    check(
+      client.ask("STATUS") == ["STATUS time=2400000 events=2510000 marker=1800001"],
+      "the status",
+    )
 
-  // This one sends all that README.md allows before it reads anything.
-  most = reports_and_markers(10_000_000, 2_556_532)
-  check((256 << 20) - 200 < most.size <= 256 << 20, "the backlog's size")
-  client.send(most)
-  read_replies(edit client, 2_556_532)
-
-  check(exec.stop(server, :term, 30s) is :exited(0), "the server's exit")
+    // This one sends all that README.md allows before it reads anything.
+    most = reports_and_markers(10_000_000, 2_556_532)
+    check((256 << 20) - 200 < most.size <= 256 << 20, "the backlog's size")
+    client.connection.send(most)
+    read_replies(edit client, 2_556_532)
+  })
 }
