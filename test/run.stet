@@ -1,26 +1,11 @@
 // Runs the built server at all of its limits at once: 10,000 machines, 100,000 running jobs in as
-// many groups, 1,000 jobs on a machine, a bill with 20,000 items, a machine with 10,000 changes,
+// many groups, 1,000 jobs on a machine, a bill with 20,001 items, a machine with 10,000 changes,
 // and the longest names.
 import ./support/loads {
-  fill, job_count, largest, less_memory, machine_count, make_longest_bill, name, rate,
-  report_every_job, use_up_resizes,
+  fill, job_count, largest, less_memory, longest_bill_discount, machine_count, make_longest_bill,
+  name, rate, report_every_job, use_up_resizes,
 }
-import ./support/server { Client, check, sum, with_server }
-
-fn retire_all(edit client: Client) {
-  _ = client.stream(machine_count, i => "RETIRE 50000 {name("m", i)}")
-  statement = client.stream(1, _ => "PERIOD 60000")
-  check(
-    statement.count(line => line.ends_with(" retired=50000")) == machine_count,
-    "the retired machines",
-  )
-
-  extra = rate / 2 * 9_999 - 4_999  // What the longest bill's changes added.
-  check(
-    sum(statement, "MACHINE", "cost") == machine_count * rate * 37_500 + extra,
-    "the final cost",
-  )
-}
+import ./support/server { check, sum, with_server }
 
 fn main() {
   with_server(client => {
@@ -38,9 +23,10 @@ fn main() {
     check(sum(statement, "INTERIM", "due") == 100 * rate * 20_000, "interim charges")
     check(sum(statement, "GROUP", "due") == 100 * rate * 20_000, "the groups' charges")
 
-    // Every machine's rate is halved, and is then reported.
+    // Every machine's rate is halved, and is then reported. The last is left for the longest bill.
+    halved = machine_count - 1
     for time in [25_000, 26_000] {
-      _ = client.stream(machine_count, i => "CHANGE {time} {name("m", i)} {largest} {rate / 2}")
+      _ = client.stream(halved, i => "CHANGE {time} {name("m", i)} {largest} {rate / 2}")
     }
 
     bills = client.stream(job_count, i => "STOP 30000 {name("j", i)}")
@@ -48,8 +34,13 @@ fn main() {
     check(sum(bills, "JOB", "due") == 100 * rate * 7_500, "final charges")
     check(sum(bills, "ITEM", "credits") == 100 * rate * 27_500, "the items")
     client.check_refusal("START 30000 another g {name("m", 0)} 1 1 0", "too_many_groups")
-    make_longest_bill(edit client, "STOP", "total")
-    retire_all(edit client)
+    make_longest_bill(edit client, name("m", halved), 30_000, "STOP", "total")
+
+    _ = client.stream(machine_count, i => "RETIRE 55000 {name("m", i)}")
+    last = client.stream(1, _ => "PERIOD 60000")
+    check(last.count(line => line.ends_with(" retired=55000")) == machine_count, "retirements")
+    cost = halved * (rate * 25_000 + rate / 2 * 30_000) + rate * 55_000 - longest_bill_discount
+    check(sum(last, "MACHINE", "cost") == cost, "the final cost")
     check(client.stream(1, _ => "STATEMENT 20000") == statement, "the saved statement")
   })
 }

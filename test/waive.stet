@@ -1,8 +1,7 @@
 // Fills the built server as run.stet does, charges all of its jobs at a marker, and then waives
 // them.
 import ./support/loads {
-  fill, job_count, largest, machine_count, make_longest_bill, name, rate, report_every_job,
-  use_up_resizes,
+  fill, job_count, machine_count, make_longest_bill, name, rate, report_every_job, use_up_resizes,
 }
 import ./support/server { check, sum, with_server }
 
@@ -25,7 +24,6 @@ fn main() {
     check(sum(statement, "MACHINE", "idle") == machine_count * rate * 30_000, "idle time")
     check(sum(statement, "GROUP", "due") == -charged, "what the groups get back")
 
-    _ = client.ask("CHANGE 30000 {name("m", 0)} {largest} {rate / 2}")
-    make_longest_bill(edit client, "WAIVE", "waived")
+    make_longest_bill(edit client, name("m", 0), 30_000, "WAIVE", "waived")
   })
 }

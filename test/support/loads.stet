@@ -45,19 +45,28 @@ pub fn check_marker(edit client: Client, time: Int, size: Int, due: Int) {
   )
 }
 
-// Each second has a resize or a change. The machine has had one change already. `command` ends the
-// job, and `field` is where its JOB line has what it ran up.
-pub fn make_longest_bill(edit client: Client, command: Str, field: Str) {
-  machine = name("m", 0)
-  _ = client.ask("START 30000 longest {name("g", 0)} {machine} {largest}")
-  use_up_resizes(edit client, "longest", 30_000)
-  _ = client.stream(9_999, i => "CHANGE {40_001 + i} {machine} {largest} {rate - i % 2}")
-  client.check_refusal("CHANGE 50000 {machine} {largest} 1", "too_many_changes")
+// Half of the longest bill's changes take one credit off the rate, each for a second.
+pub const longest_bill_discount = 5_000
 
-  bill = client.stream(1, _ => "{command} 50000 longest")
-  check(bill.size == 1 + 20_000, "the longest bill's size")
+// Runs a job on an idle machine for the 20,001 seconds from `time`, and uses up all of its resizes
+// and all of the machine's changes, one in each second. So it needs a machine that's still as
+// `fill` registered it. `command` ends the job, and `field` is where its JOB line has what it ran
+// up.
+pub fn make_longest_bill(edit client: Client, machine: Str, time: Int, command: Str, field: Str) {
+  check(client.ask("HISTORY {machine}").size == 1, "that the machine has never changed")
+  _ = client.ask("START {time} longest {name("g", 0)} {machine} {largest}")
+  use_up_resizes(edit client, "longest", time)
+  _ = client.stream(
+    10_000,
+    i => "CHANGE {time + 10_001 + i} {machine} {largest} {rate - 1 + i % 2}",
+  )
+  end = time + 20_001
+  client.check_refusal("CHANGE {end} {machine} {largest} 1", "too_many_changes")
+
+  bill = client.stream(1, _ => "{command} {end} longest")
+  check(bill.size == 1 + 20_001, "the longest bill's size")
   check(
-    sum(bill, "JOB", field) == rate / 2 * 10_001 + rate * 9_999 - 4_999,
+    sum(bill, "JOB", field) == rate * 20_001 - longest_bill_discount,
     "the longest bill's total",
   )
   check(client.stream(1, _ => "HISTORY {machine}").size == 10_001, "the longest history")
