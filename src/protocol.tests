@@ -32,5 +32,19 @@ test "a line that's malformed or out of range is told why" {
   }
 }
 
+test "a machine's line with several faults is told of its size, then its name, then the rest" {
+  command = each("MACHINE", "CHANGE")
+  expect rejection("{command} 0 a=b 0 1 0 1") == :bad_number
+  expect rejection("{command} x a=b 1 1 0 x") == :bad_name
+}
+
+test "every command is known, even with the wrong number of arguments" {
+  commands = "MACHINE CHANGE RETIRE START RESIZE STOP WAIVE DOWN UP PERIOD"
+    + " BILL STATEMENT HISTORY STATUS RESUME"
+  for command in commands.words() {
+    expect rejection("{command} 1 1 1 1 1 1 1 1") == :wrong_arguments
+  }
+}
+
 expect rejection("MACHINE 10000000000 {"m".repeat(64)} 100000 1000000000 10000 100000000") is none
 expect rejection("  MACHINE\t0  Gpu-1.a_b:c@d+e 1 1 0 0 ") is none

@@ -111,6 +111,55 @@ test "a marker charges running jobs so far, and their final bills charge only th
   expect send(edit state, "STATUS") == "OK 1\nSTATUS time=20 events=10 marker=20"
 }
 
+test "capitals matter in a name, and sort first" {
+  var state = state_after([
+    "MACHINE 0 m2 2 1 0 2",
+    "MACHINE 0 m10 2 1 0 2",
+    "MACHINE 0 M2 2 1 0 0",
+    "START 0 z bio m2 1 0 0",
+    "START 0 a Chem m2 1 0 0",
+    "START 0 A Bio M2 1 0 0",
+  ])
+  expect send(edit state, "PERIOD 10") == """
+    OK 9
+    PERIOD from=0 to=10
+    MACHINE M2 cost=0 jobs=0 idle=0 outage=0
+    INTERIM A group=Bio machine=M2 total=0 due=0
+    MACHINE m10 cost=20 jobs=0 idle=20 outage=0
+    MACHINE m2 cost=20 jobs=20 idle=0 outage=0
+    INTERIM z group=bio machine=m2 total=10 due=10
+    INTERIM a group=Chem machine=m2 total=10 due=10
+    GROUP Chem total=10 due=10
+    GROUP bio total=10 due=10
+    """
+}
+
+test "idle time falls when running jobs' fractions become whole credits" {
+  var state = state_after([
+    "MACHINE 0 m 3 1 0 1",
+    "START 0 a g m 1 0 0",
+    "START 0 b g m 1 0 0",
+    "START 0 c g m 1 0 0",
+  ])
+  expect send(edit state, "PERIOD 2") == """
+    OK 5
+    PERIOD from=0 to=2
+    MACHINE m cost=2 jobs=0 idle=2 outage=0
+    INTERIM a group=g machine=m total=0 due=0
+    INTERIM b group=g machine=m total=0 due=0
+    INTERIM c group=g machine=m total=0 due=0
+    """
+  expect send(edit state, "PERIOD 3") == """
+    OK 6
+    PERIOD from=2 to=3
+    MACHINE m cost=3 jobs=3 idle=0 outage=0
+    INTERIM a group=g machine=m total=1 due=1
+    INTERIM b group=g machine=m total=1 due=1
+    INTERIM c group=g machine=m total=1 due=1
+    GROUP g total=3 due=3
+    """
+}
+
 test "a group's total may be more than one machine could ever cost" {
   var state = State.new()
   for i in 0..10 {

@@ -2,8 +2,8 @@
 import sim
 import server/scenarios { checkpoint, set_disk_fault, wait, write_bytes }
 import ./helpers {
-  expect_accepted, expect_none_refused, final_statement, restart_after_power_loss, send, sign_in,
-  stream, token, with_server,
+  expect_accepted, expect_none_refused, expect_refused, final_statement, restart_after_power_loss,
+  send, sign_in, stream, token, usual_start, with_server,
 }
 
 with scenarios
@@ -40,6 +40,16 @@ test "a line that isn't a command closes the connection, and the lines after it 
   })
 }
 
+test "a blank line closes the connection, after the lines before it are answered" {
+  with_server(() => {
+    reply = write_bytes("blank", "AUTH {token}\n{usual_start.join("\n")}\n\nSTOP 10 a\n", 1s)
+    expect reply.bytes() == "OK 0\nOK 0\nOK 0\nERR unknown_command\n"
+    expect reply.is_closed()
+    expect send("admin", "STATUS\nBILL a")
+      == "OK 1\nSTATUS time=0 events=2 marker=0\nERR job_running"
+  })
+}
+
 test "a line may have 1,024 bytes, apart from its ending" {
   with_server(() => {
     expect send("admin", "MACHINE 0 m 1 1 0 1".pad_end(1_024) + each("", "\r")) == "OK 0"
@@ -71,7 +81,7 @@ test "a stream gives the same charges however it's split into packets" {
   })
 }
 
-// ## Halting after a refusal
+// ## Refusals, and halting after one
 
 test "after a refused event, the events behind it wait for RESUME" {
   with_server(() => {
@@ -91,6 +101,28 @@ test "events before a refused one are kept, and those behind it aren't" {
     restart_after_power_loss("again")
     expect_none_refused("again", stream[2..])
     expect send("again", "PERIOD 10") == final_statement
+  })
+}
+
+test "an event with several faults is told of one" {
+  with_server(() => {
+    expect_accepted("admin", usual_start + ["MACHINE 0 old 1 1 0 1", "RETIRE 5 old"])
+    expect_refused("admin", "START 4 a bio old 2 0 0", "out_of_order")
+    expect_refused("admin", "START 5 a bio old 2 0 0", "job_running")
+    expect_refused("admin", "START 5 b bio old 2 0 0", "machine_retired")
+    expect_refused("admin", "START 9999999999 a bio old 2 0 0", "in_the_future")
+    expect send("admin", "STATUS") == "OK 1\nSTATUS time=5 events=4 marker=0"
+  })
+}
+
+test "a malformed query halts the stream, and other queries are still answered" {
+  with_server(() => {
+    expect_accepted("admin", usual_start)
+    expect send("admin", "STATEMENT x") == "ERR bad_number"
+    expect send("admin", "DOWN 5 m") == "ERR halted"
+    expect send("admin", "HISTORY m")
+      == "OK 1\nTERMS from=0 processors=10 memory=1000 accelerators=0 rate=10"
+    expect_accepted("admin", ["RESUME", "DOWN 5 m"])
   })
 }
 

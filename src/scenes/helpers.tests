@@ -90,6 +90,8 @@ pub fn catch_up(connection: Str) {
 
 // ## Sample streams
 
+pub const usual_start: List<Text> = ["MACHINE 0 m 10 1000 0 10", "START 0 a bio m 1 0 0"]
+
 // Two jobs share a machine, through a marker, an outage and a resize.
 pub const stream: List<Text> = [
   "MACHINE 0 m 4 4 0 10",

@@ -3,7 +3,7 @@ import server/scenarios { close, set_disk_fault, start, wait, write_bytes }
 import ../model { Exchange, Shape, Step, exchanges, small_fleet }
 import ./helpers {
   carry_on, catch_up, expect_accepted, expect_none_refused, expect_refused, expect_replies,
-  final_statement, saved_event_count, send, sign_in, stream, token, with_server,
+  final_statement, saved_event_count, send, sign_in, stream, token, usual_start, with_server,
 }
 
 with scenarios
@@ -220,7 +220,7 @@ test "a late event is refused, even behind a late AUTH or STATUS" {
     ("CHANGE 10 m 10 1000 0 100", "CHANGE 10 m 10 1000 0 20", " total=2010 "),
   )
   with_server(() => {
-    expect_accepted("admin", ["MACHINE 0 m 10 1000 0 10", "START 0 a bio m 1 0 0"])
+    expect_accepted("admin", usual_start)
     close("admin")
     match late_from {
       :opening => {}

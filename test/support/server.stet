@@ -6,7 +6,7 @@ import settings
 import system
 import server/listener
 
-const token: Literal = "0123456789abcdef0123456789abcdef"
+pub const token: Literal = "0123456789abcdef0123456789abcdef"
 const advised_memory: system.Setting = "1G"
 
 // The largest markers have to leave over a third of the advised memory unused, since the store's
@@ -23,18 +23,21 @@ pub fn with_server<E>(
   patience: Duration = 2m,
   script: fn(edit Client) fails E,
 ) {
-  port = settings.port("PORT") else panic("PORT isn't set")
-  server = start_server(port, memory)
-  socket = net.connect("127.0.0.1", port)
+  server = start_server(memory)
+  socket = connect()
   var client = Client { connection: listener.wrap_outgoing(socket.id(), patience), server }
   _ = client.ask("AUTH {token}")
   script(edit client)
   check(exec.stop(client.server, :term, 30s) is :exited(0), "the server's exit")
 }
 
-fn start_server(port: net.Port, memory: system.Setting) -> exec.Child {
+pub fn connect() -> net.Conn { net.connect("127.0.0.1", server_port()) }
+
+fn server_port() -> net.Port { settings.port("PORT") else panic("PORT isn't set") }
+
+fn start_server(memory: system.Setting) -> exec.Child {
   program = Env.get("PROGRAM") else panic("PROGRAM isn't set")
-  command = exec.any_program(program, ["--listen", "127.0.0.1:{port}"])
+  command = exec.any_program(program, ["--listen", "127.0.0.1:{server_port()}"])
   start = exec.Start {
     output: :pipe,
     error: :inherit,
