@@ -1,6 +1,6 @@
 // Sends requests as talk.stet does, but with no network and no disk.
 import ./protocol
-import ./queries { answer }
+import ./replies { answer }
 import ./state { State }
 
 pub fn send(edit state: State, line: Str) -> Text {

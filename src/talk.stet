@@ -10,7 +10,7 @@ import server/store
 import ./events { Event }
 import ./inbox { Inbox, line_timeout, max_line_size }
 import ./protocol { Query }
-import ./queries
+import ./replies { ok, refusal }
 import ./rejection { Rejection }
 import ./state { Progress, database }
 
@@ -21,7 +21,6 @@ const max_burst_gap = 2ms
 const max_burst_time = 500ms
 const volume_between_compactions = 500_000  // Two or three of the largest markers.
 const write_size = 64 << 10
-const ok = "OK 0\n"
 
 pub const options: listener.Options = listener.Options {
   request_read_timeout: line_timeout,
@@ -47,11 +46,11 @@ pub fn handle_connection(
 
   connection.mark_idle()
   line = connection.read_line(max_line_size).utf8_lossy()
-  ["AUTH", token] = line.words().list()[..] else return connection.send("ERR unauthorized\n")
+  ["AUTH", token] = line.words().list()[..] else return connection.send(replies.unauthorized)
   match auth_throttle.verify_token_text(connection.socket, token, tokens) {
     :valid(_) => serve_administrator(edit connection, folder)
-    :invalid => connection.send("ERR unauthorized\n")
-    :try_later => connection.send("ERR unavailable\n")
+    :invalid => connection.send(replies.unauthorized)
+    :try_later => connection.send(replies.unavailable)
   }
 }
 
@@ -65,7 +64,7 @@ fn serve_administrator(edit connection: listener.Connection, folder: Path) {
   serve_requests(edit connection, edit inbox) catch failure {
     if failure is listener.EndReason(reason) { fail reason }
     Log.line("the store failed: {failure}")
-    inbox.reply("ERR unavailable\n")
+    inbox.reply(replies.unavailable)
   }
 }
 
@@ -147,18 +146,18 @@ fn record(edit inbox: Inbox, batch: [Event], known_count: Size?) -> Progress {
   })
 
   // Short replies share a write.
-  var replies = ""
+  var text = ""
   for event in batch[..progress.accepted] {
-    if replies.size >= write_size { inbox.reply(replace(edit replies, "")) }
-    replies.add(if protocol.query_after(event) is some(query) { answer(query) } else { ok })
+    if text.size >= write_size { inbox.reply(replace(edit text, "")) }
+    text.add(if protocol.query_after(event) is some(query) { answer(query) } else { ok })
   }
 
   if progress.refusal is some(reason) {
-    replies.add(refusal(reason))
-    for _ in progress.accepted + 1..batch.size { replies.add(refusal(:halted)) }
+    text.add(refusal(reason))
+    for _ in progress.accepted + 1..batch.size { text.add(refusal(:halted)) }
   }
 
-  inbox.reply(replies)
+  inbox.reply(text)
   if is_compaction_due { compact() }
   progress
 }
@@ -173,18 +172,16 @@ fn compact() {
 fn answer(query: Query) -> Text {
   store.read_state(
     database.state(),
-    state => queries.answer(state, query),
+    state => replies.answer(state, query),
   ) catch Rejection(reason) {
     refusal(reason)
   }
 }
 
-fn refusal(reason: Rejection) -> Text { "ERR {reason.name}\n" }
-
 pub fn send_goodbye(socket: net.Conn, reason: listener.EndReason) {
   match reason {
-    :full => _ = Net.write(socket, "ERR unavailable\n")
-    :too_long => _ = Net.write(socket, "ERR line_too_long\n")
+    :full => _ = Net.write(socket, replies.unavailable)
+    :too_long => _ = Net.write(socket, replies.line_too_long)
     :draining | :idle | :stopped(_) | :closed | :aborted => {}
   }
 }

@@ -1,4 +1,4 @@
-// The requests that only read, and the words of their replies.
+// The words of every reply. Each is "OK n" and then n lines, or "ERR" and a reason.
 import ./jobs { Bill, Item }
 import ./machines { Terms }
 import ./protocol { Query }
@@ -8,7 +8,15 @@ import ./state { State }
 import ./statements { Line }
 import ./units { Name, Time }
 
-// Returns the reply, which is "OK n" and then n lines.
+pub const ok = "OK 0\n"
+
+// These are about the connection, and not a request. Each is the last thing that it's sent.
+pub const unauthorized = "ERR unauthorized\n"
+pub const unavailable = "ERR unavailable\n"
+pub const line_too_long = "ERR line_too_long\n"
+
+pub fn refusal(reason: Rejection) -> Text { "ERR {reason.name}\n" }
+
 pub fn answer(state: State, query: Query) -> Text {
   lines: List<Text> = match query {
     :status => ["STATUS time={state.now} events={state.event_count} marker={state.last_marker}"]
