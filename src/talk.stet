@@ -7,6 +7,7 @@ import server/listener
 import server/rules
 import server/saved_state
 import server/store
+import ./batches
 import ./events { Event }
 import ./inbox { Inbox, line_timeout, max_line_size }
 import ./protocol { Query }
@@ -14,11 +15,6 @@ import ./replies { ok, refusal }
 import ./rejection { Rejection }
 import ./state { Progress, database }
 
-const max_batch_size = 5_000     // The slowest take about 2 s, and a session may compute for 10.
-const max_changes_in_batch = 50  // Each may end an item for 1,000 jobs.
-const min_burst_size = 200
-const max_burst_gap = 2ms
-const max_burst_time = 500ms
 const volume_between_compactions = 500_000  // Two or three of the largest markers.
 const write_size = 64 << 10
 
@@ -95,7 +91,7 @@ fn serve_requests(edit connection: listener.Connection, edit inbox: Inbox) {
       }
       :event(_) if is_halted => inbox.reply(refusal(:halted))
       :event(event) => {
-        batch = read_batch(edit inbox, event)
+        batch = batches.gather(edit inbox, event)
         progress = record(edit inbox, batch, known_count)
         if progress.accepted > 0 { known_count = progress.event_count }
         is_halted = progress.refusal is not none
@@ -106,30 +102,6 @@ fn serve_requests(edit connection: listener.Connection, edit inbox: Inbox) {
       }
     }
   }
-}
-
-// Returns `first` and the events that have arrived behind it, so that they can share one write to
-// the disk. That has all the meters of each machine that they touch, so a burst is worth waiting
-// for. A marker ends a batch, since its statement may be large, and so do many changes, which could
-// otherwise run out of memory.
-fn read_batch(edit inbox: Inbox, first: Event) -> List<Event> {
-  var batch: List<Event> = [first]
-  var changes = if first.action is :change(_, _) { 1 } else { 0 }
-  deadline = Clock.monotonic() + max_burst_time
-  while batch.size < max_batch_size and batch[batch.size - 1].action is not :period {
-    is_burst = batch.size >= min_burst_size and Clock.monotonic() < deadline
-    line = inbox.peek_line(if is_burst { max_burst_gap } else { 0s }) else break
-
-    // Any other line stays where it is, and is answered in its turn.
-    request = protocol.parse(line) catch _ { break }
-    :event(event) = request else break
-    if event.action is :change(_, _) { changes += 1 }
-    if changes > max_changes_in_batch { break }
-    batch.push(event)
-    inbox.skip_line(line)
-  }
-
-  batch
 }
 
 // Saves the events and replies to each.
