@@ -13,6 +13,7 @@ import ./inbox { Inbox, line_timeout, max_line_size }
 import ./protocol { Query }
 import ./replies { ok, refusal }
 import ./rejection { Rejection }
+import ./sender { Sender }
 import ./state { Progress, database }
 
 const volume_between_compactions = 500_000  // Two or three of the largest markers.
@@ -65,13 +66,7 @@ fn serve_administrator(edit connection: listener.Connection, folder: Path) {
 }
 
 fn serve_requests(edit connection: listener.Connection, edit inbox: Inbox) {
-  // A refused event halts the stream. If the events behind it went ahead, it would be too late to
-  // send it again, and a job whose STOP was mistyped would go on being charged.
-  var is_halted = false
-
-  // How many events the server had when this connection last caught up. A new one hasn't, since all
-  // of its lines may have been sent before the client gave up on it and carried on elsewhere.
-  var known_count: Size? = none
+  var sender = Sender()
   loop {
     line = inbox.read_line(edit connection)
     request = protocol.parse(line) catch reason {
@@ -79,25 +74,23 @@ fn serve_requests(edit connection: listener.Connection, edit inbox: Inbox) {
 
       // The client may be speaking another protocol, so its later lines mustn't run as commands.
       if reason is :unknown_command { return }
-      is_halted = true
+      sender.halt()
       continue
     }
 
     match request {
       :query(query) => {
-        // The events behind any other STATUS may have been sent without waiting for its answer.
-        if query is :status and is_halted { known_count = database.state().event_count }
+        if query is :status { sender.note_status(database.state().event_count) }
         inbox.reply(answer(query))
       }
-      :event(_) if is_halted => inbox.reply(refusal(:halted))
+      :event(_) if sender.is_halted => inbox.reply(refusal(:halted))
       :event(event) => {
         batch = batches.gather(edit inbox, event)
-        progress = record(edit inbox, batch, known_count)
-        if progress.accepted > 0 { known_count = progress.event_count }
-        is_halted = progress.refusal is not none
+        progress = record(edit inbox, batch, sender.known_count)
+        sender.note_batch(progress)
       }
       :resume => {
-        is_halted = false
+        sender.resume()
         inbox.reply(ok)
       }
     }
