@@ -1,4 +1,4 @@
-// Sends requests as talk.stet does, but with no network and no disk.
+// Sends requests as session.stet does, but with no network and no disk.
 import ./protocol
 import ./replies { answer }
 import ./state { State }

@@ -9,12 +9,13 @@ import server/config
 import server/listener
 import server/saved_state
 import server/saved_state_disk
+import ./session
 import ./state { database }
 import ./talk
 
 // Nothing else changes the data, and nothing skips the check of the token.
-claim never uses saved_state.Database.change except [talk.record]
-claim never uses talk.serve_administrator except [talk.handle_connection]
+claim never uses saved_state.Database.change except [session.record]
+claim never uses session.serve_administrator except [talk.handle_connection]
 
 data Options is cli.Cli {
   listen: net.Address,  // where clients connect
