@@ -42,7 +42,7 @@ pub fn Inbox.peek_line(edit self, patience: Duration) -> List<u8>? {
     if @next_line() is some(line) { return line }
     if is_too_long(@backlog.loaded()) { return none }
     if patience > 0s and net.read_would_block(@socket) { _ = tasks.sleep(patience) }
-    if net.read_would_block(@socket) or not @receive() { return none }
+    if net.read_would_block(@socket) or not @read_more() { return none }
   }
 }
 
@@ -58,15 +58,27 @@ fn is_too_long(line: [u8]) -> Bool { (line.strip_suffix("\r") else line).size > 
 
 fn Inbox.wait_for_line(edit self, edit connection: listener.Connection) -> List<u8> {
   connection.mark_idle()  // A shutdown doesn't wait for a connection that is between requests.
-  if @backlog.loaded().is_empty() { connection.fill_buffer() }
+  if @backlog.loaded().is_empty() { @wait_for_more(edit connection) }
   tasks.limit_waits(line_timeout, () => {
     loop {
-      @take_buffered(edit connection)
       if @next_line() is some(line) { return line }
       if is_too_long(@backlog.loaded()) { fail listener.EndReason.too_long }
-      connection.fill_buffer()
+      @wait_for_more(edit connection)
     }
   })
+}
+
+// ## Reading the client
+//
+// There are two ways, since only one of them may end the connection. Both add to the backlog, and
+// the listener's own buffer is always left empty, so the bytes stay in order.
+
+// This is for when every whole line has been answered. It reads through the listener, which fails
+// with the reason to end the connection: the client has closed it or timed out, or the server is
+// shutting down.
+fn Inbox.wait_for_more(edit self, edit connection: listener.Connection) {
+  connection.fill_buffer()
+  @take_buffered(edit connection)
 }
 
 fn Inbox.take_buffered(edit self, edit connection: listener.Connection) {
@@ -74,9 +86,10 @@ fn Inbox.take_buffered(edit self, edit connection: listener.Connection) {
   connection.skip(connection.buffered_size())
 }
 
-// Returns false if it's canceled, or if the connection has ended. `read_line` finds that again,
-// after the lines that came first.
-fn Inbox.receive(edit self) -> Bool {
+// This is for when earlier lines still need their replies, so it reads the socket itself, and never
+// fails. It returns false if it's canceled, or if the connection has ended. `wait_for_more` finds
+// that again, after the lines that came first.
+fn Inbox.read_more(edit self) -> Bool {
   var bytes = List<u8>()
   outcome = Net.read(@socket, edit bytes, read_size)
   @backlog.add(bytes)
@@ -98,5 +111,5 @@ pub fn Inbox.reply(edit self, text: Str) {
 }
 
 fn Inbox.read_ahead(edit self) {
-  while @backlog.make_room() and @receive() {}
+  while @backlog.make_room() and @read_more() {}
 }
