@@ -4,7 +4,7 @@ part of state
 // The limits are README.md's, written out again so that a slip in a constant is noticed.
 spec fn State.is_acceptable(self, event: Event) -> Bool {
   event.time >= @now and match event.action {
-    :add_machine(name, _, _) => @machines.row(name) is none and @machines.size() < 10_000
+    :add_machine(name, _) => @machines.row(name) is none and @machines.size() < 10_000
     :change(name, terms) => @machines.row(name) is some(machine)
       and machine.retired is none
       and (terms == machine.terms() or machine.changes < 10_000)
@@ -40,7 +40,7 @@ spec fn State.is_acceptable(self, event: Event) -> Bool {
 // The machine that an action is about.
 spec fn State.machine_of(self, action: Action) -> Name? {
   match action {
-    :add_machine(name, _, _)
+    :add_machine(name, _)
       | :change(name, _)
       | :retire(name)
       | :start(_, _, name, _)
@@ -61,8 +61,8 @@ spec fn State.has_changed_machine(self, before: State, event: Event) -> Bool {
 // Whether a machine that was `before` is `after` once the event has happened. It's first charged up
 // to the event's time as it was, and only then changed.
 spec fn State.takes_effect(self, event: Event, before: Machine?, after: Machine) -> Bool {
-  if event.action is :add_machine(_, capacity, rate) {
-    return before is none and after == Machine(capacity, rate, event.time)
+  if event.action is :add_machine(_, terms) {
+    return before is none and after == Machine(terms, event.time)
   }
 
   before is some(stored) and stored.at(event.time) returns was and match event.action {
@@ -73,7 +73,7 @@ spec fn State.takes_effect(self, event: Event, before: Machine?, after: Machine)
     :stop(job, ending) => after.has_stopped(was, job, ending)
     :down(_) => after.has_switched(was) and after.is_down
     :up(_) => after.has_switched(was) and not after.is_down
-    :add_machine(_, _, _) | :period => false
+    :add_machine(_, _) | :period => false
   }
 }
 
@@ -92,7 +92,7 @@ spec fn State.has_recorded(self, before: State, event: Event) -> Bool {
       @has_recorded_start(before, event.time, name, group, machine, size)
     :resize(name, size) => @has_recorded_resize(before, event.time, name, size)
     :stop(name, ending) => @has_recorded_stop(before, event.time, name, ending)
-    :add_machine(_, _, _) | :retire(_) | :down(_) | :up(_) =>
+    :add_machine(_, _) | :retire(_) | :down(_) | :up(_) =>
       identical(self, State { ..before, machines: @machines, now: @now, event_count: @event_count })
     :period => true
   }

@@ -1,15 +1,15 @@
 // What the administrator reports.
 import ./machines { Ending, Terms }
 import ./rejection { Rejection }
-import ./resources { Capacity, Resources }
-import ./units { Name, Rate, Time }
+import ./resources { Resources }
+import ./units { Name, Time }
 
 const max_clock_difference = 300s
 
 pub data Event { time: Time, action: Action }
 
 pub type Action =
-  | add_machine(machine: Name, capacity: Capacity, rate: Rate)
+  | add_machine(machine: Name, terms: Terms)
   | change(machine: Name, terms: Terms)
   | retire(machine: Name)
   | start(job: Name, group: Name, machine: Name, size: Resources)

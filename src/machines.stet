@@ -87,13 +87,13 @@ type MachineV1 {
 
 pub MachineV1 is Json, Bytes
 
-pub fn Machine.new(capacity: Capacity, rate: Rate, since: Time) -> Machine {
-  claim result.capacity == capacity and result.rate == rate and not result.is_down
+pub fn Machine.new(terms: Terms, since: Time) -> Machine {
+  claim result.capacity == terms.capacity and result.rate == terms.rate and not result.is_down
   claim result.since == since and result.now == since and result.meters.is_empty()
   claim result.terms_since == since and result.changes == 0 and result.retired is none
   claim result.cost == 0
 
-  Machine { capacity, rate, since, terms_since: since, now: since }
+  Machine { capacity: terms.capacity, rate: terms.rate, since, terms_since: since, now: since }
 }
 
 // ## Time

@@ -5,7 +5,7 @@ fn size(processors: resources.Processors, memory: resources.Memory) -> Resources
 }
 
 // A machine with 12 processors and 100 MiB, registered at time 0.
-fn machine_at_rate(rate: Rate) -> Machine { Machine(size(12, 100), rate, 0) }
+fn machine_at_rate(rate: Rate) -> Machine { Machine(Terms { capacity: size(12, 100), rate }, 0) }
 
 test "what the jobs don't use is idle" {
   var machine = machine_at_rate(100)
@@ -62,7 +62,7 @@ test "an outage costs the jobs nothing" {
 
 test "the largest machine, full for the longest time at the highest rate, is divided exactly" {
   largest = Resources { processors: 100_000, memory: 1_000_000_000, accelerators: 10_000 }
-  var machine = Machine(largest, max_rate, 0)
+  var machine = Machine(Terms { capacity: largest, rate: max_rate }, 0)
   for i in 0..max_jobs { machine.start("job-{i}", largest) }
   expect machine.start("another", largest) fails :too_many_jobs
 

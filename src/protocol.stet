@@ -14,7 +14,7 @@ pub fn query_after(event: Event) -> Query? {
   match event.action {
     :stop(job, _) => :bill(job)
     :period => :statement(event.time)
-    :add_machine(_, _, _)
+    :add_machine(_, _)
       | :change(_, _)
       | :retire(_)
       | :start(_, _, _, _)
@@ -28,12 +28,12 @@ pub fn parse(line: [u8]) -> Request {
   text = line.utf8() else fail Rejection.unknown_command
   match text.words().list()[..] {
     ["MACHINE", time, machine, processors, memory, accelerators, rate] => {
-      capacity = parse_capacity(processors, memory, accelerators)
-      event_at(time, :add_machine(parse_name(machine), capacity, parse_rate(rate)))
+      (name, terms) = parse_machine(machine, processors, memory, accelerators, rate)
+      event_at(time, :add_machine(name, terms))
     }
     ["CHANGE", time, machine, processors, memory, accelerators, rate] => {
-      capacity = parse_capacity(processors, memory, accelerators)
-      event_at(time, :change(parse_name(machine), Terms { capacity, rate: parse_rate(rate) }))
+      (name, terms) = parse_machine(machine, processors, memory, accelerators, rate)
+      event_at(time, :change(name, terms))
     }
     ["RETIRE", time, machine] => event_at(time, :retire(parse_name(machine)))
     ["START", time, job, group, machine, processors, memory, accelerators] => {
@@ -74,6 +74,19 @@ fn parse_resources(processors: Str, memory: Str, accelerators: Str) -> Resources
     memory: Memory.of(parse_number(memory)) else fail Rejection.bad_number,
     accelerators: Accelerators.of(parse_number(accelerators)) else fail Rejection.bad_number,
   }
+}
+
+// The name is read here too, since a line with several faults is told of the size, then the name,
+// and then the rate.
+fn parse_machine(
+  name: Str,
+  processors: Str,
+  memory: Str,
+  accelerators: Str,
+  rate: Str,
+) -> (Name, Terms) {
+  capacity = parse_capacity(processors, memory, accelerators)
+  (parse_name(name), Terms { capacity, rate: parse_rate(rate) })
 }
 
 fn parse_capacity(processors: Str, memory: Str, accelerators: Str) -> Capacity {

@@ -161,7 +161,7 @@ fn State.may_have_had(self, event: Event) -> Bool {
     :down(name) =>
       @in_service(name) is some(machine) and machine.now == @now and not machine.is_down
     :up(name) => @in_service(name) is some(machine) and machine.now == @now and machine.is_down
-    :add_machine(_, _, _) | :retire(_) | :start(_, _, _, _) | :stop(_, _) | :period => false
+    :add_machine(_, _) | :retire(_) | :start(_, _, _, _) | :stop(_, _) | :period => false
   }
 }
 
@@ -208,7 +208,7 @@ pub fn State.apply(edit self, event: Event) {
   if time < @now { fail Rejection.out_of_order }
 
   match action {
-    :add_machine(name, capacity, rate) => @add_machine(name, Machine(capacity, rate, time))
+    :add_machine(name, terms) => @add_machine(name, Machine(terms, time))
     :change(name, terms) => @change_terms(time, name, terms)
     :retire(name) => @retire(time, name)
     :start(job, group, machine, size) => @start(time, job, group, machine, size)

@@ -96,7 +96,7 @@ proof fn still_remembers(before: State, after: State, event: Event, other: Event
 
 spec fn State.remembers(self, event: Event) -> Bool {
   @now >= event.time and match event.action {
-    :add_machine(name, _, _) => @machines.row(name) is not none
+    :add_machine(name, _) => @machines.row(name) is not none
     :retire(name) => @machines.row(name)?.retired is not none
     :start(job, _, _, _) => @running.row(job) is not none or @bills.row(job) is not none
     :stop(job, _) => @bills.row(job) is not none
