@@ -161,8 +161,12 @@ pub fn RunningJob.final_bill(
 
   claim old @billed + result.charge.due == result.charge.total
 
-  // Statements can't change, so a waived job's bill gives back its interim charges.
-  charge = if ending is :waived { Charge { total: 0, due: -@billed } } else { @charge(reading) }
+  (charge, waived): (Charge, Credits?) = match ending {
+    :charged => (@charge(reading), none)
+    // Statements can't change, so a waived job's bill gives back its interim charges.
+    :waived => (Charge { total: 0, due: -@billed }, reading.credits)
+  }
+
   Terms { capacity, rate } = (@first_terms else machine.terms())
   Bill {
     group: @group,
@@ -172,6 +176,6 @@ pub fn RunningJob.final_bill(
     started: @started,
     stopped: reading.time,
     charge,
-    waived: if ending is :waived { reading.credits } else { none },
+    waived,
   }
 }
