@@ -24,47 +24,69 @@ pub fn query_after(event: Event) -> Query? {
   }
 }
 
+// A line with several faults is told of the first that's read, so the order in each arm matters.
 pub fn parse(line: [u8]) -> Request {
   text = line.utf8() else fail Rejection.unknown_command
-  match text.words().list()[..] {
-    ["MACHINE", time, machine, processors, memory, accelerators, rate] => {
-      (name, terms) = parse_machine(machine, processors, memory, accelerators, rate)
-      event_at(time, :add_machine(name, terms))
-    }
-    ["CHANGE", time, machine, processors, memory, accelerators, rate] => {
-      (name, terms) = parse_machine(machine, processors, memory, accelerators, rate)
-      event_at(time, :change(name, terms))
-    }
-    ["RETIRE", time, machine] => event_at(time, :retire(parse_name(machine)))
-    ["START", time, job, group, machine, processors, memory, accelerators] => {
+  words = text.words().list()
+  if words.is_empty() { fail Rejection.unknown_command }
+  arguments = words[1..]
+  match words[0] {
+    "MACHINE" => event_with_terms(arguments, (machine, terms) => :add_machine(machine, terms))
+    "CHANGE" => event_with_terms(arguments, (machine, terms) => :change(machine, terms))
+    "RETIRE" => event_with_name(arguments, machine => :retire(machine))
+    "START" => {
+      [time, job, group, machine, processors, memory, accelerators] =
+        arguments else fail Rejection.wrong_arguments
       size = parse_resources(processors, memory, accelerators)
       event_at(time, :start(parse_name(job), parse_name(group), parse_name(machine), size))
     }
-    ["RESIZE", time, job, processors, memory, accelerators] =>
+    "RESIZE" => {
+      [time, job, processors, memory, accelerators] = arguments else fail Rejection.wrong_arguments
       event_at(time, :resize(parse_name(job), parse_resources(processors, memory, accelerators)))
-    ["STOP", time, job] => event_at(time, :stop(parse_name(job), :charged))
-    ["WAIVE", time, job] => event_at(time, :stop(parse_name(job), :waived))
-    ["DOWN", time, machine] => event_at(time, :down(parse_name(machine)))
-    ["UP", time, machine] => event_at(time, :up(parse_name(machine)))
-    ["PERIOD", time] => event_at(time, :period)
-    ["STATEMENT", time] => :query(:statement(parse_time(time)))
-    ["BILL", job] => :query(:bill(parse_name(job)))
-    ["HISTORY", machine] => :query(:history(parse_name(machine)))
-    ["RESUME"] => :resume
-    ["STATUS"] => :query(:status)
-    [word, ..] if is_command(word) => fail Rejection.wrong_arguments
+    }
+    "STOP" => event_with_name(arguments, job => :stop(job, :charged))
+    "WAIVE" => event_with_name(arguments, job => :stop(job, :waived))
+    "DOWN" => event_with_name(arguments, machine => :down(machine))
+    "UP" => event_with_name(arguments, machine => :up(machine))
+    "PERIOD" => event_at(only(arguments), :period)
+    "BILL" => :query(:bill(parse_name(only(arguments))))
+    "STATEMENT" => :query(:statement(parse_time(only(arguments))))
+    "HISTORY" => :query(:history(parse_name(only(arguments))))
+    "STATUS" => without_arguments(arguments, :query(:status))
+    "RESUME" => without_arguments(arguments, :resume)
     else => fail Rejection.unknown_command
   }
 }
 
-fn is_command(word: Str) -> Bool {
-  word is "MACHINE" | "START" | "RESIZE" | "STOP" | "DOWN" | "UP" | "PERIOD" | "STATEMENT" | "BILL"
-    | "STATUS" | "RESUME" | "CHANGE" | "RETIRE" | "HISTORY" | "WAIVE"
+// ## A command's arguments
+
+fn only(arguments: [Str]) -> Str {
+  [argument] = arguments else fail Rejection.wrong_arguments
+  argument
+}
+
+fn without_arguments(arguments: [Str], take request: Request) -> Request {
+  if not arguments.is_empty() { fail Rejection.wrong_arguments }
+  request
+}
+
+fn event_with_name(arguments: [Str], action: fn(take Name) -> Action) -> Request {
+  [time, name] = arguments else fail Rejection.wrong_arguments
+  event_at(time, action(parse_name(name)))
+}
+
+fn event_with_terms(arguments: [Str], action: fn(take Name, Terms) -> Action) -> Request {
+  [time, machine, processors, memory, accelerators, rate] =
+    arguments else fail Rejection.wrong_arguments
+  capacity = parse_capacity(processors, memory, accelerators)
+  event_at(time, action(parse_name(machine), Terms { capacity, rate: parse_rate(rate) }))
 }
 
 fn event_at(time: Str, take action: Action) -> Request {
   :event(Event { time: parse_time(time), action })
 }
+
+// ## Single values
 
 fn parse_time(word: Str) -> Time { Time.of(parse_number(word)) else fail Rejection.bad_number }
 
@@ -74,19 +96,6 @@ fn parse_resources(processors: Str, memory: Str, accelerators: Str) -> Resources
     memory: Memory.of(parse_number(memory)) else fail Rejection.bad_number,
     accelerators: Accelerators.of(parse_number(accelerators)) else fail Rejection.bad_number,
   }
-}
-
-// The name is read here too, since a line with several faults is told of the size, then the name,
-// and then the rate.
-fn parse_machine(
-  name: Str,
-  processors: Str,
-  memory: Str,
-  accelerators: Str,
-  rate: Str,
-) -> (Name, Terms) {
-  capacity = parse_capacity(processors, memory, accelerators)
-  (parse_name(name), Terms { capacity, rate: parse_rate(rate) })
 }
 
 fn parse_capacity(processors: Str, memory: Str, accelerators: Str) -> Capacity {
