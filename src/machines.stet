@@ -1,6 +1,9 @@
 // One machine, and how its cost is divided. Other modules can't write its fields.
 //
 // Only `advance` charges anything. The other methods act at the time that it last reached.
+part machine_rules, machine_versions
+part proofs/charging
+
 import bytes { Bytes }
 import json { Json }
 import ./meters { Meter, charge, is_charged, load, parts_per_credit }
@@ -46,46 +49,6 @@ pub type Machine {
   // Jobs never owe more than the time that the machine was up, apart from the rounding of prices.
   claim @settled * parts_per_credit + @meters.sum(meter => meter.parts)
     <= (@cost - @outage) * parts_per_credit + max_jobs * (@now - @since - @down_seconds)
-
-pub Machine is Json, Bytes {
-  version = 2
-
-  fn upgrade(take old: MachineV1) -> Machine {
-    Machine {
-      capacity: old.capacity,
-      rate: old.rate,
-      since: old.since,
-      terms_since: old.since,
-      now: old.now,
-      is_down: old.is_down,
-      down_seconds: old.down_seconds,
-      crowded_seconds: old.crowded_seconds,
-      cost: old.rate * (old.now - old.since),
-      outage: old.rate * old.down_seconds,
-      settled: old.settled,
-      meters: old.meters,
-    }
-  }
-}
-
-// A machine as it was saved when its size and rate couldn't change.
-type MachineV1 {
-  capacity: Capacity,
-  rate: Rate,
-  since: Time,
-  now: Time,
-  is_down: Bool = false,
-  down_seconds: Seconds = 0,
-  crowded_seconds: Seconds = 0,
-  settled: Credits = 0,
-  meters: List<Meter> = [],
-}
-  claim @meters.size <= max_jobs
-  claim @down_seconds + @crowded_seconds <= @now - @since
-  claim @settled * parts_per_credit + @meters.sum(meter => meter.parts)
-    <= (@rate * parts_per_credit + max_jobs) * (@now - @since - @down_seconds)
-
-pub MachineV1 is Json, Bytes
 
 pub fn Machine.new(terms: Terms, since: Time) -> Machine {
   claim result.capacity == terms.capacity and result.rate == terms.rate and not result.is_down
@@ -349,158 +312,4 @@ pub fn Machine.totals(self) -> Totals {
 
   jobs = @settled + @meters.sum(meter => meter.credits())
   Totals { cost: @cost, jobs, idle: @cost - @outage - jobs, outage: @outage, retired: @retired }
-}
-
-// ## Terms for claims
-
-// The machine after `advance`, which a claim can't call. Code mustn't use this, or a slip in it
-// would be in the claims too.
-pub fn Machine.at(take self, time: Time) -> Machine {
-  @advance(time)
-  self
-}
-
-pub proof fn charges_never_fall(machine: Machine, early: Time, late: Time) {
-  require machine.now <= early <= late
-  claim machine.at(early) returns first and machine.at(late) returns second and every job: Name {
-    if first.meter(job) is some(was) {
-      second.meter(job) is some(meter) and was.credits() <= meter.credits()
-    }
-  }
-
-  if machine.at(early) returns first and machine.at(late) returns second {
-    prove every i in 0..machine.meters.size { first.meters[i].job == second.meters[i].job }
-    prove every i in 0..machine.meters.size { first.meters[i].parts <= second.meters[i].parts }
-    prove every i in 0..machine.meters.size {
-      first.meters[i].credits() <= second.meters[i].credits()
-    }
-  }
-}
-
-// Charging up to a time in two steps comes to the same as in one.
-pub proof fn pause_changes_nothing(machine: Machine, early: Time, late: Time) {
-  require machine.now <= early <= late
-  claim machine.at(early) returns paused
-    and paused.at(late) returns resumed
-    and machine.at(late) returns direct
-    and resumed == direct
-}
-
-// What ended jobs paid makes no difference to anything that's charged later.
-pub proof fn charging_ignores_settled(a: Machine, b: Machine, time: Time) {
-  require a.unsettled() == b.unsettled()
-  claim if a.now <= time {
-    a.at(time) returns first
-      and b.at(time) returns second
-      and first.unsettled() == second.unsettled()
-  }
-}
-
-// What it cost before it got its present terms.
-pub spec fn Machine.earlier_cost(self) -> Int {
-  @cost - @rate * ((@retired else @now) - @terms_since)
-}
-
-pub spec fn Machine.without_last_change(self) -> Machine { Machine { ..self, last_change: none } }
-
-pub spec fn Machine.unsettled(self) -> Machine { Machine { ..self, settled: 0 } }
-
-pub spec fn Machine.meter(self, job: Name) -> Meter? {
-  opaque
-
-  claim if result is some(meter) { meter.job == job }
-
-  @meters.first_where(meter => meter.job == job)
-}
-
-pub spec fn Machine.reading_of(self, job: Name) -> Reading? { @read_meter(try @meter(job)) }
-
-pub spec fn Machine.has_distinct_jobs(self) -> Bool {
-  opaque
-  every i in 0..@meters.size {
-    every j in 0..i { @meters[i].job != @meters[j].job }
-  }
-}
-
-// Whether every other job's meter is as it was, and no job has gained a second one.
-pub spec fn Machine.differs_only_in(self, before: Machine, job: Name) -> Bool {
-  (@has_distinct_jobs() or not before.has_distinct_jobs())
-    and every other: Name { other == job or @meter(other) == before.meter(other) }
-}
-
-spec fn Machine.has_same_history(self, before: Machine) -> Bool {
-  (@capacity, @rate, @since, @now) == (before.capacity, before.rate, before.since, before.now)
-    and (@down_seconds, @crowded_seconds) == (before.down_seconds, before.crowded_seconds)
-    and (@cost, @outage, @terms_since) == (before.cost, before.outage, before.terms_since)
-    and (@changes, @last_change, @retired) == (before.changes, before.last_change, before.retired)
-}
-
-// Whether the machine has these terms, and its jobs are weighed by them. No charge so far moves.
-pub spec fn Machine.has_changed(self, before: Machine, terms: Terms, sizes: [Resources]) -> Bool {
-  if terms == before.terms() {
-    return identical(self, Machine { ..before, last_change: before.now })
-  }
-
-  (@terms(), @changes) == (terms, before.changes + 1)
-    and @terms_since == @now
-    and @last_change == @now
-    and (@since, @now, @is_down, @retired)
-      == (before.since, before.now, before.is_down, before.retired)
-    and (@down_seconds, @crowded_seconds) == (before.down_seconds, before.crowded_seconds)
-    and (@cost, @outage, @settled) == (before.cost, before.outage, before.settled)
-    and @meters.size == before.meters.size == sizes.size
-    and @has_distinct_jobs() == before.has_distinct_jobs()
-    and (every job: Name { @meter(job)?.parts == before.meter(job)?.parts })
-    and (every i, size in sizes {
-      size.fits(@capacity)
-        and @meters[i]
-          == Meter { ..before.meters[i], weight: largest_share(size, @capacity).weight }
-    })
-}
-
-pub spec fn Machine.terms_ended_by(self, terms: Terms) -> PastTerms? {
-  if terms == @terms() { none } else { PastTerms { from: @terms_since, to: @now, terms: @terms() } }
-}
-
-pub spec fn Machine.has_retired(self, before: Machine) -> Bool {
-  before.meters.is_empty() and identical(self, Machine { ..before, retired: before.now })
-}
-
-pub spec fn Machine.has_switched(self, before: Machine) -> Bool {
-  @has_same_history(before)
-    and @is_down != before.is_down
-    and (@settled, @meters) == (before.settled, before.meters)
-}
-
-pub spec fn Machine.has_started(self, before: Machine, job: Name, size: Resources) -> Bool {
-  @has_same_history(before)
-    and (@is_down, @settled) == (before.is_down, before.settled)
-    and size.fits(@capacity)
-    and @meter(job) is some(meter)
-    and meter == Meter { job, weight: largest_share(size, @capacity).weight, parts: 0 }
-    and @meters == before.meters + [meter]
-    and @differs_only_in(before, job)
-}
-
-pub spec fn Machine.has_resized(self, before: Machine, job: Name, size: Resources) -> Bool {
-  @has_same_history(before)
-    and (@is_down, @settled) == (before.is_down, before.settled)
-    and size.fits(@capacity)
-    and before.meter(job) is some(was)
-    and @meter(job) is some(meter)
-    and meter == Meter { ..was, weight: largest_share(size, @capacity).weight }
-    and before.meters.find_where(each => each.job == job) is some(at)
-    and @meters == before.meters.with_item_at(at, meter)
-    and @differs_only_in(before, job)
-}
-
-pub spec fn Machine.has_stopped(self, before: Machine, job: Name, ending: Ending) -> Bool {
-  @has_same_history(before)
-    and @is_down == before.is_down
-    and before.meter(job) is some(was)
-    and @settled == before.settled + if ending is :waived { 0 } else { was.credits() }
-    and @meter(job) is none
-    and before.meters.find_where(each => each.job == job) is some(at)
-    and @meters == before.meters.without(at)
-    and @differs_only_in(before, job)
 }
