@@ -114,10 +114,6 @@ spec fn State.differs_only_in_charges(self, before: State) -> Bool {
     and has_same_keys(@groups, before.groups)
 }
 
-spec fn has_same_keys(a: Groups, b: Groups) -> Bool {
-  a.size() == b.size() and every name: Name { (a.row(name) is none) == (b.row(name) is none) }
-}
-
 // Whether the jobs that run on the named machine are just those that `machine` has meters for.
 spec fn State.runs_just(self, machine_name: Name, machine: Machine) -> Bool {
   machine.has_distinct_jobs() and every name: Name {

@@ -247,14 +247,6 @@ spec fn has_ended_item(
     and item.covers(job, end, terms)
 }
 
-// What a running job's meter will read at `time`, if nothing happens before then.
-spec fn State.reading_at(self, job: Name, time: Time) -> Reading? {
-  stored = try @machines.row(try @running.row(job)?.machine)
-  if stored.at(time) returns machine { machine.reading_of(job) } else { none }
-}
-
-spec fn State.credits_at(self, job: Name, time: Time) -> Int? { @reading_at(job, time)?.credits }
-
 spec fn State.has_true_statement(self, time: Time) -> Bool {
   every position: Int {
     if @pages.row((time, position)) is some(page) {

@@ -2,6 +2,7 @@
 part periods
 part books, consistency, event_rules
 part proofs/changes
+part proofs/common
 part proofs/markers
 part proofs/repeats
 part proofs/reports

@@ -22,13 +22,6 @@ pub fn markers_change_no_bill(events: [Event]) -> ProofOnly<Bool> fails nothing 
   proof_only(have_same_bills(marked, unmarked) and have_same_items(marked, unmarked))
 }
 
-fn accepts(edit state: State, event: Event) -> Bool {
-  claim if (old state).is_consistent() { result == (old state).is_acceptable(event) }
-
-  state.apply(event) catch _ { return false }
-  true
-}
-
 fn answer_alike(edit marked: State, edit unmarked: State, event: Event) -> Bool {
   proved require marked.is_consistent() and unmarked.is_consistent()
   proved require differ_only_by_markers(marked, unmarked)
@@ -83,25 +76,4 @@ spec fn differ_only_by_markers(a: State, b: State) -> Bool {
     and have_same_bills(a, b)
     and have_same_items(a, b)
     and has_same_keys(a.groups, b.groups)
-}
-
-spec fn have_same_machines(a: State, b: State) -> Bool {
-  a.machines.size() == b.machines.size()
-    and every name: Name { a.machines.row(name) == b.machines.row(name) }
-}
-
-spec fn have_same_jobs(a: State, b: State) -> Bool {
-  a.running.size() == b.running.size() and every job: Name {
-    a.running.row(job)?.unbilled() == b.running.row(job)?.unbilled()
-  }
-}
-
-spec fn have_same_bills(a: State, b: State) -> Bool {
-  every job: Name {
-    a.bills.row(job)?.without_due() == b.bills.row(job)?.without_due()
-  }
-}
-
-spec fn have_same_items(a: State, b: State) -> Bool {
-  every key: (Name, Int) { a.items.row(key) == b.items.row(key) }
 }

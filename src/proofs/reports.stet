@@ -112,9 +112,3 @@ proof fn machines_ignore_their_report(
 
   if before.machines.row(name) is some(stored) { pause_changes_nothing(stored, time, later) }
 }
-
-// The machine as it will be at `time`, if nothing happens before then.
-spec fn State.machine_by(self, name: Name, time: Time) -> Machine? {
-  stored = try @machines.row(name)
-  if stored.at(time) returns machine { machine } else { none }
-}

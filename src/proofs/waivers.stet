@@ -115,18 +115,6 @@ spec fn differ_only_by_waivers(waiving: State, stopping: State) -> Bool {
     and has_same_keys(waiving.groups, stopping.groups)
 }
 
-// Whether the machines differ in nothing but what their ended jobs paid.
-spec fn have_same_usage(a: State, b: State) -> Bool {
-  a.machines.size() == b.machines.size() and every name: Name {
-    a.machines.row(name)?.unsettled() == b.machines.row(name)?.unsettled()
-  }
-}
-
-spec fn have_same_interims(a: State, b: State) -> Bool {
-  a.running.size() == b.running.size()
-    and every job: Name { a.running.row(job) == b.running.row(job) }
-}
-
 spec fn have_same_bills_unless_waived(waiving: State, stopping: State) -> Bool {
   opaque
   every job: Name {
