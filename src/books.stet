@@ -18,13 +18,14 @@ spec fn amount_in(line: Line, column: Column) -> Int {
 
 spec fn sum_in(lines: [Line], column: Column) -> Int { lines.sum(line => amount_in(line, column)) }
 
-spec fn reported(pages: Pages, column: Column) -> Int {
+// This leaves out the statements that older builds saved, which have no pages.
+spec fn sum_in_pages(pages: Pages, column: Column) -> Int {
   pages.sum(page => sum_in(page.lines, column))
 }
 
-// The sum over all the statements that there have been.
-spec fn State.ever_reported(self, column: Column) -> Int {
-  @old_statements.sum(line => amount_in(line, column)) + reported(@pages, column)
+// The sum over all the statements that there have been, including those.
+spec fn State.sum_in_statements(self, column: Column) -> Int {
+  @old_statements.sum(line => amount_in(line, column)) + sum_in_pages(@pages, column)
 }
 
 // ## Bills
@@ -57,7 +58,7 @@ spec fn State.has_itemized(self, before: State) -> Bool {
 // A job's interim dues, and then the due on its bill, add up to its total.
 spec fn State.interims_add_up(self) -> Bool {
   every job: Name {
-    @ever_reported(:interim_dues(job)) == match @bills.row(job) {
+    @sum_in_statements(:interim_dues(job)) == match @bills.row(job) {
       some(bill) => bill.charge.total - bill.charge.due
       none => @billed(job)
     }
@@ -109,7 +110,7 @@ spec fn pending(groups: Groups, whose: Name?) -> Int {
 // Each credit that a job is charged is on one statement for its group, or is waiting for the next.
 spec fn State.dues_add_up(self) -> Bool {
   every whose: Name? {
-    @ever_reported(:group_dues(whose)) + pending(@groups, whose) == @charged(whose)
+    @sum_in_statements(:group_dues(whose)) + pending(@groups, whose) == @charged(whose)
   }
 }
 

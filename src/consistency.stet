@@ -111,7 +111,7 @@ spec fn State.differs_only_in_charges(self, before: State) -> Bool {
     and (every name: Name {
       @running.row(name)?.unbilled() == before.running.row(name)?.unbilled()
     })
-    and has_same_keys(@groups, before.groups)
+    and have_same_group_names(@groups, before.groups)
 }
 
 // Whether the jobs that run on the named machine are just those that `machine` has meters for.

@@ -257,12 +257,12 @@ spec fn State.has_true_statement(self, time: Time) -> Bool {
 
 spec fn State.has_closed_period(self, before: State, time: Time) -> Bool {
   // A MACHINE line counts from when the machine was registered, so only this statement's are added.
-  machines_jobs = reported(@pages, :machines_jobs) - reported(before.pages, :machines_jobs)
+  machines_jobs = sum_in_pages(@pages, :machines_jobs) - sum_in_pages(before.pages, :machines_jobs)
   (every job: Name {
     @running.row(job) is none or before.credits_at(job, time) == @billed(job)
   })
-    and (every whose: Name? { @ever_reported(:group_dues(whose)) == @charged(whose) })
-    and @ever_reported(:group_dues(none)) == machines_jobs
+    and (every whose: Name? { @sum_in_statements(:group_dues(whose)) == @charged(whose) })
+    and @sum_in_statements(:group_dues(none)) == machines_jobs
 }
 
 // Whether a line of the statement for `time` is true. `dues_add_up` and `interims_add_up` cover the

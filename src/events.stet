@@ -1,4 +1,4 @@
-// What the administrator reports.
+// The events that the administrator sends.
 import ./machines { Ending, Terms }
 import ./rejection { Rejection }
 import ./resources { Resources }

@@ -44,7 +44,8 @@ pub spec fn Machine.differs_only_in(self, before: Machine, job: Name) -> Bool {
     and every other: Name { other == job or @meter(other) == before.meter(other) }
 }
 
-spec fn Machine.has_same_history(self, before: Machine) -> Bool {
+// Whether nothing has changed but its meters, what its ended jobs paid, and whether it's down.
+spec fn Machine.has_same_terms_and_cost(self, before: Machine) -> Bool {
   (@capacity, @rate, @since, @now) == (before.capacity, before.rate, before.since, before.now)
     and (@down_seconds, @crowded_seconds) == (before.down_seconds, before.crowded_seconds)
     and (@cost, @outage, @terms_since) == (before.cost, before.outage, before.terms_since)
@@ -83,13 +84,13 @@ pub spec fn Machine.has_retired(self, before: Machine) -> Bool {
 }
 
 pub spec fn Machine.has_switched(self, before: Machine) -> Bool {
-  @has_same_history(before)
+  @has_same_terms_and_cost(before)
     and @is_down != before.is_down
     and (@settled, @meters) == (before.settled, before.meters)
 }
 
 pub spec fn Machine.has_started(self, before: Machine, job: Name, size: Resources) -> Bool {
-  @has_same_history(before)
+  @has_same_terms_and_cost(before)
     and (@is_down, @settled) == (before.is_down, before.settled)
     and size.fits(@capacity)
     and @meter(job) is some(meter)
@@ -99,7 +100,7 @@ pub spec fn Machine.has_started(self, before: Machine, job: Name, size: Resource
 }
 
 pub spec fn Machine.has_resized(self, before: Machine, job: Name, size: Resources) -> Bool {
-  @has_same_history(before)
+  @has_same_terms_and_cost(before)
     and (@is_down, @settled) == (before.is_down, before.settled)
     and size.fits(@capacity)
     and before.meter(job) is some(was)
@@ -111,7 +112,7 @@ pub spec fn Machine.has_resized(self, before: Machine, job: Name, size: Resource
 }
 
 pub spec fn Machine.has_stopped(self, before: Machine, job: Name, ending: Ending) -> Bool {
-  @has_same_history(before)
+  @has_same_terms_and_cost(before)
     and @is_down == before.is_down
     and before.meter(job) is some(was)
     and @settled == before.settled + if ending is :waived { 0 } else { was.credits() }

@@ -28,15 +28,15 @@ fn State.end_period(edit self, time: Time) {
   if time == @last_marker { fail Rejection.empty_period }
 
   var lines: List<Line> = [:period(@last_marker, time)]
-  @report_machines(edit lines, time)
-  report_groups(edit @groups, edit lines)
+  @list_machines(edit lines, time)
+  list_groups(edit @groups, edit lines)
   save_statement(edit @pages, time, lines)
   @last_marker = time
   proof charged_in_all(self)
 }
 
 // Adds a line for each machine, and an interim charge for each of its jobs.
-fn State.report_machines(edit self, edit lines: List<Line>, time: Time) {
+fn State.list_machines(edit self, edit lines: List<Line>, time: Time) {
   claim @differs_only_in_charges(old self) and @accounts_follow_charges(old self)
   claim @lines_follow_charges(old self, lines, old lines)
   claim if (old self).tables_agree() {
@@ -140,8 +140,8 @@ fn State.charge_jobs_on(edit self, machine_name: Name, machine: Machine, edit li
 }
 
 // Adds a line for each group that owes or is owed something new, which then stops being new.
-fn report_groups(edit groups: Groups, edit lines: List<Line>) {
-  claim has_same_keys(groups, old groups)
+fn list_groups(edit groups: Groups, edit lines: List<Line>) {
+  claim have_same_group_names(groups, old groups)
   claim every group: Name {
     if (old groups).row(group) is some(account) {
       groups.row(group) == Account { ..account, due: 0 }
@@ -184,7 +184,7 @@ fn report_groups(edit groups: Groups, edit lines: List<Line>) {
 
 fn save_statement(edit pages: Pages, time: Time, take lines: List<Line>) {
   claim every column: Column {
-    reported(pages, column) == reported(old pages, column) + sum_in(old lines, column)
+    sum_in_pages(pages, column) == sum_in_pages(old pages, column) + sum_in(old lines, column)
   }
 
   claim has_added_pages(pages, old pages, time, old lines, 0)
@@ -195,8 +195,8 @@ fn save_statement(edit pages: Pages, time: Time, take lines: List<Line>) {
     invariant lines.size % lines_per_page == 0 or lines.size == (old lines).size
     invariant has_added_pages(pages, old pages, time, old lines, lines.size)
     invariant every column: Column {
-      reported(pages, column) + sum_in(lines, column)
-        == reported(old pages, column) + sum_in(old lines, column)
+      sum_in_pages(pages, column) + sum_in(lines, column)
+        == sum_in_pages(old pages, column) + sum_in(old lines, column)
     }
 
     first = (lines.size - 1) / lines_per_page * lines_per_page

@@ -1,4 +1,4 @@
-// What a period marker reports.
+// The charges and accounts that a statement lists, and its lines.
 import ./machines { Totals }
 import ./units { Credits, Name, Time, max_rate, max_time }
 

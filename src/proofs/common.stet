@@ -33,24 +33,25 @@ spec fn have_same_machines(a: State, b: State) -> Bool {
 }
 
 // Whether the machines differ in nothing but what their ended jobs paid.
-spec fn have_same_usage(a: State, b: State) -> Bool {
+spec fn have_same_machines_except_settled(a: State, b: State) -> Bool {
   a.machines.size() == b.machines.size() and every name: Name {
     a.machines.row(name)?.unsettled() == b.machines.row(name)?.unsettled()
   }
 }
 
-spec fn have_same_interims(a: State, b: State) -> Bool {
+spec fn have_same_jobs(a: State, b: State) -> Bool {
   a.running.size() == b.running.size()
     and every job: Name { a.running.row(job) == b.running.row(job) }
 }
 
-spec fn have_same_jobs(a: State, b: State) -> Bool {
+// Whether the running jobs differ in nothing but what markers have charged them.
+spec fn have_same_jobs_except_billed(a: State, b: State) -> Bool {
   a.running.size() == b.running.size() and every job: Name {
     a.running.row(job)?.unbilled() == b.running.row(job)?.unbilled()
   }
 }
 
-spec fn have_same_bills(a: State, b: State) -> Bool {
+spec fn have_same_bills_except_due(a: State, b: State) -> Bool {
   every job: Name {
     a.bills.row(job)?.without_due() == b.bills.row(job)?.without_due()
   }
@@ -60,6 +61,6 @@ spec fn have_same_items(a: State, b: State) -> Bool {
   every key: (Name, Int) { a.items.row(key) == b.items.row(key) }
 }
 
-spec fn has_same_keys(a: Groups, b: Groups) -> Bool {
+spec fn have_same_group_names(a: Groups, b: Groups) -> Bool {
   a.size() == b.size() and every name: Name { (a.row(name) is none) == (b.row(name) is none) }
 }

@@ -19,7 +19,7 @@ pub fn markers_change_no_bill(events: [Event]) -> ProofOnly<Bool> fails nothing 
     }
   }
 
-  proof_only(have_same_bills(marked, unmarked) and have_same_items(marked, unmarked))
+  proof_only(have_same_bills_except_due(marked, unmarked) and have_same_items(marked, unmarked))
 }
 
 fn answer_alike(edit marked: State, edit unmarked: State, event: Event) -> Bool {
@@ -64,16 +64,16 @@ proof fn jobs_stay_alike(a: State, b: State, next_a: State, next_b: State, event
   require differ_only_by_markers(a, b) and have_same_machines(next_a, next_b)
   require event.action is not :period
   require next_a.has_recorded(a, event) and next_b.has_recorded(b, event)
-  claim have_same_jobs(next_a, next_b)
-  claim have_same_bills(next_a, next_b)
+  claim have_same_jobs_except_billed(next_a, next_b)
+  claim have_same_bills_except_due(next_a, next_b)
   claim have_same_items(next_a, next_b)
-  claim has_same_keys(next_a.groups, next_b.groups)
+  claim have_same_group_names(next_a.groups, next_b.groups)
 }
 
 spec fn differ_only_by_markers(a: State, b: State) -> Bool {
   have_same_machines(a, b)
-    and have_same_jobs(a, b)
-    and have_same_bills(a, b)
+    and have_same_jobs_except_billed(a, b)
+    and have_same_bills_except_due(a, b)
     and have_same_items(a, b)
-    and has_same_keys(a.groups, b.groups)
+    and have_same_group_names(a.groups, b.groups)
 }

@@ -23,10 +23,10 @@ pub fn State.charges_nothing_for_a_waived_job(
   spec waived = self
   @keeps_a_bill(name, later)
   proof_only(
-    waived.has_given_back(before, group, before.ever_reported(:interim_dues(name)))
+    waived.has_given_back(before, group, before.sum_in_statements(:interim_dues(name)))
       and @bills.row(name) is some(bill)
       and bill.charge.total == 0
-      and @ever_reported(:interim_dues(name)) + bill.charge.due == 0
+      and @sum_in_statements(:interim_dues(name)) + bill.charge.due == 0
   )
 }
 
@@ -108,11 +108,11 @@ fn answer_without_waiver(edit waiving: State, edit stopping: State, event: Event
 
 spec fn differ_only_by_waivers(waiving: State, stopping: State) -> Bool {
   (waiving.now, waiving.last_marker) == (stopping.now, stopping.last_marker)
-    and have_same_usage(waiving, stopping)
-    and have_same_interims(waiving, stopping)
+    and have_same_machines_except_settled(waiving, stopping)
+    and have_same_jobs(waiving, stopping)
     and have_same_bills_unless_waived(waiving, stopping)
     and have_same_items(waiving, stopping)
-    and has_same_keys(waiving.groups, stopping.groups)
+    and have_same_group_names(waiving.groups, stopping.groups)
 }
 
 spec fn have_same_bills_unless_waived(waiving: State, stopping: State) -> Bool {
@@ -146,7 +146,7 @@ spec fn have_same_usage_at(a: State, b: State, time: Time) -> Bool {
 }
 
 proof fn meters_ignore_waivers(a: State, b: State, time: Time) {
-  require have_same_usage(a, b), have_same_interims(a, b)
+  require have_same_machines_except_settled(a, b), have_same_jobs(a, b)
   claim have_same_usage_at(a, b, time)
 
   prove every name: Name {
@@ -159,33 +159,33 @@ proof fn meters_ignore_waivers(a: State, b: State, time: Time) {
 }
 
 proof fn markers_ignore_waivers(a: State, b: State, next_a: State, next_b: State, time: Time) {
-  require have_same_interims(a, b), have_same_usage_at(a, b, time)
+  require have_same_jobs(a, b), have_same_usage_at(a, b, time)
   require have_same_bills_unless_waived(a, b)
   require identical(next_a.bills, a.bills), identical(next_b.bills, b.bills)
-  require have_same_jobs(next_a, a), next_a.has_closed_period(a, time)
-  require have_same_jobs(next_b, b), next_b.has_closed_period(b, time)
-  claim have_same_interims(next_a, next_b) and have_same_bills_unless_waived(next_a, next_b)
+  require have_same_jobs_except_billed(next_a, a), next_a.has_closed_period(a, time)
+  require have_same_jobs_except_billed(next_b, b), next_b.has_closed_period(b, time)
+  claim have_same_jobs(next_a, next_b) and have_same_bills_unless_waived(next_a, next_b)
 }
 
 proof fn machines_ignore_waivers(a: State, b: State, next_a: State, next_b: State, event: Event) {
   require differ_only_by_waivers(a, b), have_same_usage_at(a, b, event.time)
   require next_a.has_changed_machine(a, event), next_b.has_changed_machine(b, without_waiver(event))
-  claim have_same_usage(next_a, next_b) by { cases event.action }
+  claim have_same_machines_except_settled(next_a, next_b) by { cases event.action }
 
   prove every machine: Machine { a.sizes_on(machine) == b.sizes_on(machine) }
 }
 
 proof fn jobs_ignore_waivers(a: State, b: State, next_a: State, next_b: State, event: Event) {
   require differ_only_by_waivers(a, b), have_same_usage_at(a, b, event.time)
-  require have_same_usage(next_a, next_b), event.action is not :period
+  require have_same_machines_except_settled(next_a, next_b), event.action is not :period
   require next_a.has_recorded(a, event), next_b.has_recorded(b, without_waiver(event))
-  claim have_same_interims(next_a, next_b) by { cases event.action }
+  claim have_same_jobs(next_a, next_b) by { cases event.action }
   claim have_same_bills_unless_waived(next_a, next_b) by { cases event.action }
-  claim has_same_keys(next_a.groups, next_b.groups)
+  claim have_same_group_names(next_a.groups, next_b.groups)
 }
 
 proof fn items_ignore_waivers(a: State, b: State, next_a: State, next_b: State, event: Event) {
-  require have_same_usage(a, b), have_same_interims(a, b), have_same_items(a, b)
+  require have_same_machines_except_settled(a, b), have_same_jobs(a, b), have_same_items(a, b)
   require have_same_usage_at(a, b, event.time), event.action is not :period
   require next_a.has_recorded(a, event), next_b.has_recorded(b, without_waiver(event))
   claim have_same_items(next_a, next_b)
