@@ -94,12 +94,8 @@ spec fn State.histories_are_whole(self) -> Bool {
 }
 
 // When the terms before these ended, or the machine was registered.
-spec fn State.terms_began(self, name: Name, number: Int) -> Time? {
-  if number <= 0 or number > 1 << 56 {
-    @machines.row(name)?.since
-  } else {
-    @history.row((name, number - 1))?.to
-  }
+spec fn State.terms_began(self, name: Name, number: Size) -> Time? {
+  if number == 0 { @machines.row(name)?.since } else { @history.row((name, number - 1))?.to }
 }
 
 // ## Partway through a marker

@@ -122,13 +122,13 @@ spec fn State.has_recorded_change(
 
 spec fn State.has_ended_items(self, before: State, machine: Machine, old_terms: Terms) -> Bool {
   @running.size() == before.running.size() and every name: Name {
-    @has_ended_item_of(before, name, machine.reading_of(name), old_terms)
+    @has_followed_change(before, name, machine.reading_of(name), old_terms)
   }
 }
 
-// Whether the job has begun a new item at `reading`, and has one more for its time on the old
-// terms, unless that was no time at all. With no reading, it's left alone.
-spec fn State.has_ended_item_of(
+// Whether the job has begun a new item at `reading`, and has ended the one on the old terms. With
+// no reading, it's left alone.
+spec fn State.has_followed_change(
   self,
   before: State,
   name: Name,
@@ -142,13 +142,26 @@ spec fn State.has_ended_item_of(
   before.running.row(name) is some(was)
     and @running.row(name) is some(job)
     and job.has_followed(was, end, old_terms)
-    and every from: Int {
-      if from == was.item_start.time and from != end.time {
-        @items.row((name, from)) is some(item) and item.covers(was, end, old_terms)
-      } else {
-        @items.row((name, from)) == before.items.row((name, from))
-      }
+    and has_ended_item(@items, before.items, name, was, end, old_terms)
+}
+
+// Whether the job has one more item, for its time up to `end`, unless that was no time at all. Its
+// other items are as they were.
+spec fn has_ended_item(
+  items: Items,
+  before: Items,
+  name: Name,
+  job: RunningJob,
+  end: Reading,
+  terms: Terms,
+) -> Bool {
+  every from: Int {
+    if from == job.item_start.time and from != end.time {
+      items.row((name, from)) is some(item) and item.covers(job, end, terms)
+    } else {
+      items.row((name, from)) == before.row((name, from))
     }
+  }
 }
 
 spec fn State.has_recorded_start(
@@ -196,6 +209,7 @@ spec fn State.has_recorded_resize(
         and identical(@items, before.items)
     } else {
       (job.item_start, job.resizes) == (reading, was.resizes + 1)
+        and @items.differs_only_at(before.items, (name, was.item_start.time))
         and has_ended_item(@items, before.items, name, was, reading, machine.terms())
     }
 }
@@ -222,29 +236,13 @@ spec fn State.has_recorded_stop(
       :waived => bill.charge.total == 0 and bill.waived == reading.credits
     }
     and bill.charge.due == bill.charge.total - job.billed
+    and @items.differs_only_at(before.items, (name, job.item_start.time))
     and has_ended_item(@items, before.items, name, job, reading, machine.terms())
     and @groups.differs_only_at(before.groups, job.group)
     and before.groups.row(job.group) is some(was)
     and @groups.row(job.group) is some(account)
     and account.total == was.total + bill.charge.due
     and account.due == was.due + bill.charge.due
-}
-
-// Whether the job has one more item, for its time at its old size, unless that was no time at all.
-spec fn has_ended_item(
-  items: Items,
-  before: Items,
-  name: Name,
-  job: RunningJob,
-  end: Reading,
-  terms: Terms,
-) -> Bool {
-  start = job.item_start
-  if end.time == start.time { return identical(items, before) }
-
-  items.differs_only_at(before, (name, start.time))
-    and items.row((name, start.time)) is some(item)
-    and item.covers(job, end, terms)
 }
 
 spec fn State.has_true_statement(self, time: Time) -> Bool {

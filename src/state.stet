@@ -321,7 +321,7 @@ fn State.end_items_on(edit self, machine: Machine, old_terms: Terms) {
     invariant @running.size() == old @running.size()
     invariant if machine.has_distinct_jobs() {
       every other: Name {
-        @has_ended_item_of(
+        @has_followed_change(
           old self,
           other,
           if machine.meters[..done].any(meter => meter.job == other) {
