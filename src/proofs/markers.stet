@@ -66,7 +66,7 @@ proof fn jobs_stay_alike(a: State, b: State, next_a: State, next_b: State, event
   require next_a.has_recorded(a, event) and next_b.has_recorded(b, event)
   claim have_same_jobs_except_billed(next_a, next_b)
   claim have_same_bills_except_due(next_a, next_b)
-  claim have_same_items(next_a, next_b)
+  claim have_same_items(next_a, next_b) by { cases event.action }
   claim have_same_group_names(next_a.groups, next_b.groups)
 }
 
